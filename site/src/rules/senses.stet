@@ -1,0 +1,61 @@
+// What an animal makes of the light that falls on it, and whether the diver can make the animal
+// out.
+import ./light { Color, Lamp, Light, lamplight }
+import ./species { Species, reflects, sees }
+
+// An animal shows clearly in light that's at least this bright.
+pub const clear_level = 300
+
+// This is above `clear_level`, so that the diver gets a glimpse of an animal before it bolts.
+const startling_level = 400
+
+// Light that's this bright drowns an animal's own glow.
+pub const drowning_level = 650
+
+// The lamp dazzles the diver as well, so it drowns a glow much sooner than the sky does.
+pub const dazzling_level = 350
+
+// The light that reaches one place.
+pub data Lighting { sky: Light, lamp: Light }
+
+pub fn Lighting.total(self) -> Light { @sky.mixed_with(@lamp) }
+
+// A shy animal bolts when the lamp is bright, and outshines the sky, in a color that it can see.
+pub fn is_startled(species: Species, lighting: Lighting) -> Bool {
+  species.is_shy and Color.all.any(color => {
+    level = lighting.lamp.level(color)
+    sees(species.eyes, color) and level >= startling_level and level > lighting.sky.level(color)
+  })
+}
+
+pub fn is_lit(species: Species, lighting: Lighting) -> Bool {
+  light = lighting.total()
+  Color.all.any(color => reflects(species.skin, color) and light.level(color) >= clear_level)
+}
+
+pub fn shows_glow(species: Species, lighting: Lighting) -> Bool {
+  species.glows
+    and lighting.sky.brightness() < drowning_level
+    and lighting.lamp.brightness() < dazzling_level
+}
+
+pub fn is_visible(species: Species, lighting: Lighting) -> Bool {
+  // In the pitch dark, only a glow can be seen.
+  claim if lighting.total().brightness() == 0 { result == species.glows }
+
+  is_lit(species, lighting) or shows_glow(species, lighting)
+}
+
+// These are the promises that a diver plans by, worded without `sees` or the levels above.
+pub proof fn a_careful_diver_scares_nothing(
+  species: Species,
+  sky: Light,
+  lamp: Lamp,
+  distance: Size,
+) {
+  spec bolts = is_startled(species, Lighting { sky, lamp: lamplight(lamp, distance) })
+  claim if lamp == :off { not bolts }
+  claim if lamp == :red and species.eyes != :all_colors { not bolts }
+  claim if species.eyes == :blind or not species.is_shy { not bolts }
+  claim if distance > 300 { not bolts }
+}
