@@ -1,5 +1,5 @@
 import ./clock { Minute }
-import ./column { depth_at }
+import ./column { Depth, depth_at }
 import ./light { Lamp, lamplight, skylight }
 import ./point { Point, distance }
 import ./senses { Lighting }
@@ -13,3 +13,7 @@ pub fn Scene.lighting_at(self, place: Point) -> Lighting {
     lamp: lamplight(@lamp, distance(@submarine, place)),
   }
 }
+
+pub fn Scene.depth(self) -> Depth { depth_at(@submarine.y) }
+
+pub fn Scene.is_underwater(self) -> Bool { @depth() > 0 }

@@ -1,0 +1,50 @@
+// The chart of who lives where at each hour.
+import json { Json }
+import ./clock { hour_of }
+import ./column { Depth, band_at }
+import ./sighting { Sighting }
+import ./species { Species }
+
+// The sightings are in the order that they were made.
+pub type Chart { pub readonly sightings: List<Sighting> }
+pub Chart is Json
+
+pub fn Chart.new() -> Chart {
+  claim result.sightings.is_empty()
+
+  Chart { sightings: [] }
+}
+
+// So that marks don't pile up, a species gets just one for each hour in each band of depth.
+pub fn Chart.has_one_like(self, sighting: Sighting) -> Bool {
+  @sightings.any(
+    other => other.species == sighting.species
+      and hour_of(other.minute) == hour_of(sighting.minute)
+      and band_at(other.depth) == band_at(sighting.depth)
+  )
+}
+
+pub fn Chart.add(edit self, sighting: Sighting) {
+  // The chart gains that very sighting or nothing, and never loses one.
+  claim @sightings
+    == if old @has_one_like(sighting) { old @sightings } else { old @sightings + [sighting] }
+  claim @has_one_like(sighting) and @has_met(sighting.species)
+
+  if not @has_one_like(sighting) { @sightings.push(sighting) }
+}
+
+pub fn Chart.has_met(self, species: Species) -> Bool {
+  @sightings.any(sighting => sighting.species == species)
+}
+
+pub fn Chart.met_count(self) -> Size { Species.all.count(species => @has_met(species)) }
+
+pub fn Chart.sightings_of(self, species: Species) -> List<Sighting> {
+  @sightings.filter(sighting => sighting.species == species)
+}
+
+// The shallowest and the deepest that a species has been seen.
+pub fn Chart.depth_range(self, species: Species) -> (Depth, Depth)? {
+  depths = @sightings_of(species).map(sighting => sighting.depth)
+  (try depths.min(), try depths.max())
+}

@@ -1,0 +1,48 @@
+import ./animal { Animal }
+import ./clock { Minute }
+import ./column { y_at }
+import ./point { Point }
+import ./scene { Scene }
+import ./sighting { sight }
+
+fn seen(species: Species, depth: Depth, minute: Minute) -> Sighting {
+  position = Point { y: y_at(depth) }
+  animal = Animal {
+    species,
+    position,
+    velocity: Point {},
+    cruise: 0.0,
+    layer_y: 0.0,
+    lane: 0.0,
+    quirk: 0.0,
+  }
+
+  sight(animal, Scene { minute, lamp: :red, submarine: position }) else panic("it should show")
+}
+
+fn chart_of(sightings: [Sighting]) -> Chart {
+  var chart = Chart()
+  for sighting in sightings { chart.add(sighting) }
+  chart
+}
+
+test "a second look in the same hour and band adds nothing" {
+  first = seen(:squid, 610, 600)
+  expect chart_of([first, seen(:squid, 699, 659)]).sightings == [first]
+}
+
+test "another hour, another band or another species gets its own mark" {
+  sightings = [
+    seen(:squid, 699, 659), seen(:squid, 699, 660), seen(:squid, 700, 659), seen(:prawn, 699, 659),
+  ]
+  expect chart_of(sightings).sightings == sightings
+  expect chart_of(sightings).met_count() == 2
+}
+
+test "a species' range covers only its own sightings" {
+  chart = chart_of([
+    seen(:squid, 670, 720), seen(:prawn, 890, 720), seen(:squid, 170, 0), seen(:squid, 420, 360),
+  ])
+  expect chart.depth_range(:squid) == (170, 670)
+  expect chart.depth_range(:whale) is none
+}
