@@ -1,0 +1,87 @@
+// One dive: the ocean, the submarine in it, and the animal that the diver is studying.
+import ./chart { Chart }
+import ./clock { Minute, minutes_a_day }
+import ./light { Lamp }
+import ./ocean { Ocean }
+import ./point { Point, distance, easing }
+import ./scene { Scene }
+import ./sighting { Sighting, is_true_sighting, sight }
+
+const first_minute = 9 * 60
+
+// A whole day takes four minutes.
+const minutes_a_second = 6.0
+
+// An animal has to stay in plain sight for this long, so one that flashes past isn't counted.
+pub const study_seconds = 0.8
+
+// `index` is the animal's place in the ocean's list.
+pub data Study { index: Size, seconds: F64 = 0.0 }
+
+pub type Dive {
+  pub readonly ocean: Ocean,
+  pub readonly scene: Scene,
+  pub readonly study: Study? = none,
+  part_of_minute: F64 = 0.0,
+}
+
+pub fn Dive.new() -> Dive {
+  Dive {
+    ocean: Ocean(first_minute),
+    scene: Scene { minute: first_minute, lamp: :off, submarine: Point {} },
+  }
+}
+
+pub fn Dive.set_lamp(edit self, lamp: Lamp) { @scene.lamp = lamp }
+
+// A look that began at one time of day mustn't be charted at another.
+pub fn Dive.set_time(edit self, minute: Minute) {
+  @scene.minute = minute
+  @part_of_minute = 0.0
+  @study = none
+}
+
+pub fn Dive.run_clock(edit self, seconds: F64) {
+  passed = @part_of_minute + seconds * minutes_a_second
+  @part_of_minute = passed - passed.floor()
+  @scene.minute = (@scene.minute + passed.floor().to_int_clamped(0, minutes_a_day)) % minutes_a_day
+}
+
+// Moves the submarine toward `target`, and lets the animals swim.
+pub fn Dive.advance(edit self, target: Point, seconds: F64) {
+  @scene.submarine = @scene.submarine.toward(target, easing(4.5, seconds))
+  @ocean.advance(@scene, seconds)
+}
+
+// Goes on studying an animal that would be news to the chart, and returns the sighting when it's
+// done.
+pub fn Dive.look(edit self, chart: Chart, seconds: F64) -> Sighting? {
+  // There really is such an animal, at that depth and at this minute, and the diver can see it.
+  claim if result is some(sighting) {
+    any animal in @ocean.animals { is_true_sighting(sighting, animal, @scene) }
+  }
+
+  claim identical(@ocean, old @ocean) and identical(@scene, old @scene)
+
+  study = try (@study.take() else @nearest_news(chart))
+  sighting = try @news_at(study.index, chart)
+  if study.seconds + seconds >= study_seconds { return sighting }
+  @study = Study { ..study, seconds: study.seconds + seconds }
+  none
+}
+
+fn Dive.news_at(self, index: Size, chart: Chart) -> Sighting? {
+  sighting = try sight(@ocean.animals[index], @scene)
+  if chart.has_one_like(sighting) { none } else { sighting }
+}
+
+fn Dive.nearest_news(self, chart: Chart) -> Study? {
+  var candidates = List<Size>()
+  for index in 0..@ocean.animals.size {
+    if @news_at(index, chart) is not none { candidates.push(index) }
+  }
+
+  Study {
+    index: try candidates.min_by(it => distance(@scene.submarine, @ocean.animals[it].position)),
+  }
+}

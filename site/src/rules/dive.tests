@@ -1,0 +1,98 @@
+import ./column { y_at }
+import ./migration { layer_depth }
+import ./species { Species }
+
+const noon = 12 * 60
+
+// Goes down to a species' layer with the lamp off, so that nothing is scared on the way.
+pub fn dive_to(species: Species, minute: Minute = noon) -> Dive {
+  var dive = Dive()
+  dive.set_time(minute)
+  for _ in 0..8 {
+    dive.advance(Point { y: y_at(layer_depth(species, minute)) }, 0.5)
+  }
+
+  dive
+}
+
+// Steers at the nearest of a species for three seconds, as a child would.
+fn can_catch(species: Species, lamp: Lamp, minute: Minute) -> Bool {
+  var dive = dive_to(species, minute), chart = Chart()
+  dive.set_lamp(lamp)
+  for _ in 0..15 {
+    members = dive.ocean.animals.filter(animal => animal.species == species)
+    nearest = members.min_by(it => distance(it.position, dive.scene.submarine)) else return false
+    dive.advance(nearest.position, 0.2)
+    if dive.look(chart, 0.2) is some(sighting) { chart.add(sighting) }
+  }
+
+  chart.has_met(species)
+}
+
+pub fn lamps_that_catch(species: Species, minute: Minute = noon) -> List<Lamp> {
+  Lamp.all.filter(lamp => can_catch(species, lamp, minute))
+}
+
+test "the lamp decides who can be met" {
+  expect lamps_that_catch(:jelly) == [:white]
+  expect lamps_that_catch(:squid) == [:red]
+  expect lamps_that_catch(:dragon) == [:off]
+  expect lamps_that_catch(:sprat) == [:white, :red, :off]
+}
+
+test "the clock runs an hour in ten seconds, and on past midnight" {
+  var dive = Dive()
+  dive.set_time(23 * 60 + 30)
+  for _ in 0..640 { dive.run_clock(1.0 / 64.0) }
+  expect dive.scene.minute == 30
+}
+
+// Stops at the deepest of a species, so that going on down leaves them all behind.
+fn beside(species: Species) -> Dive {
+  var dive = dive_to(species)
+  members = dive.ocean.animals.filter(animal => animal.species == species)
+  animal = members.max_by(it => it.position.y) else panic("there are some")
+  dive.scene.submarine = animal.position
+  dive
+}
+
+test "a sighting takes most of a second" {
+  var dive = beside(:angler)
+  expect dive.look(Chart(), 0.7) is none
+  expect dive.look(Chart(), 0.2)?.species == :angler
+}
+
+test "a look starts over if the animal is lost to view" {
+  var dive = beside(:chain)
+  expect dive.look(Chart(), 0.7) is none
+  dive.set_lamp(:white)
+  expect dive.look(Chart(), 0.2) is none
+  dive.set_lamp(:off)
+  expect dive.look(Chart(), 0.7) is none
+  expect dive.look(Chart(), 0.2) is not none
+}
+
+test "a look starts over if the clock is set" {
+  var dive = beside(:angler)
+  expect dive.look(Chart(), 0.7) is none
+  dive.set_time(0)
+  expect dive.look(Chart(), 0.7) is none
+  expect dive.look(Chart(), 0.2)?.minute == 0
+}
+
+test "nothing is seen from the surface, though sprats swim just under it at night" {
+  var dive = Dive()
+  dive.set_time(0)
+  for _ in 0..40 {
+    dive.advance(Point {}, 1.0)
+    expect dive.look(Chart(), 1.0) is none
+  }
+}
+
+test "an animal counts up to the edge of the ring, and no further" {
+  var dive = beside(:angler)
+  dive.scene.submarine.y += 141.0
+  expect dive.look(Chart(), 1.0) is none
+  dive.scene.submarine.y -= 1.0
+  expect dive.look(Chart(), 1.0) is not none
+}
