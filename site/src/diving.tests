@@ -1,0 +1,27 @@
+// Steps that the page tests share.
+import test_tabs { BrowserTab, TestColor, css, open_blank_tab, wait }
+
+pub const sea = css("canvas")
+
+// Painting is most of what these tests cost, so they take as few frames as the page allows.
+pub fn open_ocean(width: Int = 1280, height: Int = 800) -> BrowserTab {
+  tab = open_blank_tab()
+  tab.resize(width, height)
+  tab.set_frame_rate(5)
+  tab.visit("/")
+  wait(600ms)
+  tab
+}
+
+pub fn sink(tab: BrowserTab, pixels: F64) {
+  tab.scroll_by(sea, 0.0, pixels)
+  wait(3s)
+}
+
+pub fn text_of(tab: BrowserTab, selector: Str) -> Text { tab.texts(css(selector)).join(" | ") }
+
+// The color this many pixels right of and below a submarine that hasn't been steered sideways.
+pub fn color_beside(tab: BrowserTab, right: F64, down: F64) -> TestColor {
+  box = tab.bounding_box(sea)
+  tab.color_at(sea, box.width / 2.0 + right, box.height * 0.46 + down)
+}

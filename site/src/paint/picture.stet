@@ -1,0 +1,26 @@
+// Paints one whole frame, from the back to the front.
+import browser
+import ../rules/dive { Dive }
+import ./frame { Frame }
+import ./water
+
+pub fn paint(pen: CanvasRenderingContext2D, dive: Dive, seconds: F64) {
+  canvas = pen.canvas
+  if canvas.client_width == 0 or canvas.client_height == 0 { return }
+  fit_to_screen(canvas)
+  frame = Frame(dive.scene, seconds, F64(canvas.width), F64(canvas.height))
+  pen.set_transform(frame.zoom, 0, 0, frame.zoom, -frame.left * frame.zoom, -frame.top * frame.zoom)
+  pen.line_cap = :round
+  pen.line_join = :round
+  water.paint_water(pen, frame)
+  water.paint_snow(pen, frame)
+}
+
+// Setting a canvas's size is slow, even if it's the size that it has already.
+fn fit_to_screen(canvas: HTMLCanvasElement) {
+  sharpness = window.device_pixel_ratio.clamp(1.0, 2.0)
+  width = (F64(canvas.client_width) * sharpness).to_int_clamped()
+  height = (F64(canvas.client_height) * sharpness).to_int_clamped()
+  if canvas.width != width { canvas.width = width }
+  if canvas.height != height { canvas.height = height }
+}

@@ -1,0 +1,27 @@
+// The canvas, and the loop that moves and paints the dive.
+import browser
+import ../paint/picture
+import ../rules/column { depth_text }
+import ../voyage
+
+// A hidden tab gets no frames, so a long gap counts as a short one.
+const longest_frame_ms = 200.0
+
+fn animate(canvas: HTMLCanvasElement) {
+  pen = canvas.get_context("2d") else return
+  var last_frame = await Window.next_frame()
+  loop {
+    now = await Window.next_frame()
+    voyage.advance(min(now - last_frame, longest_frame_ms) / 1000.0)
+    picture.paint(pen, voyage.current, now / 1000.0)
+    last_frame = now
+  }
+}
+
+pub view Sea() {
+  <canvas
+    role="img"
+    aria-label="The ocean at {depth_text(voyage.depth)}"
+    on.mount={await animate(element)}
+  ></canvas>
+}
