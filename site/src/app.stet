@@ -1,4 +1,5 @@
 import ./rules/column { floor_y }
+import ./views/controls { Controls }
 import ./views/readout { Readout }
 import ./views/sea { Sea }
 
@@ -9,6 +10,7 @@ view Page() {
         <Sea/>
         <Readout/>
       </section>
+      <Controls/>
     </main>
     // Everything else stays put, and this gives the page its length to scroll.
     <div class="scroll-room" style.height="{floor_y}px"></div>

@@ -2,6 +2,7 @@
 import browser
 import ../rules/dive { Dive }
 import ./frame { Frame }
+import ./sky
 import ./water
 
 pub fn paint(pen: CanvasRenderingContext2D, dive: Dive, seconds: F64) {
@@ -14,6 +15,7 @@ pub fn paint(pen: CanvasRenderingContext2D, dive: Dive, seconds: F64) {
   pen.line_join = :round
   water.paint_water(pen, frame)
   water.paint_snow(pen, frame)
+  sky.paint_sky(pen, frame)
 }
 
 // Setting a canvas's size is slow, even if it's the size that it has already.

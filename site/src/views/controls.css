@@ -1,0 +1,37 @@
+.controls {
+  grid-area: controls;
+  display: flex;
+  flex-wrap: wrap;
+  align-items: center;
+  justify-content: center;
+  gap: 0.5rem 1.75rem;
+  padding: 0.65rem 1rem;
+  border-top: 1px solid var(--seam);
+}
+
+.time-of-day { flex: 2 1 20rem; min-width: 0; max-width: 44rem; display: grid; gap: 0.2rem }
+.clock { display: flex; align-items: center; min-width: 0 }
+.time { margin: 0 auto 0 0.6rem; font: 700 1.3rem var(--font-heading); font-variant-numeric: lining-nums tabular-nums; white-space: nowrap }
+.landmark { min-width: 0; padding-inline: clamp(0.2rem, 1.3vw, 0.7rem); color: var(--faint) }
+
+input {
+  appearance: none;
+  width: 100%;
+  height: 1.6rem;
+  margin: 0;
+  padding: 0.4rem 0;
+  border: 0;
+  border-radius: 0.4rem / 0.8rem;
+  background: linear-gradient(90deg, #1d2a5c 16%, #f08a5d 25%, #8fdcff 34% 66%, #f08a5d 75%, #1d2a5c 84%) content-box;
+  overflow: visible;
+  cursor: pointer;
+}
+
+input::-webkit-slider-runnable-track { height: 1.4rem; background: none }
+input::-moz-range-track { background: none }
+input::-webkit-slider-thumb { appearance: none; width: 1.4rem; height: 1.4rem; margin: 0; border: 3px solid var(--hull); border-radius: 50%; background: var(--brass); box-shadow: none }
+input::-moz-range-thumb { width: 1rem; height: 1rem; border: 3px solid var(--hull); border-radius: 50%; background: var(--brass); box-shadow: none }
+
+@media (height < 500px) {
+  .controls { flex-wrap: nowrap; gap: 0.75rem; padding-block: 0.25rem }
+}

@@ -1,0 +1,40 @@
+import test_tabs { wait }
+import ../diving { color_beside, open_ocean, sink, text_of }
+
+with test_tabs
+
+test "the clock runs until it's stopped, and goes on from there" {
+  tab = open_ocean()
+  tab.click("Stop the clock")
+  tab.click("Noon")
+  wait(3s)
+  expect text_of(tab, ".time") == "12:00 pm"
+  tab.click("Start the clock")
+  wait(2200ms)
+  expect text_of(tab, ".time") == "12:13 pm"
+}
+
+test "the buttons and the slider set the time" {
+  tab = open_ocean()
+  tab.click("Stop the clock")
+  for (button, time) in [("Dawn", "5:00 am"), ("Dusk", "5:00 pm"), ("Night", "11:00 pm")] {
+    tab.click(button)
+    expect text_of(tab, ".time") == time
+  }
+
+  expect tab.value("Time of day") == "1380"
+  tab.type("Time of day", "90")
+  expect text_of(tab, ".time") == "1:30 am"
+}
+
+test "at night the colors run out at half the depth" {
+  tab = open_ocean()
+  tab.click("Stop the clock")
+  sink(tab, 2400.0)
+  expect text_of(tab, ".readout") == "200 m Twilight zone red is gone green blue"
+  expect color_beside(tab, 200.0, 0.0).b > 130
+  tab.click("Night")
+  wait(400ms)
+  expect text_of(tab, ".readout") == "200 m Twilight zone red is gone green is gone blue"
+  expect color_beside(tab, 200.0, 0.0).b < 60
+}
