@@ -1,5 +1,5 @@
-import test_tabs { css }
-import ./diving { color_beside, open_ocean, sink, text_of }
+import test_tabs { css, wait }
+import ./diving { color_beside, open_ocean, sea, sink, text_of }
 
 with test_tabs
 
@@ -23,4 +23,17 @@ test "scrolling sinks past the last of the red, then the green, then the blue" {
   sink(tab, 20000.0)
   expect text_of(tab, ".readout") == "7,000 m Trench zone red is gone green is gone blue is gone"
   expect color_beside(tab, 100.0, -200.0).b < 15
+}
+
+test "a click sends the submarine to that spot" {
+  tab = open_ocean()
+  box = tab.bounding_box(sea)
+  zoom = box.height / 700.0
+  tab.point_at(sea, box.width / 2.0 + 120.0 * zoom, box.height * 0.46 + 240.0 * zoom)
+  tab.pointer_down()
+  tab.pointer_up()
+  wait(3s)
+  expect text_of(tab, ".depth") == "20 m"
+  hull = color_beside(tab, 114.0 * zoom, 0.0)
+  expect hull.r > 220 and hull.b < 140
 }

@@ -3,21 +3,41 @@ import browser
 import ./rules/clock { Minute }
 import ./rules/column { floor_y }
 import ./rules/dive { Dive }
+import ./rules/light { Lamp }
 import ./rules/point { Point }
+
+const steering_limit = 440.0
 
 pub var current = Dive()
 pub var is_clock_running = true
+pub var faces_left = false
+var target_x = 0.0
 
 pub live depth = @current.scene.depth()
 pub live minute = @current.scene.minute
+pub live lamp = @current.scene.lamp
 
 // The page scrolls one pixel for each drawn unit, so the browser's own wheel, keys and touch all
 // work.
 pub fn advance(seconds: F64) {
   if @is_clock_running { @current.run_clock(seconds) }
-  @current.advance(Point { y: window.scroll_y.clamp(0.0, floor_y) }, seconds)
+  @current.advance(Point { x: @target_x, y: window.scroll_y.clamp(0.0, floor_y) }, seconds)
 }
 
 pub fn set_time(time: Minute) { @current.set_time(time) }
 
 pub fn toggle_clock() { @is_clock_running = not @is_clock_running }
+
+pub fn set_lamp(choice: Lamp) { @current.set_lamp(choice) }
+
+pub fn steer_to(place: Point) {
+  steer_by(place.x - @target_x)
+  sink_to(place.y)
+}
+
+pub fn steer_by(shift: F64) {
+  @faces_left = shift < 0.0
+  @target_x = (@target_x + shift).clamp(-steering_limit, steering_limit)
+}
+
+pub fn sink_to(y: F64) { window.scroll_to(0, y) }

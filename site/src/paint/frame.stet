@@ -37,6 +37,10 @@ pub fn Frame.bottom(self) -> F64 { @top + @height }
 
 pub fn Frame.right(self) -> F64 { @left + @width }
 
+pub fn Frame.place_at(self, pixel_x: F64, pixel_y: F64) -> Point {
+  Point { x: @left + pixel_x / @zoom, y: @top + pixel_y / @zoom }
+}
+
 pub fn Frame.shows(self, place: Point, margin: F64) -> Bool {
   @left - margin < place.x < @right() + margin and @top - margin < place.y < @bottom() + margin
 }

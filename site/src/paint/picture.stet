@@ -3,9 +3,10 @@ import browser
 import ../rules/dive { Dive }
 import ./frame { Frame }
 import ./sky
+import ./submarine
 import ./water
 
-pub fn paint(pen: CanvasRenderingContext2D, dive: Dive, seconds: F64) {
+pub fn paint(pen: CanvasRenderingContext2D, dive: Dive, faces_left: Bool, seconds: F64) {
   canvas = pen.canvas
   if canvas.client_width == 0 or canvas.client_height == 0 { return }
   fit_to_screen(canvas)
@@ -14,8 +15,10 @@ pub fn paint(pen: CanvasRenderingContext2D, dive: Dive, seconds: F64) {
   pen.line_cap = :round
   pen.line_join = :round
   water.paint_water(pen, frame)
+  submarine.paint_lamplight(pen, frame)
   water.paint_snow(pen, frame)
   sky.paint_sky(pen, frame)
+  submarine.paint_submarine(pen, frame, faces_left)
 }
 
 // Setting a canvas's size is slow, even if it's the size that it has already.

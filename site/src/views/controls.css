@@ -9,6 +9,14 @@
   border-top: 1px solid var(--seam);
 }
 
+.lamps { flex: 1 1 17rem; max-width: 24rem; display: grid; grid-template-columns: repeat(3, 1fr); gap: 0.4rem }
+.lamps button { flex-direction: column; gap: 0.15rem; height: 3.6rem; padding: 0 0.3rem; border: 1px solid var(--seam); background: var(--well); color: var(--bulb); white-space: nowrap }
+.lamps :global(svg) { width: 1.3rem; height: 1.3rem }
+.lamps button[aria-pressed="true"] { background: var(--bulb); color: var(--well); font-weight: 700; box-shadow: 0 0 1.1rem -0.25rem var(--bulb) }
+.lamp-white { --bulb: #fff8e1 }
+.lamp-red { --bulb: #ff7566 }
+.lamp-off { --bulb: #8fb0d8 }
+
 .time-of-day { flex: 2 1 20rem; min-width: 0; max-width: 44rem; display: grid; gap: 0.2rem }
 .clock { display: flex; align-items: center; min-width: 0 }
 .time { margin: 0 auto 0 0.6rem; font: 700 1.3rem var(--font-heading); font-variant-numeric: lining-nums tabular-nums; white-space: nowrap }

@@ -1,6 +1,7 @@
 // The submarine's dashboard.
 import icons { Icon }
 import ../rules/clock { Minute, minutes_a_day, time_text }
+import ../rules/light { Lamp }
 import ../voyage
 
 table Landmark | label: Str | minute: Minute {
@@ -12,8 +13,30 @@ table Landmark | label: Str | minute: Minute {
 
 pub view Controls() {
   <section class="controls" aria-label="Controls">
+    <LampSwitch/>
     <TimeOfDay/>
   </section>
+}
+
+table lamp_label(lamp: Lamp) -> Str {
+  :white => "White lamp"
+  :red   => "Red lamp"
+  :off   => "No lamp"
+}
+
+view LampSwitch() {
+  <div class="lamps" role="group" aria-label="Lamp">
+    for lamp in Lamp.all {
+      <button
+        class="lamp-{lamp.name}"
+        aria-pressed={voyage.lamp == lamp}
+        on.click={voyage.set_lamp(lamp)}
+      >
+        <Icon name={if lamp == :off { icons.lightbulb_off } else { icons.lightbulb }}/>
+        {lamp_label(lamp)}
+      </button>
+    }
+  </div>
 }
 
 view TimeOfDay() {

@@ -38,3 +38,22 @@ test "at night the colors run out at half the depth" {
   expect text_of(tab, ".readout") == "200 m Twilight zone red is gone green is gone blue"
   expect color_beside(tab, 200.0, 0.0).b < 60
 }
+
+test "each lamp lights the dark in its own color" {
+  tab = open_ocean()
+  sink(tab, 9650.0)
+  expect text_of(tab, ".lamps [aria-pressed=true]") == "No lamp"
+  expect color_beside(tab, 0.0, -60.0).b < 15
+
+  tab.click("White lamp")
+  wait(400ms)
+  (near, far) = (color_beside(tab, 0.0, -60.0), color_beside(tab, 0.0, -280.0))
+  expect near.r > 70 and near.g > 70 and near.b > 70
+  expect far.r < 5 and far.b > 25
+
+  tab.click("Red lamp")
+  wait(400ms)
+  expect text_of(tab, ".lamps [aria-pressed=true]") == "Red lamp"
+  red = color_beside(tab, 0.0, -60.0)
+  expect red.r > 70 and red.g < 10 and red.b < 15
+}

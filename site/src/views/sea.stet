@@ -1,5 +1,6 @@
 // The canvas, and the loop that moves and paints the dive.
 import browser
+import ../paint/frame { Frame }
 import ../paint/picture
 import ../rules/column { depth_text }
 import ../voyage
@@ -13,15 +14,21 @@ fn animate(canvas: HTMLCanvasElement) {
   loop {
     now = await Window.next_frame()
     voyage.advance(min(now - last_frame, longest_frame_ms) / 1000.0)
-    picture.paint(pen, voyage.current, now / 1000.0)
+    picture.paint(pen, voyage.current, voyage.faces_left, now / 1000.0)
     last_frame = now
   }
+}
+
+fn steer(event: PointerEvent) {
+  frame = Frame(voyage.current.scene, 0.0, event.width, event.height)
+  voyage.steer_to(frame.place_at(event.x, event.y))
 }
 
 pub view Sea() {
   <canvas
     role="img"
     aria-label="The ocean at {depth_text(voyage.depth)}"
+    on.click={steer(event)}
     on.mount={await animate(element)}
   ></canvas>
 }
