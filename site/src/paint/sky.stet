@@ -19,11 +19,10 @@ pub fn paint_sky(pen: CanvasRenderingContext2D, frame: Frame) {
   paint_stars(pen, frame, day)
   paint_orb(
     pen,
-    frame,
     minutes_from(12 * 60, frame.scene.minute),
     by_day(day, 0xff7a3c, 0xffc15e, 0xfffbe0),
   )
-  paint_orb(pen, frame, minutes_from(0, frame.scene.minute), rgb(0xdfe9ff))
+  paint_orb(pen, minutes_from(0, frame.scene.minute), rgb(0xdfe9ff))
   paint_clouds(pen, frame, day)
   paint_boat(pen, frame, day)
   pen.restore()
@@ -75,7 +74,7 @@ fn minutes_from(peak: Minute, minute: Minute) -> Int {
 }
 
 // The sun and the moon each touch the water six and a half hours from their peak.
-fn paint_orb(pen: CanvasRenderingContext2D, frame: Frame, past_peak: Int, color: Rgb) {
+fn paint_orb(pen: CanvasRenderingContext2D, past_peak: Int, color: Rgb) {
   angle = F64(past_peak) / 390.0 * pi / 2.0
   (x, y) = (angle.sin() * 260.0, angle.cos() * -105.0)
   halo = pen.create_radial_gradient(x, y, 15, x, y, 110)

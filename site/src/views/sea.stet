@@ -25,10 +25,11 @@ fn steer(event: PointerEvent) {
 }
 
 pub view Sea() {
-  <canvas
-    role="img"
-    aria-label="The ocean at {depth_text(voyage.depth)}"
-    on.click={steer(event)}
-    on.mount={await animate(element)}
-  ></canvas>
+  <div role="presentation" on.click={steer(event)}>
+    <canvas
+      role="img"
+      aria-label="The ocean at {depth_text(voyage.depth)}"
+      on.mount={await animate(element)}
+    ></canvas>
+  </div>
 }
