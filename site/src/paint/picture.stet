@@ -1,12 +1,19 @@
 // Paints one whole frame, from the back to the front.
 import browser
 import ../rules/dive { Dive }
+import ./animals { Stencils }
 import ./frame { Frame }
 import ./sky
 import ./submarine
 import ./water
 
-pub fn paint(pen: CanvasRenderingContext2D, dive: Dive, faces_left: Bool, seconds: F64) {
+pub fn paint(
+  pen: CanvasRenderingContext2D,
+  stencils: Stencils,
+  dive: Dive,
+  faces_left: Bool,
+  seconds: F64,
+) {
   canvas = pen.canvas
   if canvas.client_width == 0 or canvas.client_height == 0 { return }
   fit_to_screen(canvas)
@@ -19,6 +26,7 @@ pub fn paint(pen: CanvasRenderingContext2D, dive: Dive, faces_left: Bool, second
   water.paint_snow(pen, frame)
   sky.paint_sky(pen, frame)
   submarine.paint_submarine(pen, frame, faces_left)
+  animals.paint_animals(pen, frame, stencils, dive.ocean.animals)
 }
 
 // Setting a canvas's size is slow, even if it's the size that it has already.

@@ -1,5 +1,6 @@
 // The canvas, and the loop that moves and paints the dive.
 import browser
+import ../paint/animals { Stencils }
 import ../paint/frame { Frame }
 import ../paint/picture
 import ../rules/column { depth_text }
@@ -10,11 +11,12 @@ const longest_frame_ms = 200.0
 
 fn animate(canvas: HTMLCanvasElement) {
   pen = canvas.get_context("2d") else return
+  stencils = Stencils()
   var last_frame = await Window.next_frame()
   loop {
     now = await Window.next_frame()
     voyage.advance(min(now - last_frame, longest_frame_ms) / 1000.0)
-    picture.paint(pen, voyage.current, voyage.faces_left, now / 1000.0)
+    picture.paint(pen, stencils, voyage.current, voyage.faces_left, now / 1000.0)
     last_frame = now
   }
 }
