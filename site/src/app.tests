@@ -7,7 +7,7 @@ test "scrolling sinks past the last of the red, then the green, then the blue" {
   tab = open_ocean()
   sink(tab, 120.0)
   expect text_of(tab, ".readout") == "10 m Sunlit zone red green blue"
-  expect color_beside(tab, 200.0, -60.0).r > 60
+  expect color_beside(tab, 200.0, -60.0).r > 30
 
   sink(tab, 1680.0)
   expect text_of(tab, ".readout") == "150 m Sunlit zone red is gone green blue"

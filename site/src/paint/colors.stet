@@ -24,8 +24,8 @@ pub fn ramp(value: F64, from: F64, to: F64) -> F64 {
 pub fn water_color(light: Light) -> Rgb {
   share = shares(light, full: brightest)
   Rgb {
-    red: 2.0 + 84.0 * share.red.pow(1.6),
-    green: 4.0 + 172.0 * share.green.pow(1.9) + 38.0 * share.blue * share.blue,
+    red: 2.0 + 40.0 * share.red.pow(1.6),
+    green: 4.0 + 148.0 * share.green.pow(1.9) + 38.0 * share.blue * share.blue,
     blue: 12.0 + 196.0 * share.blue.pow(1.6),
   }
 }

@@ -1,9 +1,12 @@
+import ../rules/column { floor_y }
 import ../rules/point { Point }
 import ../rules/scene { Scene }
 import ../rules/sighting { ring_radius }
 
 // Any wider, and the place where animals wrap around would show.
 const widest_view = 1700.0
+
+const mud_in_view = 250.0
 
 // The part of the ocean that's on the canvas, in drawn units, and the time that animations go by.
 pub data Frame {
@@ -27,7 +30,7 @@ pub fn Frame.new(scene: Scene, seconds: F64, pixels_wide: F64, pixels_high: F64)
     seconds,
     zoom,
     left: middle - width / 2.0,
-    top: scene.submarine.y - height * 0.46,
+    top: min(scene.submarine.y - height * 0.46, floor_y + mud_in_view - height),
     width,
     height,
   }

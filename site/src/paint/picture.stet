@@ -3,6 +3,7 @@ import browser
 import ../rules/dive { Dive }
 import ./animals { Stencils }
 import ./frame { Frame }
+import ./seabed
 import ./sky
 import ./submarine
 import ./water
@@ -23,6 +24,7 @@ pub fn paint(
   pen.line_join = :round
   water.paint_water(pen, frame)
   submarine.paint_lamplight(pen, frame)
+  seabed.paint_seabed(pen, frame)
   water.paint_snow(pen, frame)
   sky.paint_sky(pen, frame)
   submarine.paint_submarine(pen, frame, faces_left)

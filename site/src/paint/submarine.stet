@@ -58,7 +58,7 @@ pub fn paint_lamplight(pen: CanvasRenderingContext2D, frame: Frame) {
   if frame.scene.lamp == :off { return }
   pen.save()
   pen.global_composite_operation = :lighter
-  pen.fill_style = lamp_gradient(pen, frame, rgb(0x787470))
+  pen.fill_style = lamp_gradient(pen, frame, rgb(0x425870))
   fill_circle(pen, frame.scene.submarine.x, frame.scene.submarine.y, pool_radius)
   pen.restore()
 }

@@ -48,12 +48,12 @@ test "each lamp lights the dark in its own color" {
   tab.click("White lamp")
   wait(400ms)
   (near, far) = (color_beside(tab, 0.0, -60.0), color_beside(tab, 0.0, -280.0))
-  expect near.r > 70 and near.g > 70 and near.b > 70
+  expect near.r > 40 and near.g > 55 and near.b > 70
   expect far.r < 5 and far.b > 25
 
   tab.click("Red lamp")
   wait(400ms)
   expect text_of(tab, ".lamps [aria-pressed=true]") == "Red lamp"
   red = color_beside(tab, 0.0, -60.0)
-  expect red.r > 70 and red.g < 10 and red.b < 15
+  expect red.r > 40 and red.g < 10 and red.b < 15
 }
