@@ -14,3 +14,13 @@
   background: var(--well);
   overscroll-behavior: none;
 }
+
+/* Toasts stay along the top, where they can't cover the ring. */
+.toasts { --toasts-inset: 0.75rem auto auto 11rem; width: min(20rem, 100vw - 12rem) }
+.toast { border: 0; background: var(--brass); color: var(--well); font-weight: 700 }
+.toast button { color: inherit }
+
+@media (width < 600px), (height < 500px) {
+  .toasts { --toasts-inset: 0.5rem auto auto 0.5rem; width: min(24rem, 100vw - 1rem) }
+  .toast:has(+ .toast) { display: none }
+}

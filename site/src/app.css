@@ -2,7 +2,7 @@ main {
   position: fixed;
   inset: 0;
   display: grid;
-  grid-template: "window" minmax(0, 1fr) "controls" auto / minmax(0, 1fr);
+  grid-template: "window sidebar" minmax(0, 1fr) "controls sidebar" auto / minmax(0, 1fr) auto;
   background: var(--hull);
 }
 

@@ -1,7 +1,9 @@
+import widgets/toasts
 import ./rules/column { floor_y }
 import ./views/controls { Controls }
 import ./views/readout { Readout }
 import ./views/sea { Sea }
+import ./views/sidebar { Sidebar }
 
 view Page() {
   <div class="dark">
@@ -11,7 +13,9 @@ view Page() {
         <Readout/>
       </section>
       <Controls/>
+      <Sidebar/>
     </main>
+    <toasts.ToastList/>
     // Everything else stays put, and this gives the page its length to scroll.
     <div class="scroll-room" style.height="{floor_y}px"></div>
   </div>

@@ -1,5 +1,6 @@
 // The state of the dive that's on the screen.
 import browser
+import ./logbook
 import ./rules/clock { Minute }
 import ./rules/column { floor_y }
 import ./rules/dive { Dive }
@@ -22,6 +23,7 @@ pub live lamp = @current.scene.lamp
 pub fn advance(seconds: F64) {
   if @is_clock_running { @current.run_clock(seconds) }
   @current.advance(Point { x: @target_x, y: window.scroll_y.clamp(0.0, floor_y) }, seconds)
+  if @current.look(logbook.entries, seconds) is some(sighting) { logbook.record(sighting) }
 }
 
 pub fn set_time(time: Minute) { @current.set_time(time) }

@@ -3,6 +3,7 @@ import browser
 import ../rules/dive { Dive }
 import ./animals { Stencils }
 import ./frame { Frame }
+import ./ring
 import ./seabed
 import ./sky
 import ./submarine
@@ -29,6 +30,7 @@ pub fn paint(
   sky.paint_sky(pen, frame)
   submarine.paint_submarine(pen, frame, faces_left)
   animals.paint_animals(pen, frame, stencils, dive.ocean.animals)
+  ring.paint_ring(pen, frame, dive)
 }
 
 // Setting a canvas's size is slow, even if it's the size that it has already.

@@ -1,0 +1,83 @@
+import json
+import test_tabs { BrowserTab, becomes_true, wait }
+import ./diving { open_ocean, sink, text_of }
+
+with test_tabs
+
+// At noon this is 670 m, where the squid are.
+const squid_by_day = 5220.0
+
+fn at_noon_with(lamp: Str) -> BrowserTab {
+  tab = open_ocean()
+  tab.click("Stop the clock")
+  tab.click("Noon")
+  tab.click(lamp)
+  sink(tab, squid_by_day)
+  tab
+}
+
+fn kept(tab: BrowserTab) -> List<Sighting> {
+  text = tab.stored(:local, "chart") else return []
+  json.decode<Chart>(text).sightings
+}
+
+test "squid dodge a white lamp and hide in the dark, but a red lamp catches one" {
+  tab = at_noon_with("White lamp")
+  wait(3s)
+  tab.click("No lamp")
+  wait(10s)
+  expect text_of(tab, "aside .progress") == "0 of 21" and kept(tab) == []
+
+  tab.click("Red lamp")
+  expect becomes_true(20s, () => tab.is_visible("New animal: Arrow squid!"))
+  expect text_of(tab, "aside .progress") == "1 of 21"
+  [sighting] = kept(tab) else panic("there should be just one")
+  expect sighting.species == :squid and sighting.minute == 720 and 646 <= sighting.depth <= 694
+}
+
+test "the same spot holds another animal at night" {
+  tab = at_noon_with("No lamp")
+  sink(tab, -3180.0)  // This is 170 m.
+  tab.click("Red lamp")
+  expect becomes_true(20s, () => tab.is_visible("New animal: Kite ray!"))
+  tab.click("Night")
+  expect becomes_true(20s, () => tab.is_visible("New animal: Arrow squid!"))
+  expect kept(tab).map(it => (it.species, it.minute)) == [(:ray, 720), (:squid, 1380)]
+}
+
+test "sightings outlast a reload" {
+  tab = at_noon_with("Red lamp")
+  expect becomes_true(20s, () => text_of(tab, "aside .progress") == "1 of 21")
+  tab.reload()
+  expect text_of(tab, "aside .progress") == "1 of 21"
+}
+
+test "nothing is seen while the tab is hidden" {
+  tab = at_noon_with("No lamp")
+  tab.click("Red lamp")
+  tab.hide()
+  wait(1m)
+  tab.show()
+  wait(200ms)
+  expect kept(tab) == []
+  expect becomes_true(20s, () => kept(tab).size == 1)
+}
+
+test "the chart still grows when the browser can't save it" {
+  tab = at_noon_with("No lamp")
+  tab.set_storage_full(true)
+  tab.click("Red lamp")
+  expect becomes_true(20s, () => text_of(tab, "aside .progress") == "1 of 21")
+}
+
+test "two tabs that dive at once share one chart" {
+  (first, second) = (open_ocean(), open_ocean())
+  sink(first, 720.0)
+  sink(second, 3780.0)
+  expect becomes_true(
+    20s,
+    () => [Species.wrasse, :comb].all(species => kept(first).any(it => it.species == species)),
+  )
+  expect text_of(first, "aside .progress") == "2 of 21"
+    and text_of(second, "aside .progress") == "2 of 21"
+}

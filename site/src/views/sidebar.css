@@ -1,0 +1,18 @@
+aside {
+  grid-area: sidebar;
+  display: flex;
+  flex-direction: column;
+  gap: 0.55rem;
+  width: clamp(20rem, 31vw, 32rem);
+  padding: 0.9rem 1rem;
+  border-left: 1px solid var(--seam);
+  overflow-y: auto;
+}
+
+header { display: flex; align-items: baseline; justify-content: space-between }
+h2 { margin: 0; font-size: 1.25rem }
+p { margin: 0; color: var(--brass) }
+
+@media (width < 900px), (height < 500px) {
+  aside { display: none }
+}
