@@ -3,11 +3,18 @@ import test_tabs { BrowserTab, TestColor, css, open_blank_tab, wait }
 
 pub const sea = css("canvas")
 
+pub const earlier_finds = `{"sightings": [`
+  + `{"species": "squid", "depth": 660, "minute": 720},`
+  + `{"species": "angler", "depth": 1800, "minute": 360},`
+  + `{"species": "squid", "depth": 170, "minute": 0},`
+  + `{"species": "squid", "depth": 400, "minute": 1080}]}`
+
 // Painting is most of what these tests cost, so they take as few frames as the page allows.
-pub fn open_ocean(width: Int = 1280, height: Int = 800) -> BrowserTab {
+pub fn open_ocean(width: Int = 1280, height: Int = 800, saved: Str? = none) -> BrowserTab {
   tab = open_blank_tab()
   tab.resize(width, height)
   tab.set_frame_rate(5)
+  tab.store(:local, "chart", saved)
   tab.visit("/")
   wait(600ms)
   tab

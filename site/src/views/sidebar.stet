@@ -1,9 +1,12 @@
 // What has been found so far, beside the ocean.
 import ../logbook
 import ./collection { Collection }
+import ./plot { Plot }
 
 pub view Sidebar() {
   <aside aria-label="Your finds">
+    <h2>"Who lives where, hour by hour"</h2>
+    <Plot sightings={logbook.entries.sightings}/>
     <header>
       <h2>"Animals met"</h2>
       <p class="progress">{logbook.progress}</p>

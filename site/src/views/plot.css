@@ -1,0 +1,32 @@
+.plot {
+  position: relative;
+  flex: 1;
+  min-height: 13rem;
+  margin: 0.7rem 0.7rem 1.6rem 3.3rem;
+  background: var(--well);
+  outline: 1px solid var(--seam);
+  color: var(--faint);
+  font-size: 0.75rem;
+}
+
+.reach, .marks { position: absolute; inset: 0; width: 100%; height: 100% }
+.reach-blue { fill: #0b1c4a }
+.reach-green { fill: #0c3a5e }
+.reach-red { fill: #17586c }
+
+.depth-tick, .hour-tick, span { position: absolute; white-space: nowrap }
+.depth-tick { inset-inline: 0; border-top: 1px solid #ffffff12 }
+.depth-tick span { right: calc(100% + 0.5rem); translate: 0 -50% }
+.hour-tick { inset-block: 0; border-left: 1px solid #ffffff12 }
+.hour-tick span { top: calc(100% + 0.5rem); translate: -50% 0 }
+
+.mark, .you { position: absolute; translate: -50% -50% }
+.mark { width: max(1.5rem, 5%) }
+.mark :global(svg) { display: block; width: 100% }
+.mark:not(.faded) { z-index: 1 }
+.faded { opacity: 0.16 }
+
+/* This moves all the time, so it has its own layer, and the marks aren't painted again. */
+.you { z-index: 2; width: 0.9rem; height: 0.9rem; border: 2px solid var(--brass); border-radius: 50%; will-change: transform }
+
+p { position: absolute; inset: 68% 12% auto; margin: 0; text-align: center; font-size: 0.9rem }

@@ -1,0 +1,42 @@
+import test_tabs { BoundingBox, BrowserTab, css, role, wait }
+import ../diving { earlier_finds, open_ocean, sink, text_of }
+
+with test_tabs
+
+// Where the middle of a box is on the chart, in percent across and down.
+fn place_of(tab: BrowserTab, box: BoundingBox) -> (F64, F64) {
+  plot = tab.bounding_box(css("aside .plot"))
+  across = (box.x + box.width / 2.0 - plot.x) / plot.width
+  down = (box.y + box.height / 2.0 - plot.y) / plot.height
+  ((across * 100.0).round(), (down * 100.0).round())
+}
+
+test "an empty chart says how to fill it" {
+  tab = open_ocean()
+  expect tab.count(css(".mark")) == 0
+  expect text_of(tab, ".plot p") == "Nothing yet. Each animal you spot leaves its picture here."
+}
+
+test "each sighting has one mark, level with its depth and above its hour" {
+  tab = open_ocean(saved: earlier_finds)
+  marks = tab.bounding_boxes(css(".mark")).map(box => place_of(tab, box))
+  expect marks == [(50.0, 43.0), (25.0, 68.0), (0.0, 17.0), (75.0, 30.0)]
+  expect place_of(tab, tab.bounding_box(role(:img, "Arrow squid, 400 m, 6:00 pm"))) == (75.0, 30.0)
+  expect place_of(tab, tab.bounding_box(css(".hour-tick span", text: "6 pm"))).0 == 75.0
+  expect place_of(tab, tab.bounding_box(css(".depth-tick span", text: "400 m"))).1 == 30.0
+  expect tab.count(css(".plot p")) == 0
+}
+
+test "the ring on the chart follows the submarine and the clock" {
+  tab = open_ocean()
+  tab.click("Stop the clock")
+  sink(tab, 9600.0)
+  tab.click("Noon")
+  wait(200ms)
+  expect place_of(tab, tab.bounding_box(css(".you"))) == (50.0, 80.0)
+}
+
+test "a saved chart that makes no sense is left out" {
+  tab = open_ocean(saved: `{"sightings":[{"species":"squid","depth":9000,"minute":720}]}`)
+  expect tab.count(css(".mark")) == 0
+}
