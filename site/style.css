@@ -15,6 +15,9 @@
   overscroll-behavior: none;
 }
 
+:root:has(:modal) { overflow: hidden }
+dialog { border: 1px solid var(--seam); background: var(--hull) }
+
 /* Toasts stay along the top, where they can't cover the ring. */
 .toasts { --toasts-inset: 0.75rem auto auto 11rem; width: min(20rem, 100vw - 12rem) }
 .toast { border: 0; background: var(--brass); color: var(--well); font-weight: 700 }

@@ -8,3 +8,7 @@ main {
 
 .window { grid-area: window; position: relative; overflow: clip; container-type: size }
 .scroll-room { box-sizing: content-box; padding-bottom: 100lvh }
+
+.corner { position: absolute; top: 0.75rem; right: 0.75rem; display: flex; gap: 0.4rem }
+.corner button { border: 1px solid var(--seam); background: #050c18b8; color: var(--brass) }
+.corner button:hover { background: var(--seam) }

@@ -1,5 +1,10 @@
+import icons { Icon }
+import widgets/dialog
 import widgets/toasts
+import widgets/tooltips
+import ./logbook
 import ./rules/column { floor_y }
+import ./views/book { Book }
 import ./views/controls { Controls }
 import ./views/readout { Readout }
 import ./views/sea { Sea }
@@ -11,10 +16,16 @@ view Page() {
       <section class="window" aria-label="The ocean">
         <Sea/>
         <Readout/>
+        <div class="corner">
+          <button on.click={logbook.open(none)}><Icon name={icons.book_open}/>"Logbook"</button>
+        </div>
       </section>
       <Controls/>
       <Sidebar/>
     </main>
+    if logbook.is_open { <Book/> }
+    <dialog.ConfirmDialog/>
+    <tooltips.Tooltips/>
     <toasts.ToastList/>
     // Everything else stays put, and this gives the page its length to scroll.
     <div class="scroll-room" style.height="{floor_y}px"></div>

@@ -1,11 +1,15 @@
 // The diver's chart, which the browser keeps between visits.
 import storage
+import widgets/dialog
 import widgets/toasts
 import ./rules/chart { Chart }
 import ./rules/sighting { Sighting }
 import ./rules/species { Species }
 
 live saved = storage.slot("chart", Chart())
+
+pub var is_open = false
+pub var chosen: Species? = none
 
 pub live entries = @saved.value
 pub live progress = "{@entries.met_count()} of {Species.all.size}"
@@ -21,4 +25,32 @@ pub fn record(sighting: Sighting) {
 fn greeting(species: Species) -> Text {
   if @entries.met_count() < Species.all.size { return "New animal: {species.label}!" }
   "{species.label}! Now you've met them all!"
+}
+
+// An animal's name is a secret until it has been seen.
+pub fn known_name(species: Species) -> Text {
+  if @entries.has_met(species) { species.label } else { "Mystery animal {Int(species) + 1}" }
+}
+
+pub fn open(species: Species?) {
+  @is_open = true
+  @chosen = species
+}
+
+pub fn close() {
+  @is_open = false
+  @chosen = none
+}
+
+pub action erase() {
+  skip if running
+
+  is_sure = await dialog.confirm(
+    "Erase your chart?",
+    detail: "All your sightings will be gone for good.",
+    accept: "Erase it",
+    decline: "Keep it",
+    is_destructive: true,
+  )
+  if is_sure { @saved.set(Chart()) }
 }

@@ -5,7 +5,7 @@ import ./species { Species }
 const noon = 12 * 60
 
 // Goes down to a species' layer with the lamp off, so that nothing is scared on the way.
-pub fn dive_to(species: Species, minute: Minute = noon) -> Dive {
+fn dive_to(species: Species, minute: Minute = noon) -> Dive {
   var dive = Dive()
   dive.set_time(minute)
   for _ in 0..8 {
@@ -16,7 +16,7 @@ pub fn dive_to(species: Species, minute: Minute = noon) -> Dive {
 }
 
 // Steers at the nearest of a species for three seconds, as a child would.
-fn can_catch(species: Species, lamp: Lamp, minute: Minute) -> Bool {
+pub fn can_catch(species: Species, lamp: Lamp, minute: Minute) -> Bool {
   var dive = dive_to(species, minute), chart = Chart()
   dive.set_lamp(lamp)
   for _ in 0..15 {
@@ -29,8 +29,8 @@ fn can_catch(species: Species, lamp: Lamp, minute: Minute) -> Bool {
   chart.has_met(species)
 }
 
-pub fn lamps_that_catch(species: Species, minute: Minute = noon) -> List<Lamp> {
-  Lamp.all.filter(lamp => can_catch(species, lamp, minute))
+fn lamps_that_catch(species: Species) -> List<Lamp> {
+  Lamp.all.filter(lamp => can_catch(species, lamp, noon))
 }
 
 test "the lamp decides who can be met" {

@@ -1,5 +1,5 @@
-.collection { display: grid; grid-template-columns: repeat(7, minmax(0, 1fr)); gap: 0.25rem; margin: 0; padding: 0; list-style: none }
-li { margin: 0; border-radius: 0.55rem; background: var(--well) }
-li.met { background: #173456 }
-li :global(svg) { display: block; width: 100%; height: auto }
-li:not(.met) :global(svg) { filter: brightness(0) invert(1); opacity: 0.2 }
+.collection { display: grid; grid-template-columns: repeat(7, minmax(0, 1fr)); gap: 0.25rem }
+button { padding: 0.3rem 0.15rem; border-radius: 0.55rem; background: var(--well); cursor: pointer; transition: background 0.6s }
+button.met { background: #173456 }
+button:hover, button[aria-pressed="true"] { box-shadow: inset 0 0 0 2px var(--brass) }
+button :global(svg) { display: block; width: 100%; height: auto }

@@ -1,18 +1,23 @@
+// A button for each species, which opens its page in the logbook.
 import ../logbook
 import ../rules/species { Species }
 import ./portrait { Portrait }
 
-// An animal's name is a secret until it has been seen.
-fn known_name(species: Species) -> Text {
-  if logbook.entries.has_met(species) { species.label } else { "Mystery animal {Int(species) + 1}" }
-}
-
 pub view Collection() {
-  <ul class="collection" aria-label="Animals">
+  <div class="collection" role="group" aria-label="Animals">
     for species in Species.all {
-      <li class.met={logbook.entries.has_met(species)} aria-label={known_name(species)}>
-        <Portrait species={species}/>
-      </li>
+      is_met = logbook.entries.has_met(species)
+      is_chosen = logbook.chosen == species
+      <button
+        class="plain"
+        class.met={is_met}
+        aria-label={logbook.known_name(species)}
+        aria-pressed={is_chosen}
+        data-tip={logbook.known_name(species)}
+        on.click={logbook.open(if is_chosen { none } else { species })}
+      >
+        <Portrait species={species} is_secret={not is_met}/>
+      </button>
     }
-  </ul>
+  </div>
 }

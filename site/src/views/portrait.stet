@@ -2,12 +2,14 @@ import ../art/gallery { drawing_of }
 import ../paint/colors { rgb }
 import ../rules/species { Species }
 
-pub view Portrait(species: Species, ...svg) {
-  <svg viewBox="-52 -42 104 84" aria-hidden="true" ...><Figure species={species}/></svg>
+pub view Portrait(species: Species, is_secret: Bool = false) {
+  <svg viewBox="-52 -42 104 84" aria-hidden="true" class.secret={is_secret}>
+    <Figure species={species}/>
+  </svg>
 }
 
-// An animal in its true colors, to go inside an <svg>.
-pub view Figure(species: Species) {
+// An animal in its true colors.
+view Figure(species: Species) {
   <g fill="none" stroke-linecap="round" stroke-linejoin="round">
     for i, part in drawing_of(species).parts key i {
       color = rgb(part.color)

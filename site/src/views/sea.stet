@@ -1,5 +1,6 @@
 // The canvas, and the loop that moves and paints the dive.
 import browser
+import ../logbook
 import ../paint/animals { Stencils }
 import ../paint/frame { Frame }
 import ../paint/picture
@@ -14,6 +15,8 @@ fn animate(canvas: HTMLCanvasElement) {
   stencils = Stencils()
   var last_frame = await Window.next_frame()
   loop {
+    // The open logbook hides the ocean, so the dive waits and nothing is sighted behind it.
+    await until not logbook.is_open
     now = await Window.next_frame()
     voyage.advance(min(now - last_frame, longest_frame_ms) / 1000.0)
     picture.paint(pen, stencils, voyage.current, voyage.faces_left, now / 1000.0)

@@ -1,0 +1,14 @@
+.book { width: min(76rem, 100vw - 1rem); max-width: none; max-height: calc(100dvh - 1rem); padding: 1rem 1.1rem }
+header { display: flex; align-items: center; gap: 0.9rem; margin: 0 }
+h2 { margin: 0; font-size: 1.5rem }
+p { margin: 0 }
+.progress { margin-right: auto; color: var(--brass) }
+.pages { display: grid; grid-template-columns: minmax(0, 1fr) 22rem; gap: 1.25rem }
+.finds { display: flex; flex-direction: column; height: clamp(20rem, 100dvh - 9rem, 52rem) }
+.guide { display: flex; flex-direction: column; gap: 0.75rem }
+.erase { margin: auto 0 0 auto; color: var(--faint) }
+
+@media (width < 760px) {
+  .pages { grid-template-columns: minmax(0, 1fr); gap: 0.5rem }
+  .finds { height: 22rem }
+}

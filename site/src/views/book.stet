@@ -1,0 +1,41 @@
+// The open logbook, with a large chart and the field guide.
+import icons { Icon }
+import widgets/dialog
+import ../logbook
+import ./card { Card }
+import ./collection { Collection }
+import ./plot { Plot }
+
+pub view Book() {
+  <dialog.Dialog class="book" aria-label="Your logbook" on.close={logbook.close()}>
+    <header>
+      <h2>"Your logbook"</h2>
+      <p class="progress">"{logbook.progress} met"</p>
+      <button class="icon" aria-label="Close the logbook" on.click={logbook.close()}>
+        <Icon name={icons.x}/>
+      </button>
+    </header>
+    <div class="pages">
+      <div class="finds">
+        <Plot sightings={logbook.entries.sightings} chosen={logbook.chosen}/>
+      </div>
+      <div class="guide">
+        <Collection/>
+        if logbook.chosen is some(species) {
+          <Card species={species}/>
+        } else {
+          <p class="muted">
+            "Pick an animal to see where you met it, or pick a shadow to get a clue."
+          </p>
+        }
+        <button
+          class="ghost small erase"
+          disabled={logbook.entries.sightings.is_empty()}
+          on.click={logbook.erase()}
+        >
+          "Start a new chart"
+        </button>
+      </div>
+    </div>
+  </dialog.Dialog>
+}

@@ -1,0 +1,59 @@
+import test_tabs { becomes_true, css, wait }
+import ../diving { earlier_finds, open_ocean, sink, text_of }
+
+with test_tabs
+
+fn tile(name: Str) -> Text { css("dialog button[aria-label='{name}']") }
+
+test "a species' page sums up its own sightings, and the others fade" {
+  tab = open_ocean(saved: earlier_finds)
+  tab.click("Arrow squid")
+  expect text_of(tab, "dialog .progress") == "2 of 21 met"
+  expect text_of(tab, ".tally") == "3 sightings, from 170 m to 660 m"
+  expect text_of(tab, ".predators") == "Keeps away from: Mystery animal 12"
+  expect tab.name_of(css("dialog .mark.faded")) == "Candle angler, 1,800 m, 6:00 am"
+
+  tab.click(tile("Candle angler"))
+  expect text_of(tab, ".tally") == "1 sighting, at 1,800 m"
+  expect tab.count(css(".mark.faded")) == 3
+  tab.click(tile("Candle angler"))
+  expect tab.count(css(".mark.faded")) == 0
+}
+
+test "an animal that hasn't been met has a clue for this hour, but no name" {
+  tab = open_ocean()
+  tab.click("Mystery animal 9")
+  expect text_of(tab, ".species")
+    == "Mystery animal 9 Right now it's in the twilight zone. "
+      + "It's shy of white light, but it can't see red."
+  tab.click("Close the logbook")
+  tab.click("Night")
+  tab.click("Mystery animal 9")
+  expect text_of(tab, ".tally") == "Right now it's in the sunlit zone."
+}
+
+test "while the logbook hides the ocean, time stands still and nothing is seen" {
+  tab = open_ocean()
+  sink(tab, 5220.0)
+  tab.click("Noon")
+  tab.click("Red lamp")
+  tab.click("Logbook")
+  wait(20s)
+  expect tab.count(css(".mark")) == 0
+  tab.press("escape")
+  expect text_of(tab, ".time").starts_with("12:0")
+  expect becomes_true(20s, () => tab.count(css(".mark")) > 0)
+}
+
+test "starting a new chart asks first" {
+  tab = open_ocean(saved: earlier_finds)
+  tab.click("Logbook")
+  tab.click("Start a new chart")
+  tab.click("Keep it")
+  expect tab.count(css("dialog .mark")) == 4
+  tab.click("Start a new chart")
+  tab.click("Erase it")
+  expect tab.count(css(".mark")) == 0 and tab.is_disabled("Start a new chart")
+  tab.reload()
+  expect text_of(tab, "aside .progress") == "0 of 21"
+}

@@ -1,0 +1,7 @@
+.species { display: grid; gap: 0.4rem }
+.picture { border-radius: var(--radius); background: radial-gradient(closest-side, #1d4270, var(--well) 150%) }
+.picture :global(svg) { display: block; height: 8.5rem; margin: 0.4rem auto }
+h3 { margin: 0.2rem 0 0; font-size: 1.4rem }
+p { margin: 0 }
+.tally { color: var(--brass) }
+.clue, .predators { color: var(--faint) }

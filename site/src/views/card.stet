@@ -1,0 +1,39 @@
+// The field guide's page for one species.
+import ../logbook
+import ../rules/column { depth_text, zone_at }
+import ../rules/guide { lamp_clue, story }
+import ../rules/migration { food_web, layer_depth }
+import ../rules/species { Species }
+import ../voyage
+import ./portrait { Portrait }
+
+pub view Card(species: Species) {
+  live predators =
+    food_web.filter(hunt => hunt.prey == species).map(hunt => logbook.known_name(hunt.predator))
+
+  <article class="species">
+    <div class="picture">
+      <Portrait species={species} is_secret={not logbook.entries.has_met(species)}/>
+    </div>
+    <h3>{logbook.known_name(species)}</h3>
+    if logbook.entries.depth_range(species) is some((top, bottom)) {
+      <p>{story(species)}</p>
+      <p class="tally">
+        {logbook.entries.sightings_of(species).size.with_noun("sighting", "sightings")}
+        if top == bottom {
+          ", at {depth_text(top)}"
+        } else {
+          ", from {depth_text(top)} to {depth_text(bottom)}"
+        }
+      </p>
+      if not @predators.is_empty() {
+        <p class="predators">"Keeps away from: {@predators.join(", ")}"</p>
+      }
+    } else {
+      <p class="tally">
+        "Right now it's in the {zone_at(layer_depth(species, voyage.minute)).name} zone."
+      </p>
+    }
+    <p class="clue">{lamp_clue(species)}</p>
+  </article>
+}
