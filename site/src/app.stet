@@ -5,17 +5,21 @@ import widgets/tooltips
 import ./logbook
 import ./rules/column { floor_y }
 import ./views/book { Book }
+import ./views/captions { Hint, Title }
 import ./views/controls { Controls }
 import ./views/readout { Readout }
 import ./views/sea { Sea }
 import ./views/sidebar { Sidebar }
+import ./voyage
 
 view Page() {
   <div class="dark">
     <main>
       <section class="window" aria-label="The ocean">
         <Sea/>
-        <Readout/>
+        <Title/>
+        if voyage.depth > 0 { <Readout/> }
+        <Hint/>
         <div class="corner">
           <button on.click={logbook.open(none)}><Icon name={icons.book_open}/>"Logbook"</button>
         </div>

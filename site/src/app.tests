@@ -1,4 +1,4 @@
-import test_tabs { css, wait }
+import test_tabs { becomes_true, css, wait }
 import ./diving { color_beside, open_ocean, sea, sink, text_of }
 
 with test_tabs
@@ -36,4 +36,18 @@ test "a click sends the submarine to that spot" {
   expect text_of(tab, ".depth") == "20 m"
   hull = color_beside(tab, 114.0 * zoom, 0.0)
   expect hull.r > 220 and hull.b < 140
+}
+
+test "a child who does what the hints say meets a shy animal" {
+  tab = open_ocean()
+  expect text_of(tab, ".hint") == "Scroll down to dive."
+  sink(tab, 10110.0)
+  expect becomes_true(9s, () => tab.is_visible("Something is hiding in the dark. Try a lamp."))
+  tab.click("White lamp")
+  expect becomes_true(
+    3s,
+    () => tab.is_visible("Something bolted from your white lamp. Try the red one."),
+  )
+  tab.click("Red lamp")
+  expect becomes_true(30s, () => tab.is_visible("New animal: Flap-ear octopus!"))
 }

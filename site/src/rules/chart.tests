@@ -5,19 +5,23 @@ import ./point { Point }
 import ./scene { Scene }
 import ./sighting { sight }
 
-fn seen(species: Species, depth: Depth, minute: Minute) -> Sighting {
-  position = Point { y: y_at(depth) }
-  animal = Animal {
+pub fn animal_at(species: Species, depth: Depth) -> Animal {
+  y = y_at(depth)
+  Animal {
     species,
-    position,
+    position: Point { y },
     velocity: Point {},
-    cruise: 0.0,
-    layer_y: 0.0,
+    cruise: 1.0,
+    layer_y: y,
     lane: 0.0,
     quirk: 0.0,
   }
+}
 
-  sight(animal, Scene { minute, lamp: :red, submarine: position }) else panic("it should show")
+fn seen(species: Species, depth: Depth, minute: Minute) -> Sighting {
+  animal = animal_at(species, depth)
+  sight(animal, Scene { minute, lamp: :red, submarine: animal.position })
+    else panic("it should show")
 }
 
 fn chart_of(sightings: [Sighting]) -> Chart {

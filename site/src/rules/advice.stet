@@ -1,0 +1,58 @@
+// A nudge for the diver, from what's around her.
+import ./animal { Animal }
+import ./chart { Chart }
+import ./clock { dawn_start, dusk_end, twilight_length }
+import ./column { Zone, floor_depth }
+import ./point { distance }
+import ./scene { Scene }
+import ./senses { is_visible }
+import ./sighting { ring_radius }
+
+const noticing_distance = 310
+
+pub table Advice | words: Str {
+  dive           | "Scroll down to dive."
+  try_red        | "Something bolted from your white lamp. Try the red one."
+  red_is_seen    | "That one can see red! Turn your lamp off."
+  get_closer     | "Who's that? Tap it, and keep it inside your ring."
+  needs_light    | "Something is hiding in the dark. Try a lamp."
+  needs_white    | "Something here stays black in red light. Try white."
+  needs_dark     | "Something here is as clear as glass. Turn your lamp off."
+  dawn           | "It's dawn. Whole layers of animals are sinking away from the light."
+  dusk           | "It's dusk. Whole layers of animals are rising. Can you follow one?"
+  floor          | "You've reached the trench floor! Who did you miss on the way?"
+  explore        | "Go deeper, or change the hour and see who comes."
+}
+
+// Only animals that she hasn't met yet are worth a hint.
+pub fn advise(animals: [Animal], scene: Scene, chart: Chart) -> Advice {
+  if not scene.is_underwater() { return :dive }
+  strangers = animals.filter(
+    it => distance(scene.submarine, it.position) <= noticing_distance
+      and not chart.has_met(it.species)
+  )
+  nearest = strangers.min_by(it => distance(scene.submarine, it.position))
+    else return about_the_place(scene)
+  about_a_stranger(nearest, scene)
+}
+
+fn about_a_stranger(animal: Animal, scene: Scene) -> Advice {
+  if animal.is_fleeing {
+    return if scene.lamp == :red { :red_is_seen } else { :try_red }
+  }
+
+  // This asks whether it would show once she had it at the edge of her ring.
+  var closer = scene
+  closer.submarine = animal.position
+  closer.submarine.x += F64(ring_radius)
+  if is_visible(animal.species, closer.lighting_at(animal.position)) { return :get_closer }
+  if animal.species.skin == :glass { return :needs_dark }
+  if scene.lamp == :off { :needs_light } else { :needs_white }
+}
+
+fn about_the_place(scene: Scene) -> Advice {
+  if scene.depth() == floor_depth { return :floor }
+  if scene.depth() > Zone.twilight.bottom { return :explore }
+  if dawn_start <= scene.minute < dawn_start + twilight_length { return :dawn }
+  if dusk_end - twilight_length <= scene.minute < dusk_end { :dusk } else { :explore }
+}

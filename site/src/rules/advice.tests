@@ -1,0 +1,42 @@
+import ./column { Depth, y_at }
+import ./light { Lamp }
+import ./point { Point }
+import ./sighting { sight }
+import ./species { Species }
+import ./chart { animal_at }
+
+// The advice with a white lamp, a red one and none.
+fn advice_near(species: Species, is_fleeing: Bool = false, chart: Chart = Chart()) -> List<Advice> {
+  animal = Animal { ..animal_at(species, 2000), is_fleeing }
+  submarine = Point { x: 280.0, y: y_at(2000) }
+  Lamp.all.map(lamp => advise([animal], Scene { minute: 0, lamp, submarine }, chart))
+}
+
+fn advice_alone(depth: Depth, hour: Int) -> Advice {
+  advise([], Scene { minute: hour * 60, lamp: :off, submarine: Point { y: y_at(depth) } }, Chart())
+}
+
+test "the advice leads to a lamp that shows the stranger" {
+  expect advice_near(:jelly) == [:get_closer, :needs_white, :needs_light]
+  expect advice_near(:chain) == [:needs_dark, :needs_dark, :get_closer]
+  expect advice_near(:prawn) == [:get_closer, :get_closer, :needs_light]
+  expect advice_near(:dragon, is_fleeing: true)[..2] == [:try_red, :red_is_seen]
+}
+
+test "an animal that has been met gets no more hints" {
+  jelly = animal_at(:jelly, 2000)
+  var chart = Chart()
+  chart.add(
+    sight(jelly, Scene { minute: 0, lamp: :white, submarine: jelly.position })
+      else panic("it should show")
+  )
+  expect advice_near(:jelly, chart: chart) == [:explore, :explore, :explore]
+}
+
+test "in empty water, the advice is about the place and the hour" {
+  expect [3, 4, 8, 16, 20].map(hour => advice_alone(500, hour))
+    == [:explore, :dawn, :explore, :dusk, :explore]
+  expect advice_alone(0, 17) == :dive
+    and advice_alone(3000, 17) == :explore
+    and advice_alone(7000, 17) == :floor
+}
