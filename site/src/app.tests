@@ -51,3 +51,18 @@ test "a child who does what the hints say meets a shy animal" {
   tab.click("Red lamp")
   expect becomes_true(30s, () => tab.is_visible("New animal: Flap-ear octopus!"))
 }
+
+test "the gauge goes to the top of each zone, and back to the surface" {
+  tab = open_ocean()
+  for (zone, depth) in [
+    ("Trench", "5,000"), ("Abyss", "3,000"), ("Twilight", "200"), ("Midnight", "1,000"),
+  ] {
+    tab.click(zone)
+    wait(3s)
+    expect text_of(tab, ".depth, .zone") == "{depth} m | {zone} zone"
+  }
+
+  tab.click("Surface")
+  wait(3s)
+  expect tab.name_of(sea) == "The ocean at 0 m"
+}

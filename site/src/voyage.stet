@@ -43,3 +43,5 @@ pub fn steer_by(shift: F64) {
 }
 
 pub fn sink_to(y: F64) { window.scroll_to(0, y) }
+
+pub fn sink_by(shift: F64) { sink_to(window.scroll_y + shift) }

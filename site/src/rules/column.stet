@@ -45,4 +45,6 @@ pub fn depth_at(y: F64) -> Depth {
   (F64(top) + F64(bottom - top) * (bands - F64(band))).round().to_int_clamped(0, floor_depth)
 }
 
+pub fn percent_down(depth: Depth) -> F64 { (y_at(depth) * 100.0 / floor_y).round_to(2) }
+
 pub fn depth_text(depth: Depth) -> Text { "{depth.with_commas()} m" }

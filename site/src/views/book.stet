@@ -1,6 +1,8 @@
 // The open logbook, with a large chart and the field guide.
 import icons { Icon }
 import widgets/dialog
+import widgets/shortcuts
+import ../keys
 import ../logbook
 import ./card { Card }
 import ./collection { Collection }
@@ -27,6 +29,7 @@ pub view Book() {
           <p class="muted">
             "Pick an animal to see where you met it, or pick a shadow to get a clue."
           </p>
+          <shortcuts.Sheet class="wide-only" aria-label="Keys for diving" commands={keys.commands}/>
         }
         <button
           class="ghost small erase"

@@ -64,6 +64,8 @@ view TimeOfDay() {
       max={minutes_a_day - 10}
       step="10"
       value={voyage.minute}
+      on.keydown.left={event.stop_propagation()}
+      on.keydown.right={event.stop_propagation()}
       on.input={voyage.set_time(value)}
     />
   </div>

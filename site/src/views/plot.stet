@@ -1,6 +1,6 @@
 // The chart, with the hour across and the depth down. Each mark is one sighting.
 import ../rules/clock { Minute, minutes_a_day, time_text }
-import ../rules/column { Depth, depth_text, floor_y, y_at }
+import ../rules/column { Depth, depth_text, percent_down }
 import ../rules/light { Color, sky_reach }
 import ../rules/sighting { Sighting }
 import ../rules/species { Species }
@@ -11,8 +11,6 @@ const depth_ticks: List<Depth> = [0, 100, 200, 400, 600, 800, 1000, 3000, 7000]
 const hour_ticks = [(0, "midnight"), (6, "6 am"), (12, "noon"), (18, "6 pm")]
 
 fn percent_across(minute: Minute) -> F64 { (F64(minute) * 100.0 / F64(minutes_a_day)).round_to(2) }
-
-pub fn percent_down(depth: Depth) -> F64 { (y_at(depth) * 100.0 / floor_y).round_to(2) }
 
 // With a `chosen` species, the others fade back.
 pub view Plot(sightings: [Sighting], chosen: Species? = none) {
