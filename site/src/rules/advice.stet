@@ -3,28 +3,47 @@ import ./animal { Animal }
 import ./chart { Chart }
 import ./clock { dawn_start, dusk_end, twilight_length }
 import ./column { Zone, floor_depth }
+import ./guide { story }
 import ./point { distance }
 import ./scene { Scene }
 import ./senses { is_visible }
-import ./sighting { ring_radius }
+import ./sighting { is_in_plain_sight, ring_radius }
+import ./species { Species }
 
 const noticing_distance = 310
 
-pub table Advice | words: Str {
-  dive           | "Scroll down to dive."
-  try_red        | "Something bolted from your white lamp. Try the red one."
-  red_is_seen    | "That one can see red! Turn your lamp off."
-  get_closer     | "Who's that? Tap it, and keep it inside your ring."
-  needs_light    | "Something is hiding in the dark. Try a lamp."
-  needs_white    | "Something here stays black in red light. Try white."
-  needs_dark     | "Something here is as clear as glass. Turn your lamp off."
-  dawn           | "It's dawn. Whole layers of animals are sinking away from the light."
-  dusk           | "It's dusk. Whole layers of animals are rising. Can you follow one?"
-  floor          | "You've reached the trench floor! Who did you miss on the way?"
-  explore        | "Go deeper, or change the hour and see who comes."
+pub type Advice =
+  | dive
+  | try_red
+  | red_is_seen
+  | get_closer
+  | needs_light
+  | needs_white
+  | needs_dark
+  | dawn
+  | dusk
+  | floor
+  | explore
+  | admire(Species)
+
+pub fn Advice.words(self) -> Text {
+  match self {
+    :dive => "Scroll down to dive."
+    :try_red => "Something bolted from your white lamp. Try the red one."
+    :red_is_seen => "That one can see red! Turn your lamp off."
+    :get_closer => "Who's that? Tap it, and keep it inside your ring."
+    :needs_light => "Something is hiding in the dark. Try a lamp."
+    :needs_white => "Something here stays black in red light. Try white."
+    :needs_dark => "Something here is as clear as glass. Turn your lamp off."
+    :dawn => "It's dawn. Whole layers of animals are sinking away from the light."
+    :dusk => "It's dusk. Whole layers of animals are rising. Can you follow one?"
+    :floor => "You've reached the trench floor! Who did you miss on the way?"
+    :explore => "Go deeper, or change the hour and see who comes."
+    :admire(species) => "{species.label}: {story(species)}"
+  }
 }
 
-// Only animals that she hasn't met yet are worth a hint.
+// An animal that she hasn't met comes first, so no name is given away before it's on the chart.
 pub fn advise(animals: [Animal], scene: Scene, chart: Chart) -> Advice {
   if not scene.is_underwater() { return :dive }
   strangers = animals.filter(
@@ -32,7 +51,7 @@ pub fn advise(animals: [Animal], scene: Scene, chart: Chart) -> Advice {
       and not chart.has_met(it.species)
   )
   nearest = strangers.min_by(it => distance(scene.submarine, it.position))
-    else return about_the_place(scene)
+    else return about_the_place(animals, scene)
   about_a_stranger(nearest, scene)
 }
 
@@ -50,8 +69,12 @@ fn about_a_stranger(animal: Animal, scene: Scene) -> Advice {
   if scene.lamp == :off { :needs_light } else { :needs_white }
 }
 
-fn about_the_place(scene: Scene) -> Advice {
+fn about_the_place(animals: [Animal], scene: Scene) -> Advice {
   if scene.depth() == floor_depth { return :floor }
+  if animals.first_where(it => is_in_plain_sight(it, scene)) is some(animal) {
+    return :admire(animal.species)
+  }
+
   if scene.depth() > Zone.twilight.bottom { return :explore }
   if dawn_start <= scene.minute < dawn_start + twilight_length { return :dawn }
   if dusk_end - twilight_length <= scene.minute < dusk_end { :dusk } else { :explore }

@@ -23,7 +23,7 @@ test "the advice leads to a lamp that shows the stranger" {
   expect advice_near(:dragon, is_fleeing: true)[..2] == [:try_red, :red_is_seen]
 }
 
-test "an animal that has been met gets no more hints" {
+test "an animal that has been met gets no more hints, and has its story told when it's in the ring" {
   jelly = animal_at(:jelly, 2000)
   var chart = Chart()
   chart.add(
@@ -31,6 +31,8 @@ test "an animal that has been met gets no more hints" {
       else panic("it should show")
   )
   expect advice_near(:jelly, chart: chart) == [:explore, :explore, :explore]
+  expect advise([jelly], Scene { minute: 0, lamp: :white, submarine: jelly.position }, chart)
+    == :admire(:jelly)
 }
 
 test "in empty water, the advice is about the place and the hour" {

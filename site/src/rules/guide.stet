@@ -19,7 +19,7 @@ pub fn lamp_clue(species: Species) -> Str {
 }
 
 pub table story(species: Species) -> Str {
-  :sprat       => "Sunsprats crowd into the brightest water they can find."
+  :sprat       => "They crowd into the brightest water they can find."
   :turtle      => "It swims so slowly that a garden grows on its shell."
   :wrasse      => "It blazes in a lamp, and turns dull where the sun's red runs out."
   :sailjack    => "It's the fastest hunter here. When it rises at dusk, the wrasse duck underneath."

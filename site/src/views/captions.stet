@@ -24,5 +24,5 @@ pub view Hint() {
     }
   }
 
-  <p class="hint" class.beckoning={@advice == :dive} role="status">{@advice.words}</p>
+  <p class="hint" class.beckoning={@advice == :dive} role="status">{@advice.words()}</p>
 }
