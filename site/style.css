@@ -15,15 +15,25 @@
   overscroll-behavior: none;
 }
 
+h2, h3 { font-family: var(--font-heading) }
+
 :root:has(:modal) { overflow: hidden }
 dialog { border: 1px solid var(--seam); background: var(--hull) }
 
-/* Toasts stay along the top, where they can't cover the ring. */
+/* Only the newest toast shows, beside the readout, to keep the middle of the ocean clear. */
 .toasts { --toasts-inset: 0.75rem auto auto 11rem; width: min(20rem, 100vw - 12rem) }
 .toast { border: 0; background: var(--brass); color: var(--well); font-weight: 700 }
 .toast button { color: inherit }
+.toast:has(+ .toast) { display: none }
 
-@media (width < 600px), (height < 500px) {
-  .toasts { --toasts-inset: 0.5rem auto auto 0.5rem; width: min(24rem, 100vw - 1rem) }
-  .toast:has(+ .toast) { display: none }
+@media (width < 640px) {
+  .toasts { --toasts-inset: 3rem 0.25rem auto auto; width: calc(100vw - 9.25rem) }
+}
+
+@media (height < 500px) {
+  .toasts { --toasts-inset: 7.5rem auto auto 0.25rem; width: 12rem }
+}
+
+@media (width < 640px), (height < 500px) {
+  .toast { font-size: 0.8rem }
 }

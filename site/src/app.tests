@@ -66,3 +66,15 @@ test "the gauge goes to the top of each zone, and back to the surface" {
   wait(3s)
   expect tab.name_of(sea) == "The ocean at 0 m"
 }
+
+test "on a small phone, everything fits and a swipe dives" {
+  tab = open_ocean(width: 340, height: 640)
+  tab.finger_down(sea, 100.0, 400.0)
+  tab.finger_move(sea, 100.0, 40.0)
+  tab.finger_up()
+  expect becomes_true(20s, () => tab.is_visible("New animal: Mossback turtle!"))
+  expect not tab.bounding_box(css(".toast")).overlaps(tab.bounding_box(css(".readout")))
+  expect not tab.overflows_horizontally(css("html, main, .controls, .clock, .lamps"))
+  tab.tap("Logbook")
+  expect not tab.overflows_horizontally(css("dialog"))
+}

@@ -9,8 +9,8 @@ import ./species { Species }
 data Habitat { favorite: Level, top: Depth, bottom: Depth } where top <= bottom
 
 table habitat(species: Species) -> Habitat {
-  :sprat       => Habitat { favorite: 987, top: 7, bottom: 60 }
-  :turtle      => Habitat { favorite: 976, top: 16, bottom: 60 }
+  :sprat       => Habitat { favorite: 991, top: 7, bottom: 60 }
+  :turtle      => Habitat { favorite: 981, top: 14, bottom: 60 }
   :wrasse      => Habitat { favorite: 940, top: 22, bottom: 110 }
   :sailjack    => Habitat { favorite: 885, top: 30, bottom: 200 }
   :ray         => Habitat { favorite: 825, top: 70, bottom: 250 }

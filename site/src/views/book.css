@@ -1,8 +1,9 @@
 .book { width: min(76rem, 100vw - 1rem); max-width: none; max-height: calc(100dvh - 1rem); padding: 1rem 1.1rem }
-header { display: flex; align-items: center; gap: 0.9rem; margin: 0 }
+header { display: flex; align-items: center; gap: 0.9rem; margin: 0 0 0.6rem }
+header button { background: var(--seam) }
 h2 { margin: 0; font-size: 1.5rem }
 p { margin: 0 }
-.progress { margin-right: auto; color: var(--brass) }
+.progress { color: var(--brass) }
 .pages { display: grid; grid-template-columns: minmax(0, 1fr) 22rem; gap: 1.25rem }
 .finds { display: flex; flex-direction: column; height: clamp(20rem, 100dvh - 9rem, 52rem) }
 .guide { display: flex; flex-direction: column; gap: 0.75rem }
@@ -10,5 +11,5 @@ p { margin: 0 }
 
 @media (width < 760px) {
   .pages { grid-template-columns: minmax(0, 1fr); gap: 0.5rem }
-  .finds { height: 22rem }
+  .finds { height: clamp(16rem, 100dvh - 31rem, 26rem) }
 }

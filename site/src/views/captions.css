@@ -11,6 +11,10 @@ hgroup.gone { opacity: 0; translate: 0 -4rem }
 h1 { margin: 0; color: white; font-size: min(8cqw, 8cqh); line-height: 1.1 }
 hgroup p { margin: 0.3rem auto 0; max-width: none; color: white; font-size: clamp(0.9rem, 2.6cqmin, 1.5rem); text-wrap: balance }
 
+@container (height < 420px) {
+  hgroup { top: 3% }
+}
+
 .hint {
   position: absolute;
   inset: auto 0.5rem 2.5%;

@@ -19,6 +19,7 @@
 
 .time-of-day { flex: 2 1 20rem; min-width: 0; max-width: 44rem; display: grid; gap: 0.2rem }
 .clock { display: flex; align-items: center; min-width: 0 }
+.clock .icon { background: var(--seam) }
 .time { margin: 0 auto 0 0.6rem; font: 700 1.3rem var(--font-heading); font-variant-numeric: lining-nums tabular-nums; white-space: nowrap }
 .landmark { min-width: 0; padding-inline: clamp(0.2rem, 1.3vw, 0.7rem); color: var(--faint) }
 

@@ -11,8 +11,9 @@
 
 .reach, .marks { position: absolute; inset: 0; width: 100%; height: 100% }
 .reach-blue { fill: #0b1c4a }
-.reach-green { fill: #0c3a5e }
-.reach-red { fill: #17586c }
+.reach-green { fill: #0c3158 }
+.reach-red { fill: #14495e }
+.reach-label { left: 0.3rem; translate: 0 -100%; font-size: 0.68rem; font-style: italic }
 
 .depth-tick, .hour-tick, span { position: absolute; white-space: nowrap }
 .depth-tick { inset-inline: 0; border-top: 1px solid #ffffff12 }

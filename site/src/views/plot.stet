@@ -65,6 +65,11 @@ view SkyReach() {
       <path class="reach-{color.name}" d={reach_outline(color)}/>
     }
   </svg>
+  for color in Color.all {
+    <span class="reach-label" style.top="{percent_down(sky_reach(color, 0))}%">
+      "{color.name} light ends"
+    </span>
+  }
 }
 
 fn reach_outline(color: Color) -> Text {
