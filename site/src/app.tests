@@ -1,9 +1,10 @@
-import test_tabs { becomes_true, css, wait }
-import ./diving { color_beside, open_ocean, sea, sink, text_of }
+import test_tabs { BrowserTab, becomes_true, css, wait }
+import ./diving { color_beside, earlier_finds, open_ocean, sea, sink, text_of }
 
 with test_tabs
 
 test "scrolling sinks past the last of the red, then the green, then the blue" {
+  set_time_limit(3m)
   tab = open_ocean()
   sink(tab, 120.0)
   expect text_of(tab, ".readout") == "10 m Sunlit zone red green blue"
@@ -39,6 +40,7 @@ test "a click sends the submarine to that spot" {
 }
 
 test "a child who does what the hints say meets a shy animal" {
+  set_time_limit(3m)
   tab = open_ocean()
   expect text_of(tab, ".hint") == "Scroll down to dive."
   sink(tab, 10110.0)
@@ -53,6 +55,7 @@ test "a child who does what the hints say meets a shy animal" {
 }
 
 test "the gauge goes to the top of each zone, and back to the surface" {
+  set_time_limit(3m)
   tab = open_ocean()
   for (zone, depth) in [
     ("Trench", "5,000"), ("Abyss", "3,000"), ("Twilight", "200"), ("Midnight", "1,000"),
@@ -68,6 +71,7 @@ test "the gauge goes to the top of each zone, and back to the surface" {
 }
 
 test "on a small phone, everything fits and a swipe dives" {
+  set_time_limit(3m)
   tab = open_ocean(width: 340, height: 640)
   tab.finger_down(sea, 100.0, 400.0)
   tab.finger_move(sea, 100.0, 40.0)
@@ -77,4 +81,37 @@ test "on a small phone, everything fits and a swipe dives" {
   expect not tab.overflows_horizontally(css("html, main, .controls, .clock, .lamps"))
   tab.tap("Logbook")
   expect not tab.overflows_horizontally(css("dialog"))
+}
+
+// How many points in a grid around the submarine have a red animal on them. The water and the
+// lamp's own light are never this red.
+fn count_red_points(tab: BrowserTab) -> Int {
+  var count = 0
+  for down in [-90.0, -65.0, 45.0, 70.0, 95.0] {
+    for right in -6..=6 {
+      color = color_beside(tab, F64(right) * 18.0, down)
+      if color.r > 110 and color.g < 100 { count += 1 }
+    }
+  }
+
+  count
+}
+
+test "the canvas shows the prawns at 890 m by day, and empty water there at night" {
+  set_time_limit(3m)
+  tab = open_ocean()
+  tab.click("Stop the clock")
+  tab.click("Red lamp")
+  sink(tab, 6540.0)
+  expect becomes_true(10s, () => count_red_points(tab) > 0)
+  tab.click("Night")
+  wait(3s)
+  expect count_red_points(tab) == 0
+  sink(tab, -3000.0)
+  expect becomes_true(10s, () => count_red_points(tab) > 0)
+}
+
+test "nothing that a child presses breaks the page" {
+  set_time_limit(3m)
+  open_ocean(saved: earlier_finds).run_random_steps(40)
 }

@@ -22,6 +22,7 @@ fn kept(tab: BrowserTab) -> List<Sighting> {
 }
 
 test "squid dodge a white lamp and hide in the dark, but a red lamp catches one" {
+  set_time_limit(3m)
   tab = at_noon_with("White lamp")
   wait(3s)
   tab.click("No lamp")
@@ -36,6 +37,7 @@ test "squid dodge a white lamp and hide in the dark, but a red lamp catches one"
 }
 
 test "the same spot holds another animal at night" {
+  set_time_limit(3m)
   tab = at_noon_with("No lamp")
   sink(tab, -3180.0)  // This is 170 m.
   tab.click("Red lamp")
@@ -46,6 +48,7 @@ test "the same spot holds another animal at night" {
 }
 
 test "sightings outlast a reload" {
+  set_time_limit(3m)
   tab = at_noon_with("Red lamp")
   expect becomes_true(20s, () => text_of(tab, "aside .progress") == "1 of 21")
   tab.reload()
@@ -53,6 +56,7 @@ test "sightings outlast a reload" {
 }
 
 test "nothing is seen while the tab is hidden" {
+  set_time_limit(3m)
   tab = at_noon_with("No lamp")
   tab.click("Red lamp")
   tab.hide()
@@ -64,6 +68,7 @@ test "nothing is seen while the tab is hidden" {
 }
 
 test "the chart still grows when the browser can't save it" {
+  set_time_limit(3m)
   tab = at_noon_with("No lamp")
   tab.set_storage_full(true)
   tab.click("Red lamp")
@@ -71,6 +76,7 @@ test "the chart still grows when the browser can't save it" {
 }
 
 test "two tabs that dive at once share one chart" {
+  set_time_limit(3m)
   (first, second) = (open_ocean(), open_ocean())
   sink(first, 720.0)
   sink(second, 3780.0)

@@ -6,6 +6,9 @@ import ../rules/sighting { ring_radius }
 // Any wider, and the place where animals wrap around would show.
 const widest_view = 1700.0
 
+// Any shorter, and an animal could be sighted in a part of the ring that's off the canvas.
+const shortest_view = 400.0
+
 const mud_in_view = 250.0
 
 // The part of the ocean that's on the canvas, in drawn units, and the time that animations go by.
@@ -21,7 +24,8 @@ pub data Frame {
 
 // The view slides sideways only as far as it must to keep the whole ring on the canvas.
 pub fn Frame.new(scene: Scene, seconds: F64, pixels_wide: F64, pixels_high: F64) -> Frame {
-  zoom = max(min(pixels_wide / 560.0, pixels_high / 700.0), pixels_wide / widest_view)
+  comfortable = min(pixels_wide / 560.0, pixels_high / 700.0)
+  zoom = min(max(comfortable, pixels_wide / widest_view), pixels_high / shortest_view)
   (width, height) = (pixels_wide / zoom, pixels_high / zoom)
   slack = width / 2.0 - F64(ring_radius) - 110.0
   middle = scene.submarine.x - scene.submarine.x.clamp(-slack, slack)

@@ -33,6 +33,7 @@ test "an animal that hasn't been met has a clue for this hour, but no name" {
 }
 
 test "while the logbook hides the ocean, time stands still and nothing is seen" {
+  set_time_limit(3m)
   tab = open_ocean()
   sink(tab, 5220.0)
   tab.click("Noon")

@@ -15,12 +15,14 @@ fn animate(canvas: HTMLCanvasElement) {
   stencils = Stencils()
   var last_frame = await Window.next_frame()
   loop {
-    // The open logbook hides the ocean, so the dive waits and nothing is sighted behind it.
-    await until not logbook.is_open
     now = await Window.next_frame()
-    voyage.advance(min(now - last_frame, longest_frame_ms) / 1000.0)
-    picture.paint(pen, stencils, voyage.current, voyage.faces_left, now / 1000.0)
+    seconds = min(now - last_frame, longest_frame_ms) / 1000.0
     last_frame = now
+
+    // The open logbook hides the ocean, so the dive waits and nothing is sighted behind it.
+    if logbook.is_open { continue }
+    voyage.advance(seconds)
+    picture.paint(pen, stencils, voyage.current, voyage.faces_left, now / 1000.0)
   }
 }
 
