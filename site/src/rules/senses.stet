@@ -59,3 +59,9 @@ pub proof fn a_careful_diver_scares_nothing(
   claim if species.eyes == :blind or not species.is_shy { not bolts }
   claim if distance > 300 { not bolts }
 }
+
+// An ocean in which nothing ever fled would keep those promises too.
+pub proof fn a_white_lamp_scares_the_shy(species: Species, sky: Light, distance: Size) {
+  require species.is_shy and sky.brightness() < 400 and distance <= 300
+  claim is_startled(species, Lighting { sky, lamp: lamplight(:white, distance) })
+}
