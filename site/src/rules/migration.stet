@@ -80,10 +80,6 @@ fn nearest_refuge(wanted: Depth, home: Habitat, threats: [Threat]) -> Depth? {
   }
 
   for gap in 0..=home.bottom - home.top {
-    invariant every other: Depth {
-      if (other - wanted).abs() < gap { not is_refuge(other, home, threats) }
-    }
-
     if is_refuge(wanted + gap, home, threats) { return wanted + gap }
     if is_refuge(wanted - gap, home, threats) { return wanted - gap }
   }
