@@ -87,3 +87,17 @@ test "two tabs that dive at once share one chart" {
   expect text_of(first, "aside .progress") == "2 of 21"
     and text_of(second, "aside .progress") == "2 of 21"
 }
+
+test "the last species gets a cheer, and one that's been met gets no toast" {
+  set_time_limit(3m)
+  others = Species.all
+    .filter(species => species != :comb)
+    .map(species => json.fill(`{"species": ?, "depth": 5, "minute": 0}`, species.name))
+  tab = open_ocean(saved: `{"sightings": [` + others.join(",") + "]}")
+  sink(tab, 720.0)
+  expect becomes_true(20s, () => kept(tab).size > 20)
+  expect text_of(tab, ".toast") == ""
+  sink(tab, 3060.0)
+  expect becomes_true(20s, () => tab.is_visible("Ghost comb! Now you've met them all!"))
+  expect text_of(tab, "aside .progress") == "21 of 21"
+}

@@ -40,3 +40,10 @@ test "a saved chart that makes no sense is left out" {
   tab = open_ocean(saved: `{"sightings":[{"species":"squid","depth":9000,"minute":720}]}`)
   expect tab.count(css(".mark")) == 0
 }
+
+test "the shading goes down to 100 m for red, 334 m for green and 1,000 m for blue" {
+  tab = open_ocean()
+  plot = tab.bounding_box(css(".plot"))
+  heights = ["red", "green", "blue"].map(color => tab.bounding_box(css(".reach-{color}")).height)
+  expect heights.map(height => (height / plot.height * 100.0).round()) == [10.0, 27.0, 60.0]
+}
