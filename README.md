@@ -24,9 +24,9 @@ They're in site/src/rules, which has no vars or views.
 
 **An animal flees only from light that reaches it in a color it can see.**
 
-- Proved: an animal flees only if some of the lamp's light is left where it is, in a color that its eyes see. Any other animal moves exactly as it would with the lamp off and the submarine elsewhere. (ocean.stet)
+- Proved: an animal flees only if some of the lamp's light is left where it is, in a color that its eyes see. For any other animal, the step that moves it comes out exactly as it would with the lamp off and the submarine elsewhere. (ocean.stet)
 - Proved: nothing is startled with the lamp off, by a red lamp that it can't see, or if it's blind. In dim water, a white lamp nearby startles every shy animal. (senses.stet)
-- Only tested: measuring the distance to the lamp, and that a startled animal then swims away.
+- Only tested: working out the light from an animal's place and the submarine's, and that a startled animal then swims away.
 
 **Migration moves animals without changing any species' head count.**
 
