@@ -4,6 +4,7 @@ import ./point { Point }
 import ./sighting { sight }
 import ./species { Species }
 import ./chart { animal_at }
+import ./dive { dive_at }
 
 // The advice with a white lamp, a red one and none.
 fn advice_near(species: Species, is_fleeing: Bool = false, chart: Chart = Chart()) -> List<Advice> {
@@ -41,4 +42,30 @@ test "in empty water, the advice is about the place and the hour" {
   expect advice_alone(0, 17) == :dive
     and advice_alone(3000, 17) == :explore
     and advice_alone(7000, 17) == :floor
+}
+
+// Each kind of advice about an animal that comes up in 20 seconds, at 60 frames a second.
+fn advice_while_still(hour: Int, lamp: Lamp, depth: Depth) -> List<Advice> {
+  var dive = dive_at(depth, hour * 60), heard = List<Advice>()
+  dive.set_lamp(lamp)
+  for _ in 0..20 * 60 {
+    dive.advance(Point { y: y_at(depth) }, 1.0 / 60.0)
+    advice = advise(dive.ocean.animals, dive.scene, Chart())
+    if advice != :explore and not heard.has(advice) { heard.push(advice) }
+  }
+
+  heard
+}
+
+test "with a red lamp among the dragons, the only advice is to turn it off" {
+  expect advice_while_still(23, :red, 500) == [:red_is_seen]
+}
+
+test "with a white lamp among the krill, the only advice is to try red" {
+  expect advice_while_still(12, :white, 280) == [:try_red]
+}
+
+test "the jellies call for white, and a fairy chain for the dark" {
+  expect advice_while_still(12, :red, 4800) == [:needs_white]
+  expect advice_while_still(12, each(Lamp.white, Lamp.red), 2900) == [:needs_dark]
 }

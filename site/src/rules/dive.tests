@@ -1,18 +1,19 @@
-import ./column { y_at }
+import ./column { Depth, y_at }
 import ./migration { layer_depth }
 import ./species { Species }
 
 const noon = 12 * 60
 
-// Goes down to a species' layer with the lamp off, so that nothing is scared on the way.
-fn dive_to(species: Species, minute: Minute = noon) -> Dive {
+// Goes down with the lamp off, so that nothing is scared on the way.
+pub fn dive_at(depth: Depth, minute: Minute) -> Dive {
   var dive = Dive()
   dive.set_time(minute)
-  for _ in 0..8 {
-    dive.advance(Point { y: y_at(layer_depth(species, minute)) }, 0.5)
-  }
-
+  for _ in 0..8 { dive.advance(Point { y: y_at(depth) }, 0.5) }
   dive
+}
+
+fn dive_to(species: Species, minute: Minute = noon) -> Dive {
+  dive_at(layer_depth(species, minute), minute)
 }
 
 // Steers at the nearest of a species for three seconds, as a child would.
