@@ -1,13 +1,14 @@
 // A nudge for the diver, from what's around her.
 import ./animal { Animal }
 import ./chart { Chart }
-import ./clock { dawn_start, dusk_end, twilight_length }
+import ./clock { Minute, dawn_start, dusk_end, twilight_length }
 import ./column { Zone, floor_depth }
 import ./guide { story }
-import ./point { distance }
+import ./light { Lamp }
+import ./point { Point, distance }
 import ./scene { Scene }
 import ./senses { is_visible }
-import ./sighting { is_in_plain_sight, ring_radius }
+import ./sighting { is_in_plain_sight, ring_radius, sight }
 import ./species { Species }
 
 const noticing_distance = 310
@@ -43,6 +44,25 @@ pub fn Advice.words(self) -> Text {
   }
 }
 
+// The lamps that a child might switch to on reading those words.
+pub table asks_for(advice: Advice, lamp: Lamp) -> Bool {
+  :try_red                    | :red           => true
+  :needs_white                | :white         => true
+  :needs_light                | :white or :red => true
+  :red_is_seen or :needs_dark | :off           => true
+  _                           | _              => false
+}
+
+// With this lamp, the animal counts as seen wherever in her ring she has it.
+spec fn can_chart(animal: Animal, minute: Minute, lamp: Lamp) -> Bool {
+  every submarine: Point {
+    scene = Scene { minute, lamp, submarine }
+    if scene.is_underwater() and distance(submarine, animal.position) <= ring_radius {
+      sight(animal, scene) is not none
+    }
+  }
+}
+
 // An animal that she hasn't met comes first, so no name is given away before it's on the chart.
 pub fn advise(animals: [Animal], scene: Scene, chart: Chart) -> Advice {
   if not scene.is_underwater() { return :dive }
@@ -56,6 +76,16 @@ pub fn advise(animals: [Animal], scene: Scene, chart: Chart) -> Advice {
 }
 
 fn about_a_stranger(animal: Animal, scene: Scene) -> Advice {
+  // She's told to tap only what she can chart, and otherwise to switch the lamp.
+  claim if result == :get_closer { can_chart(animal, scene.minute, scene.lamp) }
+  claim result == :get_closer or Lamp.all.any(lamp => asks_for(result, lamp))
+  claim not asks_for(result, scene.lamp)
+
+  // A lamp that's asked for by name works, so it's never one that has just failed.
+  claim every lamp: Lamp {
+    if asks_for(result, lamp) and result != :needs_light { can_chart(animal, scene.minute, lamp) }
+  }
+
   if animal.is_fleeing {
     return if scene.lamp == :red { :red_is_seen } else { :try_red }
   }
@@ -67,6 +97,14 @@ fn about_a_stranger(animal: Animal, scene: Scene) -> Advice {
   if is_visible(animal.species, closer.lighting_at(animal.position)) { return :get_closer }
   if animal.species.skin == :glass { return :needs_dark }
   if scene.lamp == :off { :needs_light } else { :needs_white }
+}
+
+// Whichever lamps she takes the advice to mean, two switches are enough.
+pub proof fn the_advice_never_circles(animal: Animal, first: Scene, second: Scene, third: Scene) {
+  require first.minute == second.minute and second.minute == third.minute
+  require asks_for(about_a_stranger(animal, first), second.lamp)
+  require asks_for(about_a_stranger(animal, second), third.lamp)
+  claim about_a_stranger(animal, third) == :get_closer
 }
 
 fn about_the_place(animals: [Animal], scene: Scene) -> Advice {
