@@ -50,6 +50,16 @@ They're in site/src/rules, which has no vars or views.
 - Proved: at every depth and minute, the sky's light has no more red than green, and no more green than blue. Going deeper never brightens it. (light.stet)
 - Only tested: the colors that are painted for it.
 
+## The hints
+
+A hint is about the nearest animal that she hasn't met. If none is near, it's about an animal in her ring, or the place and the hour.
+
+**She's told to tap an animal only if her lamp would let her chart it. Otherwise the hint is about the lamp.**
+
+With the lamp off it says to try a lamp, and with the wrong one on it names the one that the logbook gives. Whether the animal is bolting makes no difference. A glass animal gets no hint while daylight drowns its glow, as it can just after the clock is set.
+
+- Proved, for any animal at any place and minute: if the advice is to tap it, her lamp lets it count anywhere in her ring. Otherwise the advice asks for another lamp. A lamp that it names always works, and two switches are enough. An animal is passed over for its light only if no lamp would let it count. (advice.stet)
+
 ## The rest of the code
 
 In site/src, voyage.stet and logbook.stet hold the state. art/ has the animals' outlines, paint/ draws the canvas, and views/ has the markup.

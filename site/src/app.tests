@@ -48,7 +48,7 @@ test "a child who does what the hints say meets a shy animal" {
   tab.click("White lamp")
   expect becomes_true(
     3s,
-    () => tab.is_visible("Something bolted from your white lamp. Try the red one."),
+    () => tab.is_visible("Something here is shy of the white lamp. Try the red one."),
   )
   tab.click("Red lamp")
   expect becomes_true(30s, () => tab.is_visible("New animal: Flap-ear octopus!"))

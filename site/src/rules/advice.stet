@@ -2,12 +2,12 @@
 import ./animal { Animal }
 import ./chart { Chart }
 import ./clock { Minute, dawn_start, dusk_end, twilight_length }
-import ./column { Zone, floor_depth }
-import ./guide { story }
-import ./light { Lamp }
+import ./column { Zone, depth_at, floor_depth }
+import ./guide { best_lamp, story }
+import ./light { Lamp, lamplight, skylight }
 import ./point { Point, distance }
 import ./scene { Scene }
-import ./senses { is_visible }
+import ./senses { Lighting, is_startled, is_visible }
 import ./sighting { is_in_plain_sight, ring_radius, sight }
 import ./species { Species }
 
@@ -30,8 +30,8 @@ pub type Advice =
 pub fn Advice.words(self) -> Text {
   match self {
     :dive => "Scroll down to dive."
-    :try_red => "Something bolted from your white lamp. Try the red one."
-    :red_is_seen => "That one can see red! Turn your lamp off."
+    :try_red => "Something here is shy of the white lamp. Try the red one."
+    :red_is_seen => "That one is shy, and it can even see red! Turn your lamp off."
     :get_closer => "Who's that? Tap it, and keep it inside your ring."
     :needs_light => "Something is hiding in the dark. Try a lamp."
     :needs_white => "Something here stays black in red light. Try white."
@@ -69,13 +69,35 @@ pub fn advise(animals: [Animal], scene: Scene, chart: Chart) -> Advice {
   strangers = animals.filter(
     it => distance(scene.submarine, it.position) <= noticing_distance
       and not chart.has_met(it.species)
+      and can_be_met(it, scene.minute)
   )
   nearest = strangers.min_by(it => distance(scene.submarine, it.position))
     else return about_the_place(animals, scene)
   about_a_stranger(nearest, scene)
 }
 
+// A tap takes her right up to the animal, so the lamp has to show it and leave it calm all the way
+// from the edge of her ring. How it looks from where she is now says nothing about that.
+fn lamp_suits(animal: Animal, minute: Minute, lamp: Lamp) -> Bool {
+  sky = skylight(depth_at(animal.position.y), minute)
+  [ring_radius, 0].all(gap => {
+    lighting = Lighting { sky, lamp: lamplight(lamp, gap) }
+    is_visible(animal.species, lighting) and not is_startled(animal.species, lighting)
+  })
+}
+
+// Setting the clock can strand a glass animal in daylight for a moment, where no lamp shows it.
+fn can_be_met(animal: Animal, minute: Minute) -> Bool {
+  claim result or every scene: Scene {
+    if scene.minute == minute { sight(animal, scene) is none }
+  }
+
+  lamp_suits(animal, minute, best_lamp(animal.species))
+}
+
 fn about_a_stranger(animal: Animal, scene: Scene) -> Advice {
+  proved require can_be_met(animal, scene.minute)
+
   // She's told to tap only what she can chart, and otherwise to switch the lamp.
   claim if result == :get_closer { can_chart(animal, scene.minute, scene.lamp) }
   claim result == :get_closer or Lamp.all.any(lamp => asks_for(result, lamp))
@@ -86,21 +108,18 @@ fn about_a_stranger(animal: Animal, scene: Scene) -> Advice {
     if asks_for(result, lamp) and result != :needs_light { can_chart(animal, scene.minute, lamp) }
   }
 
-  if animal.is_fleeing {
-    return if scene.lamp == :red { :red_is_seen } else { :try_red }
+  if lamp_suits(animal, scene.minute, scene.lamp) { return :get_closer }
+  if scene.lamp == :off { return :needs_light }
+  match best_lamp(animal.species) {
+    :white => :needs_white
+    :red => :try_red
+    :off => if animal.species.skin == :glass { :needs_dark } else { :red_is_seen }
   }
-
-  // This asks whether it would show once she had it at the edge of her ring.
-  var closer = scene
-  closer.submarine = animal.position
-  closer.submarine.x += F64(ring_radius)
-  if is_visible(animal.species, closer.lighting_at(animal.position)) { return :get_closer }
-  if animal.species.skin == :glass { return :needs_dark }
-  if scene.lamp == :off { :needs_light } else { :needs_white }
 }
 
 // Whichever lamps she takes the advice to mean, two switches are enough.
 pub proof fn the_advice_never_circles(animal: Animal, first: Scene, second: Scene, third: Scene) {
+  require can_be_met(animal, first.minute)
   require first.minute == second.minute and second.minute == third.minute
   require asks_for(about_a_stranger(animal, first), second.lamp)
   require asks_for(about_a_stranger(animal, second), third.lamp)

@@ -21,7 +21,18 @@ test "the advice leads to a lamp that shows the stranger" {
   expect advice_near(:jelly) == [:get_closer, :needs_white, :needs_light]
   expect advice_near(:chain) == [:needs_dark, :needs_dark, :get_closer]
   expect advice_near(:prawn) == [:get_closer, :get_closer, :needs_light]
-  expect advice_near(:dragon, is_fleeing: true)[..2] == [:try_red, :red_is_seen]
+}
+
+test "a shy animal gets the same advice whether or not it's bolting" {
+  is_fleeing = each(false, true)
+  expect advice_near(:dragon, is_fleeing) == [:red_is_seen, :red_is_seen, :get_closer]
+  expect advice_near(:krill, is_fleeing) == [:try_red, :get_closer, :get_closer]
+  expect advice_near(:squid, is_fleeing) == [:try_red, :get_closer, :needs_light]
+}
+
+test "there's no advice about a glass animal while daylight drowns its glow" {
+  scene = Scene { minute: 12 * 60, lamp: each(Lamp.all), submarine: Point { y: y_at(130) } }
+  expect advise([animal_at(:comb, 130)], scene, Chart()) == :explore
 }
 
 test "an animal that has been met gets no more hints, and has its story told when it's in the ring" {
