@@ -1,0 +1,55 @@
+import test_tabs { BrowserTab, becomes_true, wait }
+import ../diving { open_ocean, sink, text_of }
+import ../rules/column { Depth, y_at }
+
+with test_tabs
+
+const tap_it = "Who's that? Tap it, and keep it inside your ring."
+const try_red = "Something here is shy of the white lamp. Try the red one."
+const try_white = "Something here stays black in red light. Try white."
+
+fn stop_at(time: Str, lamp: Str, depth: Depth) -> BrowserTab {
+  tab = open_ocean()
+  tab.click("Stop the clock")
+  tab.click(time)
+  tab.click(lamp)
+  sink(tab, y_at(depth))
+  tab
+}
+
+fn hint(tab: BrowserTab) -> Text { text_of(tab, ".hint") }
+
+test "at the krill, the hint follows the lamp at once, and she meets one with red" {
+  set_time_limit(3m)
+  tab = stop_at("Noon", "White lamp", 280)
+  expect becomes_true(5s, () => hint(tab) == try_red)
+  tab.click("Red lamp")
+  expect hint(tab) == tap_it
+  tab.press("w")
+  expect hint(tab) == try_red
+  tab.press("r")
+  expect becomes_true(30s, () => tab.is_visible("New animal: Spark krill!"))
+}
+
+test "at the jellies, the hint follows the lamp at once, and she meets one with white" {
+  set_time_limit(3m)
+  tab = stop_at("Noon", "Red lamp", 4800)
+  expect becomes_true(5s, () => hint(tab) == try_white)
+  tab.click("White lamp")
+  expect hint(tab) == tap_it
+  expect becomes_true(30s, () => tab.is_visible("New animal: Sapphire jelly!"))
+}
+
+test "among the lanternfish, each hint on the page lasts two seconds" {
+  set_time_limit(3m)
+  tab = stop_at("Noon", "White lamp", 580)
+  var last = hint(tab), changes = List<Duration>()
+  for frame in 0..100 {
+    wait(200ms)
+    if hint(tab) != last { changes.push(200ms * frame) }
+    last = hint(tab)
+  }
+
+  expect 1 <= changes.size <= 10
+  for i in 1..changes.size { expect changes[i] - changes[i - 1] >= 2s }
+}
