@@ -4,6 +4,7 @@ import ./logbook
 import ./rules/clock { Minute }
 import ./rules/column { floor_y }
 import ./rules/dive { Dive }
+import ./rules/hint { Hint }
 import ./rules/light { Lamp }
 import ./rules/point { Point }
 
@@ -13,10 +14,12 @@ pub var current = Dive()
 pub var is_clock_running = true
 pub var faces_left = false
 var target_x = 0.0
+var shown_hint = Hint(Clock.monotonic())
 
 pub live depth = @current.scene.depth()
 pub live minute = @current.scene.minute
 pub live lamp = @current.scene.lamp
+pub live advice = @shown_hint.advice
 
 // The page scrolls one pixel for each drawn unit, so the browser's own wheel, keys and touch all
 // work.
@@ -24,6 +27,11 @@ pub fn advance(seconds: F64) {
   if @is_clock_running { @current.run_clock(seconds) }
   @current.advance(Point { x: @target_x, y: window.scroll_y.clamp(0.0, floor_y) }, seconds)
   if @current.look(logbook.entries, seconds) is some(sighting) { logbook.record(sighting) }
+}
+
+pub fn update_hint(was_clock_set: Bool = false) {
+  animals = @current.ocean.animals
+  @shown_hint.update(animals, @current.scene, logbook.entries, Clock.monotonic(), was_clock_set)
 }
 
 pub fn set_time(time: Minute) { @current.set_time(time) }

@@ -1,6 +1,4 @@
 // The words that lie over the ocean.
-import ../logbook
-import ../rules/advice { Advice, advise }
 import ../voyage
 
 pub view Title() {
@@ -11,18 +9,12 @@ pub view Title() {
 }
 
 pub view Hint() {
-  var advice = Advice.dive
-
-  // A new hint stays up long enough to be read, however quickly things change.
   task look_around {
     loop {
       await sleep(400ms)
-      latest = advise(voyage.current.ocean.animals, voyage.current.scene, logbook.entries)
-      if latest == @advice { continue }
-      @advice = latest
-      await sleep(2s)
+      voyage.update_hint()
     }
   }
 
-  <p class="hint" class.beckoning={@advice == :dive} role="status">{@advice.words()}</p>
+  <p class="hint" class.beckoning={voyage.advice == :dive} role="status">{voyage.advice.words()}</p>
 }

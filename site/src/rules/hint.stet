@@ -1,0 +1,50 @@
+// The advice that's on the screen, and when it may change.
+import ./advice { Advice, advise, asks_for }
+import ./animal { Animal }
+import ./chart { Chart }
+import ./light { Lamp }
+import ./scene { Scene }
+
+const reading_time = 2s
+
+// The last three fields are as they were at the latest update.
+pub type Hint {
+  pub readonly advice: Advice = :dive,
+  shown_at: MonotonicTime,
+  lamp: Lamp = :off,
+  is_underwater: Bool = false,
+  met_count: Size = 0,
+}
+  // It never asks for the lamp that she has on.
+  claim not asks_for(@advice, @lamp)
+
+pub fn Hint.new(now: MonotonicTime) -> Hint { Hint { shown_at: now } }
+
+pub fn Hint.update(
+  edit self,
+  animals: [Animal],
+  scene: Scene,
+  chart: Chart,
+  now: MonotonicTime,
+  was_clock_set: Bool = false,
+) {
+  spec may_change = now - old @shown_at >= 2s
+    or scene.lamp != old @lamp
+    or was_clock_set
+    or chart.met_count() > old @met_count
+    or scene.is_underwater() != old @is_underwater
+  claim @advice == if may_change { advise(animals, scene, chart) } else { old @advice }
+  claim @shown_at == if @advice == old @advice { old @shown_at } else { now }
+  claim @lamp == scene.lamp and @is_underwater == scene.is_underwater()
+  claim @met_count == chart.met_count()
+
+  if now - @shown_at >= reading_time {
+    latest = advise(animals, scene, chart)
+    if latest != @advice { @shown_at = now }
+    @advice = latest
+  }
+
+  @lamp = scene.lamp
+  @is_underwater = scene.is_underwater()
+  @met_count = chart.met_count()
+}
