@@ -60,6 +60,13 @@ With the lamp off it says to try a lamp, and with the wrong one on it names the 
 
 - Proved, for any animal at any place and minute: if the advice is to tap it, her lamp lets it count anywhere in her ring. Otherwise the advice asks for another lamp. A lamp that it names always works, and two switches are enough. An animal is passed over for its light only if no lamp would let it count. (advice.stet)
 
+**A hint stays up for at least two seconds.**
+
+It changes sooner only when she switches the lamp, sets the clock, meets a new animal, or leaves or reaches the surface. So while she travels, or the clock runs, it can be a couple of seconds behind.
+
+- Proved: an update keeps the hint unless two seconds have passed or one of those has happened, and then it gives the latest advice. After an update, the hint never asks for the lamp that's on. (hint.stet)
+- Only tested: the page updates the hint as she switches the lamp or sets the clock, and every 0.4 seconds besides.
+
 ## The rest of the code
 
 In site/src, voyage.stet and logbook.stet hold the state. art/ has the animals' outlines, paint/ draws the canvas, and views/ has the markup.

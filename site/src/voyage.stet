@@ -34,11 +34,17 @@ pub fn update_hint(was_clock_set: Bool = false) {
   @shown_hint.update(animals, @current.scene, logbook.entries, Clock.monotonic(), was_clock_set)
 }
 
-pub fn set_time(time: Minute) { @current.set_time(time) }
+pub fn set_time(time: Minute) {
+  @current.set_time(time)
+  update_hint(was_clock_set: true)
+}
 
 pub fn toggle_clock() { @is_clock_running = not @is_clock_running }
 
-pub fn set_lamp(choice: Lamp) { @current.set_lamp(choice) }
+pub fn set_lamp(choice: Lamp) {
+  @current.set_lamp(choice)
+  update_hint()
+}
 
 pub fn steer_to(place: Point) {
   steer_by(place.x - @target_x)

@@ -18,13 +18,13 @@ pub fn animal_at(species: Species, depth: Depth) -> Animal {
   }
 }
 
-fn seen(species: Species, depth: Depth, minute: Minute) -> Sighting {
+pub fn seen(species: Species, depth: Depth, minute: Minute) -> Sighting {
   animal = animal_at(species, depth)
   sight(animal, Scene { minute, lamp: :red, submarine: animal.position })
     else panic("it should show")
 }
 
-fn chart_of(sightings: [Sighting]) -> Chart {
+pub fn chart_of(sightings: [Sighting]) -> Chart {
   var chart = Chart()
   for sighting in sightings { chart.add(sighting) }
   chart

@@ -38,7 +38,12 @@ pub fn Hint.update(
   claim @lamp == scene.lamp and @is_underwater == scene.is_underwater()
   claim @met_count == chart.met_count()
 
-  if now - @shown_at >= reading_time {
+  met_count = chart.met_count()
+  is_outdated = scene.lamp != @lamp
+    or was_clock_set
+    or met_count > @met_count
+    or scene.is_underwater() != @is_underwater
+  if is_outdated or now - @shown_at >= reading_time {
     latest = advise(animals, scene, chart)
     if latest != @advice { @shown_at = now }
     @advice = latest
@@ -46,5 +51,5 @@ pub fn Hint.update(
 
   @lamp = scene.lamp
   @is_underwater = scene.is_underwater()
-  @met_count = chart.met_count()
+  @met_count = met_count
 }

@@ -53,3 +53,11 @@ test "among the lanternfish, each hint on the page lasts two seconds" {
   expect 1 <= changes.size <= 10
   for i in 1..changes.size { expect changes[i] - changes[i - 1] >= 2s }
 }
+
+test "the hint follows the clock at once when she sets it" {
+  set_time_limit(3m)
+  tab = stop_at("Dusk", "No lamp", 950)  // No layer is near this depth at dusk.
+  expect becomes_true(5s, () => hint(tab).starts_with("It's dusk."))
+  tab.click("Dawn")
+  expect hint(tab).starts_with("It's dawn.")
+}

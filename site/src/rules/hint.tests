@@ -1,0 +1,56 @@
+import ./column { y_at }
+import ./point { Point }
+import ./chart { animal_at, chart_of, seen }
+import ./dive { dive_at }
+
+const deep = Scene { minute: 0, lamp: :red, submarine: Point { y: y_at(2000) } }
+
+// The jelly that this is about has gone by the next update.
+fn fresh_hint(now: MonotonicTime) -> Hint {
+  var hint = Hint(now)
+  hint.update([animal_at(:jelly, 2000)], deep, Chart(), now)
+  hint
+}
+
+test "a hint stays up for two seconds" {
+  start = Clock.monotonic()
+  var hint = fresh_hint(start)
+  hint.update([], deep, Chart(), start + 1999ms)
+  expect hint.advice == :needs_white
+  hint.update([], deep, Chart(), start + 2s)
+  expect hint.advice == :explore
+}
+
+fn a_moment_later(scene: Scene, chart: Chart = Chart(), was_clock_set: Bool = false) -> Advice {
+  start = Clock.monotonic()
+  var hint = fresh_hint(start)
+  hint.update([], scene, chart, start + 1ms, was_clock_set)
+  hint.advice
+}
+
+test "switching the lamp, setting the clock, meeting an animal or surfacing cuts a hint short" {
+  expect a_moment_later(Scene { ..deep, lamp: :off }) == :explore
+  expect a_moment_later(Scene { ..deep, minute: 1 }, was_clock_set: true) == :explore
+  expect a_moment_later(deep, chart: chart_of([seen(:prawn, 2000, 0)])) == :explore
+  expect a_moment_later(Scene { ..deep, submarine: Point {} }) == :dive
+}
+
+test "traveling and a running clock don't cut a hint short" {
+  expect a_moment_later(Scene { ..deep, minute: 1, submarine: Point { y: 50.0 } }) == :needs_white
+}
+
+test "among the lanternfish at 60 frames a second, each hint lasts two seconds" {
+  start = Clock.monotonic()
+  var dive = dive_at(580, 12 * 60), hint = Hint(start), changes = List<Int>()
+  dive.set_lamp(:white)
+  for frame in 0..20 * 60 {
+    before = hint.advice
+    dive.advance(Point { y: y_at(580) }, 1.0 / 60.0)
+    hint.update(dive.ocean.animals, dive.scene, Chart(), start + 1s * frame / 60)
+    expect hint.advice is :try_red | :explore
+    if hint.advice != before { changes.push(frame) }
+  }
+
+  expect 2 <= changes.size <= 10
+  for i in 1..changes.size { expect changes[i] - changes[i - 1] >= 120 }
+}
