@@ -1,4 +1,5 @@
-import ./column { y_at }
+import ./clock { Minute }
+import ./column { Depth, y_at }
 import ./point { Point }
 import ./chart { animal_at, chart_of, seen }
 import ./dive { dive_at }
@@ -53,4 +54,57 @@ test "among the lanternfish at 60 frames a second, each hint lasts two seconds" 
 
   expect 2 <= changes.size <= 10
   for i in 1..changes.size { expect changes[i] - changes[i - 1] >= 120 }
+}
+
+// She keeps still, and does as each hint says after `pause` tenths of a second. If it just says to
+// try a lamp, she takes `guess`. Returns each lamp that she had on, and the hint that she ends at.
+fn obey(
+  minute: Minute,
+  depth: Depth,
+  lamp: Lamp,
+  pause: Int,
+  guess: Lamp = :white,
+) -> (List<Lamp>, Advice) {
+  var dive = dive_at(depth, minute), now = Clock.monotonic(), lamps: List<Lamp> = [lamp]
+  var hint = Hint(now)
+  dive.set_lamp(lamp)
+  for tick in 0..=pause * 4 {
+    hint.update(dive.ocean.animals, dive.scene, Chart(), now)
+    if tick > 0 and tick % pause == 0 {
+      next = [guess, :white, :red, :off].first_where(it => asks_for(hint.advice, it)) else break
+      lamps.push(next)
+      dive.set_lamp(next)
+      hint.update(dive.ocean.animals, dive.scene, Chart(), now)
+    }
+
+    if not Lamp.all.any(it => asks_for(hint.advice, it)) { break }
+    dive.advance(Point { y: y_at(depth) }, 0.1)
+    now += 100ms
+  }
+
+  (lamps, hint.advice)
+}
+
+test "she's told to tap the dragon that she turned her lamp off for, though it has bolted" {
+  expect obey(23 * 60, 500, :white, each(5, 15, 30)) == ([:white, :off], :get_closer)
+}
+
+test "the hints see a squid through, though its bolting leaves a comb nearer" {
+  expect obey(23 * 60, 155, :off, each(5, 15, 25)) == ([:off, :white, :red], :get_closer)
+}
+
+fn after_turning_off(animal: Animal, failed: Lamp) -> Advice {
+  start = Clock.monotonic()
+  var hint = Hint(start)
+  hint.update([animal], Scene { ..deep, lamp: failed }, Chart(), start)
+  for later in [1s, 5s] {
+    hint.update([animal], Scene { ..deep, lamp: :off }, Chart(), start + later)
+  }
+
+  hint.advice
+}
+
+test "if she turns off a lamp that has failed, she isn't told to try just any lamp" {
+  expect after_turning_off(animal_at(:squid, 2000), :white) == :try_red
+  expect after_turning_off(animal_at(:jelly, 2000), :red) == :needs_white
 }
