@@ -1,6 +1,8 @@
 import ./clock { Minute }
 import ./column { Depth, y_at }
+import ./migration { layer_depth }
 import ./point { Point }
+import ./species { Species }
 import ./chart { animal_at, chart_of, seen }
 import ./dive { dive_at }
 
@@ -107,4 +109,24 @@ fn after_turning_off(animal: Animal, failed: Lamp) -> Advice {
 test "if she turns off a lamp that has failed, she isn't told to try just any lamp" {
   expect after_turning_off(animal_at(:squid, 2000), :white) == :try_red
   expect after_turning_off(animal_at(:jelly, 2000), :red) == :needs_white
+}
+
+type MetersOff = Int where -60 <= it <= 60
+
+// Within a hint's two seconds, its animal can't swim away for good.
+type Pause = Int where 1 <= it < 20
+
+test "in any layer, the hints lead to a tap in two switches, and never back to a lamp" (
+  species: Species,
+  minute: Minute,
+  offset: MetersOff,
+  pause: Pause,
+) {
+  set_time_limit(2m)
+  depth = Depth.of(layer_depth(species, minute) + offset) else return
+  for (lamp, guess) in [(Lamp.white, Lamp.white), (:red, :white), (:off, :white), (:off, :red)] {
+    (lamps, last) = obey(minute, depth, lamp, pause, guess)
+    expect lamps.size == 1 or last == :get_closer
+    expect lamps.all(tried => lamps.count(it => it == tried) == 1)
+  }
 }
