@@ -52,13 +52,25 @@ They're in site/src/rules, which has no vars or views.
 
 ## The hints
 
-A hint is about the nearest animal that she hasn't met. If none is near, it's about an animal in her ring, or the place and the hour.
+A hint starts with the nearest animal that she hasn't met. If none is near, it's about an animal in her ring, or the place and the hour.
 
 **She's told to tap an animal only if her lamp would let her chart it. Otherwise the hint is about the lamp.**
 
 With the lamp off it says to try a lamp, and with the wrong one on it names the one that the logbook gives. Whether the animal is bolting makes no difference. A glass animal gets no hint while daylight drowns its glow, as it can just after the clock is set.
 
-- Proved, for any animal at any place and minute: if the advice is to tap it, her lamp lets it count anywhere in her ring. Otherwise the advice asks for another lamp. A lamp that it names always works, and two switches are enough. An animal is passed over for its light only if no lamp would let it count. (advice.stet)
+- Proved, for any animal at any place and minute: if the advice is to tap it, her lamp lets it count anywhere in her ring. Otherwise the advice asks for another lamp. Under water, there's always such advice when an unmet animal that some lamp would let count is near. (advice.stet)
+- Only tested: the words say what the advice means, and the animal that's chosen is the nearest.
+
+**The hints never send her back to a lamp that has just failed on that animal.**
+
+A hint about the lamp keeps to its animal until the lamp is right, she meets it, or it's out of range. The range is longer if her lamp has scared it, or she has just done as she was told. If she turns off a lamp that failed, the hint still names the right one. Once she has been told to tap, the next hint is about whoever is nearest.
+
+- Proved: a lamp that the advice names always works for that animal. With the clock and the animals held still, and whoever else is near, doing as it says ends in "tap it" for the same animal in two switches at most. (advice.stet)
+- Only tested: the same while the animals swim, and that "try a lamp" doesn't follow a lamp that failed.
+
+**No hint gives away a name before she has met the animal.**
+
+- Proved: the advice tells an animal's story only if it's on her chart. The other hints are fixed words, with no names in them. (advice.stet)
 
 **A hint stays up for at least two seconds.**
 

@@ -19,7 +19,7 @@ var shown_hint = Hint(Clock.monotonic())
 pub live depth = @current.scene.depth()
 pub live minute = @current.scene.minute
 pub live lamp = @current.scene.lamp
-pub live advice = @shown_hint.advice
+pub live advice = @shown_hint.tip.advice
 
 // The page scrolls one pixel for each drawn unit, so the browser's own wheel, keys and touch all
 // work.

@@ -13,6 +13,9 @@ import ./species { Species }
 
 const noticing_distance = 310
 
+// An animal that bolts coasts well past the light that scared it, but not this far.
+const bolting_distance = 500
+
 pub type Advice =
   | dive
   | try_red
@@ -63,17 +66,80 @@ spec fn can_chart(animal: Animal, minute: Minute, lamp: Lamp) -> Bool {
   }
 }
 
+// If the advice is about a stranger, `subject` is that animal's place in the ocean's list.
+pub data Tip { advice: Advice = :dive, subject: Size? = none }
+
 // An animal that she hasn't met comes first, so no name is given away before it's on the chart.
-pub fn advise(animals: [Animal], scene: Scene, chart: Chart) -> Advice {
-  if not scene.is_underwater() { return :dive }
-  strangers = animals.filter(
-    it => distance(scene.submarine, it.position) <= noticing_distance
-      and not chart.has_met(it.species)
-      and can_be_met(it, scene.minute)
-  )
-  nearest = strangers.min_by(it => distance(scene.submarine, it.position))
-    else return about_the_place(animals, scene)
-  about_a_stranger(nearest, scene)
+pub fn advise(animals: [Animal], scene: Scene, chart: Chart, last: Tip = Tip {}) -> Tip {
+  claim if result.advice is :admire(species) { chart.has_met(species) }
+
+  // Advice about a stranger is to tap it or to switch the lamp, and no other advice says either.
+  claim (result.subject is not none)
+    == (result.advice == :get_closer or Lamp.all.any(lamp => asks_for(result.advice, lamp)))
+  claim not asks_for(result.advice, scene.lamp)
+
+  // She's told to tap only what she can chart.
+  claim if result.subject is some(index) and result.advice == :get_closer {
+    can_chart(animals[index], scene.minute, scene.lamp)
+  }
+
+  // A lamp that's asked for by name works, so it's never one that has just failed.
+  claim if result.subject is some(index) and result.advice != :needs_light {
+    every lamp: Lamp {
+      if asks_for(result.advice, lamp) { can_chart(animals[index], scene.minute, lamp) }
+    }
+  }
+
+  // No stranger is overlooked.
+  claim if scene.is_underwater() and result.subject is none {
+    every animal in animals {
+      not is_stranger_within(noticing_distance, animal, scene, chart)
+    }
+  }
+
+  if not scene.is_underwater() { return Tip { advice: :dive } }
+  if last.unfinished_subject(animals, scene, chart) is some(subject) {
+    was_lamp_named = last.advice != :needs_light
+    return Tip { advice: about_a_stranger(animals[subject], scene, was_lamp_named), subject }
+  }
+
+  nearest = nearest_stranger(animals, scene, chart)
+    else return Tip { advice: about_the_place(animals, scene) }
+  Tip { advice: about_a_stranger(animals[nearest], scene), subject: nearest }
+}
+
+// Advice about the lamp keeps to one animal until the lamp is right, or two neighbors that need
+// different lamps could send her back and forth.
+fn Tip.unfinished_subject(self, animals: [Animal], scene: Scene, chart: Chart) -> Size? {
+  if @advice == :get_closer { return none }
+  animal = try animals.get(try @subject)
+  is_scared = @advice is :try_red | :red_is_seen
+  has_obeyed = asks_for(@advice, scene.lamp)
+  reach = if is_scared or has_obeyed { bolting_distance } else { noticing_distance }
+  if is_stranger_within(reach, animal, scene, chart) { @subject } else { none }
+}
+
+fn nearest_stranger(animals: [Animal], scene: Scene, chart: Chart) -> Size? {
+  claim if result is some(index) {
+    index < animals.size and is_stranger_within(noticing_distance, animals[index], scene, chart)
+  } else {
+    every animal in animals {
+      not is_stranger_within(noticing_distance, animal, scene, chart)
+    }
+  }
+
+  var strangers = List<Size>()
+  for index, animal in animals {
+    if is_stranger_within(noticing_distance, animal, scene, chart) { strangers.push(index) }
+  }
+
+  strangers.min_by(it => distance(scene.submarine, animals[it].position))
+}
+
+fn is_stranger_within(reach: Size, animal: Animal, scene: Scene, chart: Chart) -> Bool {
+  distance(scene.submarine, animal.position) <= reach
+    and not chart.has_met(animal.species)
+    and can_be_met(animal, scene.minute)
 }
 
 // A tap takes her right up to the animal, so the lamp has to show it and leave it calm all the way
@@ -95,21 +161,11 @@ fn can_be_met(animal: Animal, minute: Minute) -> Bool {
   lamp_suits(animal, minute, best_lamp(animal.species))
 }
 
-fn about_a_stranger(animal: Animal, scene: Scene) -> Advice {
+fn about_a_stranger(animal: Animal, scene: Scene, was_lamp_named: Bool = false) -> Advice {
   proved require can_be_met(animal, scene.minute)
 
-  // She's told to tap only what she can chart, and otherwise to switch the lamp.
-  claim if result == :get_closer { can_chart(animal, scene.minute, scene.lamp) }
-  claim result == :get_closer or Lamp.all.any(lamp => asks_for(result, lamp))
-  claim not asks_for(result, scene.lamp)
-
-  // A lamp that's asked for by name works, so it's never one that has just failed.
-  claim every lamp: Lamp {
-    if asks_for(result, lamp) and result != :needs_light { can_chart(animal, scene.minute, lamp) }
-  }
-
   if lamp_suits(animal, scene.minute, scene.lamp) { return :get_closer }
-  if scene.lamp == :off { return :needs_light }
+  if scene.lamp == :off and not was_lamp_named { return :needs_light }
   match best_lamp(animal.species) {
     :white => :needs_white
     :red => :try_red
@@ -117,13 +173,31 @@ fn about_a_stranger(animal: Animal, scene: Scene) -> Advice {
   }
 }
 
-// Whichever lamps she takes the advice to mean, two switches are enough.
-pub proof fn the_advice_never_circles(animal: Animal, first: Scene, second: Scene, third: Scene) {
-  require can_be_met(animal, first.minute)
-  require first.minute == second.minute and second.minute == third.minute
-  require asks_for(about_a_stranger(animal, first), second.lamp)
-  require asks_for(about_a_stranger(animal, second), third.lamp)
-  claim about_a_stranger(animal, third) == :get_closer
+// Whoever else is near, and whichever lamps she takes the advice to mean, two switches are enough.
+pub proof fn the_advice_never_circles(
+  animals: [Animal],
+  chart: Chart,
+  earlier: Tip,
+  subject: Size,
+  start: Scene,
+  after_one: Scene,
+  after_two: Scene,
+) {
+  spec first = advise(animals, start, chart, earlier)
+  spec second = advise(animals, after_one, chart, first)
+  spec third = advise(animals, after_two, chart, second)
+
+  require subject < animals.size and first.subject == subject
+  require every scene in [after_one, after_two] {
+    scene.minute == start.minute
+      and scene.is_underwater()
+      and distance(scene.submarine, animals[subject].position) <= 500
+  }
+
+  require asks_for(first.advice, after_one.lamp)
+
+  claim second.subject == subject
+  claim if asks_for(second.advice, after_two.lamp) { third == Tip { advice: :get_closer, subject } }
 }
 
 fn about_the_place(animals: [Animal], scene: Scene) -> Advice {

@@ -10,11 +10,15 @@ import ./dive { dive_at }
 fn advice_near(species: Species, is_fleeing: Bool = false, chart: Chart = Chart()) -> List<Advice> {
   animal = Animal { ..animal_at(species, 2000), is_fleeing }
   submarine = Point { x: 280.0, y: y_at(2000) }
-  Lamp.all.map(lamp => advise([animal], Scene { minute: 0, lamp, submarine }, chart))
+  Lamp.all.map(lamp => advise([animal], Scene { minute: 0, lamp, submarine }, chart).advice)
 }
 
 fn advice_alone(depth: Depth, hour: Int) -> Advice {
-  advise([], Scene { minute: hour * 60, lamp: :off, submarine: Point { y: y_at(depth) } }, Chart())
+  advise(
+    [],
+    Scene { minute: hour * 60, lamp: :off, submarine: Point { y: y_at(depth) } },
+    Chart(),
+  ).advice
 }
 
 test "the advice leads to a lamp that shows the stranger" {
@@ -32,7 +36,7 @@ test "a shy animal gets the same advice whether or not it's bolting" {
 
 test "there's no advice about a glass animal while daylight drowns its glow" {
   scene = Scene { minute: 12 * 60, lamp: each(Lamp.all), submarine: Point { y: y_at(130) } }
-  expect advise([animal_at(:comb, 130)], scene, Chart()) == :explore
+  expect advise([animal_at(:comb, 130)], scene, Chart()).advice == :explore
 }
 
 test "an animal that has been met gets no more hints, and has its story told when it's in the ring" {
@@ -43,7 +47,7 @@ test "an animal that has been met gets no more hints, and has its story told whe
       else panic("it should show")
   )
   expect advice_near(:jelly, chart: chart) == [:explore, :explore, :explore]
-  expect advise([jelly], Scene { minute: 0, lamp: :white, submarine: jelly.position }, chart)
+  expect advise([jelly], Scene { minute: 0, lamp: :white, submarine: jelly.position }, chart).advice
     == :admire(:jelly)
 }
 
@@ -55,13 +59,30 @@ test "in empty water, the advice is about the place and the hour" {
     and advice_alone(7000, 17) == :floor
 }
 
+// The advice after `last` was about a squid that's now `gap` away, with a chain right beside her.
+fn advice_after(last: Advice, lamp: Lamp, gap: F64) -> Advice {
+  submarine = Point { x: gap, y: y_at(2000) }
+  animals = [animal_at(:squid, 2000), Animal { ..animal_at(:chain, 2000), position: submarine }]
+  scene = Scene { minute: 0, lamp, submarine }
+  advise(animals, scene, Chart(), Tip { advice: last, subject: 0 }).advice
+}
+
+test advice_after {
+  :try_red, :white, 500.0   => :try_red
+  :try_red, :white, 501.0   => :needs_dark
+  :needs_light, :off, 310.0 => :needs_light
+  :needs_light, :off, 311.0 => :get_closer
+  :needs_light, :red, 500.0 => :get_closer
+  :get_closer, :red, 200.0  => :needs_dark
+}
+
 // Each kind of advice about an animal that comes up in 20 seconds, at 60 frames a second.
 fn advice_while_still(hour: Int, lamp: Lamp, depth: Depth) -> List<Advice> {
   var dive = dive_at(depth, hour * 60), heard = List<Advice>()
   dive.set_lamp(lamp)
   for _ in 0..20 * 60 {
     dive.advance(Point { y: y_at(depth) }, 1.0 / 60.0)
-    advice = advise(dive.ocean.animals, dive.scene, Chart())
+    advice = advise(dive.ocean.animals, dive.scene, Chart()).advice
     if advice != :explore and not heard.has(advice) { heard.push(advice) }
   }
 

@@ -1,5 +1,5 @@
 // The advice that's on the screen, and when it may change.
-import ./advice { Advice, advise, asks_for }
+import ./advice { Tip, advise, asks_for }
 import ./animal { Animal }
 import ./chart { Chart }
 import ./light { Lamp }
@@ -9,14 +9,14 @@ const reading_time = 2s
 
 // The last three fields are as they were at the latest update.
 pub type Hint {
-  pub readonly advice: Advice = :dive,
+  pub readonly tip: Tip = Tip {},
   shown_at: MonotonicTime,
   lamp: Lamp = :off,
   is_underwater: Bool = false,
   met_count: Size = 0,
 }
   // It never asks for the lamp that she has on.
-  claim not asks_for(@advice, @lamp)
+  claim not asks_for(@tip.advice, @lamp)
 
 pub fn Hint.new(now: MonotonicTime) -> Hint { Hint { shown_at: now } }
 
@@ -33,8 +33,8 @@ pub fn Hint.update(
     or was_clock_set
     or chart.met_count() > old @met_count
     or scene.is_underwater() != old @is_underwater
-  claim @advice == if may_change { advise(animals, scene, chart) } else { old @advice }
-  claim @shown_at == if @advice == old @advice { old @shown_at } else { now }
+  claim @tip == if may_change { advise(animals, scene, chart, old @tip) } else { old @tip }
+  claim @shown_at == if @tip.advice == old @tip.advice { old @shown_at } else { now }
   claim @lamp == scene.lamp and @is_underwater == scene.is_underwater()
   claim @met_count == chart.met_count()
 
@@ -44,9 +44,9 @@ pub fn Hint.update(
     or met_count > @met_count
     or scene.is_underwater() != @is_underwater
   if is_outdated or now - @shown_at >= reading_time {
-    latest = advise(animals, scene, chart)
-    if latest != @advice { @shown_at = now }
-    @advice = latest
+    latest = advise(animals, scene, chart, @tip)
+    if latest.advice != @tip.advice { @shown_at = now }
+    @tip = latest
   }
 
   @lamp = scene.lamp

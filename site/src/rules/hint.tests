@@ -1,3 +1,4 @@
+import ./advice { Advice }
 import ./clock { Minute }
 import ./column { Depth, y_at }
 import ./migration { layer_depth }
@@ -19,16 +20,16 @@ test "a hint stays up for two seconds" {
   start = Clock.monotonic()
   var hint = fresh_hint(start)
   hint.update([], deep, Chart(), start + 1999ms)
-  expect hint.advice == :needs_white
+  expect hint.tip.advice == :needs_white
   hint.update([], deep, Chart(), start + 2s)
-  expect hint.advice == :explore
+  expect hint.tip.advice == :explore
 }
 
 fn a_moment_later(scene: Scene, chart: Chart = Chart(), was_clock_set: Bool = false) -> Advice {
   start = Clock.monotonic()
   var hint = fresh_hint(start)
   hint.update([], scene, chart, start + 1ms, was_clock_set)
-  hint.advice
+  hint.tip.advice
 }
 
 test "switching the lamp, setting the clock, meeting an animal or surfacing cuts a hint short" {
@@ -47,11 +48,11 @@ test "among the lanternfish at 60 frames a second, each hint lasts two seconds" 
   var dive = dive_at(580, 12 * 60), hint = Hint(start), changes = List<Int>()
   dive.set_lamp(:white)
   for frame in 0..20 * 60 {
-    before = hint.advice
+    before = hint.tip.advice
     dive.advance(Point { y: y_at(580) }, 1.0 / 60.0)
     hint.update(dive.ocean.animals, dive.scene, Chart(), start + 1s * frame / 60)
-    expect hint.advice is :try_red | :explore
-    if hint.advice != before { changes.push(frame) }
+    expect hint.tip.advice is :try_red | :explore
+    if hint.tip.advice != before { changes.push(frame) }
   }
 
   expect 2 <= changes.size <= 10
@@ -73,18 +74,18 @@ fn obey(
   for tick in 0..=pause * 4 {
     hint.update(dive.ocean.animals, dive.scene, Chart(), now)
     if tick > 0 and tick % pause == 0 {
-      next = [guess, :white, :red, :off].first_where(it => asks_for(hint.advice, it)) else break
+      next = [guess, :white, :red, :off].first_where(it => asks_for(hint.tip.advice, it)) else break
       lamps.push(next)
       dive.set_lamp(next)
       hint.update(dive.ocean.animals, dive.scene, Chart(), now)
     }
 
-    if not Lamp.all.any(it => asks_for(hint.advice, it)) { break }
+    if not Lamp.all.any(it => asks_for(hint.tip.advice, it)) { break }
     dive.advance(Point { y: y_at(depth) }, 0.1)
     now += 100ms
   }
 
-  (lamps, hint.advice)
+  (lamps, hint.tip.advice)
 }
 
 test "she's told to tap the dragon that she turned her lamp off for, though it has bolted" {
@@ -103,7 +104,7 @@ fn after_turning_off(animal: Animal, failed: Lamp) -> Advice {
     hint.update([animal], Scene { ..deep, lamp: :off }, Chart(), start + later)
   }
 
-  hint.advice
+  hint.tip.advice
 }
 
 test "if she turns off a lamp that has failed, she isn't told to try just any lamp" {

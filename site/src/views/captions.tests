@@ -61,3 +61,13 @@ test "the hint follows the clock at once when she sets it" {
   tab.click("Dawn")
   expect hint(tab).starts_with("It's dawn.")
 }
+
+test "at the dragons, she's told to turn the lamp off, then to tap, and meets one" {
+  set_time_limit(3m)
+  tab = stop_at("Night", "White lamp", 500)
+  expect becomes_true(20s, () => hint(tab).ends_with("see red! Turn your lamp off."))
+  wait(1.5s)
+  tab.click("No lamp")
+  expect hint(tab) == tap_it
+  expect becomes_true(40s, () => tab.is_visible("New animal: Ruby dragon!"))
+}
