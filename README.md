@@ -65,12 +65,13 @@ With the lamp off it says to try a lamp, and with the wrong one on it names the 
 
 A hint about the lamp keeps to its animal until the lamp is right, she meets it, or it's out of range. The range is longer if her lamp has scared it, or she has just done as she was told. If she turns off a lamp that failed, the hint still names the right one. Once she has been told to tap, the next hint is about whoever is nearest.
 
-- Proved: a lamp that the advice names always works for that animal. With the clock and the animals held still, and whoever else is near, doing as it says ends in "tap it" for the same animal in two switches at most. (advice.stet)
+- Proved: a lamp that the advice names always works for that animal. If she stays in range, with the clock and the animals held still, doing as it says ends in "tap it" for the same animal in two switches at most, whoever else is near. (advice.stet)
 - Only tested: the same while the animals swim, and that "try a lamp" doesn't follow a lamp that failed.
 
 **No hint gives away a name before she has met the animal.**
 
-- Proved: the advice tells an animal's story only if it's on her chart. The other hints are fixed words, with no names in them. (advice.stet)
+- Proved: the advice tells an animal's story only if it's on her chart. (advice.stet)
+- The other hints are fixed words, with no names in them. A story that's up when she erases the chart still gets its two seconds.
 
 **A hint stays up for at least two seconds.**
 
