@@ -4,7 +4,9 @@ import widgets/toasts
 import widgets/tooltips
 import ./keys
 import ./logbook
+import ./rules/chart { Chart }
 import ./rules/column { floor_y }
+import ./rules/dive { Dive }
 import ./views/book { Book }
 import ./views/captions { Hint, Title }
 import ./views/controls { Controls }
@@ -13,6 +15,24 @@ import ./views/readout { Readout }
 import ./views/sea { Sea }
 import ./views/sidebar { Sidebar }
 import ./voyage
+
+// Whatever a handler does, the chart and its saved copy change only by a dive's sighting, or by her
+// agreeing to erase it.
+claim never uses Storage.set except [logbook.save_sighting, logbook.save_empty_chart]
+
+claim before logbook.save_sighting(sighting) {
+  any Dive.look returned seen { seen == sighting }
+}
+
+claim before Chart.add(_, sighting) {
+  any Dive.look returned seen { seen == sighting }
+}
+
+claim before logbook.save_empty_chart() { dialog.confirm returned true }
+
+// So no other question's yes will do, and nor will a look from a dive that isn't on the screen.
+claim never uses logbook.save_empty_chart except [logbook.erase]
+claim never uses Dive.look except [voyage.advance]
 
 view Page() {
   <div class="dark" role="presentation" on.keydown={keys.press(event)}>

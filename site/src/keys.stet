@@ -8,7 +8,8 @@ const step = 60.0
 
 pub type Order = sink | rise | left | right | lamp(Lamp) | toggle_clock | open_logbook
 
-pub const commands: List<Command<Order>> = [
+// If this were a const, the claims in app.stet would get stuck on the `where` of each shortcut.
+pub live commands: List<Command<Order>> = [
   Command { id: :sink, label: "Sink", keys: "down" },
   Command { id: :rise, label: "Rise", keys: "up" },
   Command { id: :left, label: "Steer left", keys: "left" },
@@ -23,7 +24,7 @@ pub const commands: List<Command<Order>> = [
 var listener = Listener()
 
 pub fn press(event: KeyEvent) {
-  order = @listener.press(event, commands) else return
+  order = @listener.press(event, @commands) else return
   match order {
     :sink => voyage.sink_by(step)
     :rise => voyage.sink_by(-step)

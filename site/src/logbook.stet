@@ -16,7 +16,7 @@ pub live progress = "{@entries.met_count()} of {Species.all.size}"
 
 pub fn record(sighting: Sighting) {
   is_first = not @entries.has_met(sighting.species)
-  @saved.change(it => it.add(sighting))
+  save_sighting(sighting)
   if is_first {
     toasts.show(greeting(sighting.species), kind: :success, duration: 4s)
   }
@@ -52,5 +52,10 @@ pub action erase() {
     decline: "Keep it",
     is_destructive: true,
   )
-  if is_sure { @saved.set(Chart()) }
+  if is_sure { save_empty_chart() }
 }
+
+// The claims in app.stet let only these two write to the browser's storage, and say when they may.
+fn save_sighting(sighting: Sighting) { @saved.change(chart => chart.add(sighting)) }
+
+fn save_empty_chart() { @saved.set(Chart()) }

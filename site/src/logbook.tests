@@ -1,6 +1,6 @@
 import json
 import test_tabs { BrowserTab, becomes_true, wait }
-import ./diving { open_ocean, sink, text_of }
+import ./diving { earlier_finds, open_ocean, sink, text_of }
 
 with test_tabs
 
@@ -86,6 +86,26 @@ test "two tabs that dive at once share one chart" {
   )
   expect text_of(first, "aside .progress") == "2 of 21"
     and text_of(second, "aside .progress") == "2 of 21"
+}
+
+test "a new sighting is saved after the earlier ones, which stay as they were" {
+  set_time_limit(3m)
+  tab = open_ocean(saved: earlier_finds)
+  earlier = kept(tab)
+  sink(tab, 720.0)
+  expect becomes_true(20s, () => kept(tab).size > 4)
+  expect kept(tab)[..4] == earlier and kept(tab)[4].species == :wrasse
+}
+
+test "a chart that's erased in one tab isn't brought back by a sighting in another" {
+  set_time_limit(3m)
+  (eraser, diver) = (open_ocean(), open_ocean(saved: earlier_finds))
+  for button in ["Logbook", "Start a new chart", "Erase it"] { eraser.click(button) }
+  expect kept(diver) == []
+  sink(diver, 720.0)
+  expect becomes_true(20s, () => kept(diver) != [])
+  expect kept(diver).all(it => it.species == :wrasse)
+  expect text_of(diver, "aside .progress") == "1 of 21"
 }
 
 test "the last species gets a cheer, and one that's been met gets no toast" {

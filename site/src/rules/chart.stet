@@ -7,6 +7,9 @@ import ./species { Species }
 
 // The sightings are in the order that they were made.
 pub type Chart { pub readonly sightings: List<Sighting> }
+  // Nothing that's done to a chart moves a mark or takes one off.
+  claim every method { (old @sightings).is_prefix_of(@sightings) }
+
 pub Chart is Json
 
 pub fn Chart.new() -> Chart {
@@ -17,6 +20,12 @@ pub fn Chart.new() -> Chart {
 
 // So that marks don't pile up, a species gets just one for each hour in each band of depth.
 pub fn Chart.has_one_like(self, sighting: Sighting) -> Bool {
+  claim result == any other in @sightings {
+    other.species == sighting.species
+      and other.minute / 60 == sighting.minute / 60
+      and band_at(other.depth) == band_at(sighting.depth)
+  }
+
   @sightings.any(
     other => other.species == sighting.species
       and hour_of(other.minute) == hour_of(sighting.minute)
@@ -34,6 +43,8 @@ pub fn Chart.add(edit self, sighting: Sighting) {
 }
 
 pub fn Chart.has_met(self, species: Species) -> Bool {
+  claim result == any sighting in @sightings { sighting.species == species }
+
   @sightings.any(sighting => sighting.species == species)
 }
 
