@@ -29,7 +29,12 @@ pub fn zone_at(depth: Depth) -> Zone {
 }
 
 // The floor itself belongs to the last band.
-pub fn band_at(depth: Depth) -> Int { band_edges[1..band_count].count(edge => edge <= depth) }
+pub fn band_at(depth: Depth) -> Int {
+  claim 0 <= result < band_count and band_edges[result] <= depth
+  claim depth < band_edges[result + 1] or result == band_count - 1
+
+  band_edges[1..band_count].count(edge => edge <= depth)
+}
 
 pub fn y_at(depth: Depth) -> F64 {
   band = band_at(depth)
@@ -37,12 +42,25 @@ pub fn y_at(depth: Depth) -> F64 {
   band_height * F64(band) + band_height * F64(depth - top) / F64(bottom - top)
 }
 
+// The scale again, worded without the bands.
+spec fn meters_at(y: F64) -> F64 {
+  if y <= 2400.0 { return y / 12.0 }
+  if y <= 7200.0 { return 200.0 + (y - 2400.0) / 6.0 }
+  if y <= 9600.0 { 1000.0 + (y - 7200.0) / 1.2 } else { 3000.0 + (y - 9600.0) / 0.6 }
+}
+
 // Anything above the surface is at depth 0, and anything under the floor is on it.
 pub fn depth_at(y: F64) -> Depth {
+  // From the surface to the floor, it's right to the nearest meter.
+  claim if 0.0 <= y <= 12000.0 { (F64(result) - meters_at(y)).abs() <= 0.51 }
+
   bands = y / band_height
   band = bands.floor().to_int_clamped(0, band_count - 1)
   (top, bottom) = (band_edges[band], band_edges[band + 1])
-  (F64(top) + F64(bottom - top) * (bands - F64(band))).round().to_int_clamped(0, floor_depth)
+  meters = F64(top) + F64(bottom - top) * (bands - F64(band))
+  prove if 0.0 <= y <= 12000.0 { F64(band) <= bands <= F64(band) + 1.000001 }
+  prove if 0.0 <= y <= 12000.0 { (meters - meters_at(y)).abs() <= 0.005 } by { cases band }
+  meters.round().to_int_clamped(0, floor_depth)
 }
 
 pub fn percent_down(depth: Depth) -> F64 { (y_at(depth) * 100.0 / floor_y).round_to(2) }
