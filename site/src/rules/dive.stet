@@ -49,6 +49,10 @@ pub fn Dive.run_clock(edit self, seconds: F64) {
 
 // Moves the submarine toward `target`, and lets the animals swim.
 pub fn Dive.advance(edit self, target: Point, seconds: F64) {
+  // The animals take one step, by the same lamp, place and time that she's then shown.
+  claim Ocean.advance.calls.size == 1 and Ocean.advance(_, @scene, seconds) called
+  claim @scene.lamp == old @scene.lamp and @scene.minute == old @scene.minute
+
   @scene.submarine = @scene.submarine.toward(target, easing(4.5, seconds))
   @ocean.advance(@scene, seconds)
 }

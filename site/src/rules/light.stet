@@ -38,6 +38,12 @@ pub fn Light.mixed_with(self, other: Light) -> Light {
 
 // The brightness at the surface, from the sun or the moon.
 pub fn sky_level(minute: Minute) -> Level {
+  // It's full for four hours on each side of noon, and falls evenly to half in the next four.
+  spec from_noon = (minute - 720).abs()
+  claim if from_noon <= 240 { result == 1000 }
+  claim if 240 <= from_noon <= 480 { result == 500 + (480 - from_noon) * 25 / 12 }
+  claim if from_noon >= 480 { result == 500 }
+
   into_day = min(minute - dawn_start, dusk_end - minute).clamp(0, twilight_length)
   moonlight + (brightest - moonlight) * into_day / twilight_length
 }
@@ -57,6 +63,11 @@ pub fn skylight(depth: Depth, minute: Minute) -> Light {
 pub proof fn deeper_is_never_brighter(shallow: Depth, deep: Depth, minute: Minute, color: Color) {
   require shallow <= deep
   claim skylight(deep, minute).level(color) <= skylight(shallow, minute).level(color)
+}
+
+// Water that took all three colors at once would keep the claims above too.
+pub proof fn the_colors_run_out_in_turn(minute: Minute) {
+  claim 0 < sky_reach(:red, minute) < sky_reach(:green, minute) < sky_reach(:blue, minute)
 }
 
 // The first depth at which none of this color is left from the sky.

@@ -5,7 +5,7 @@ import ./clock { Minute }
 import ./column { y_at }
 import ./light { Color }
 import ./migration { layer_depth }
-import ./point { Point }
+import ./point { Point, distance }
 import ./scene { Scene }
 import ./senses { is_startled }
 import ./species { Species, sees }
@@ -47,11 +47,25 @@ pub fn Ocean.advance(edit self, scene: Scene, seconds: F64) {
     if @animals[i].is_fleeing { can_see_lamp(before, scene) }
   }
 
+  // Each takes one step toward its own species' layer for this minute, and nothing else moves it.
+  claim every i, before in old @animals {
+    layer_y = y_at(layer_depth(before.species, scene.minute))
+    identical(@animals[i], moved(before, layer_y, scene, seconds))
+  }
+
   layers = Species.all.map(species => y_at(layer_depth(species, scene.minute)))
   @animals = @animals.map(animal => moved(animal, layers[Int(animal.species)], scene, seconds))
 }
 
 spec fn can_see_lamp(animal: Animal, scene: Scene) -> Bool {
+  // This is what that comes to, worded without the light's levels or `sees`.
+  spec gap = distance(scene.submarine, animal.position)
+  claim result == match scene.lamp {
+    :white => animal.species.eyes != :blind and gap < 500
+    :red => animal.species.eyes == :all_colors and gap < 250
+    :off => false
+  }
+
   reaching = scene.lighting_at(animal.position).lamp
   any color: Color {
     reaching.level(color) > 0 and sees(animal.species.eyes, color)
@@ -61,6 +75,7 @@ spec fn can_see_lamp(animal: Animal, scene: Scene) -> Bool {
 fn moved(animal: Animal, layer_y: F64, scene: Scene, seconds: F64) -> Animal {
   claim result.species == animal.species
   claim if result.is_fleeing { can_see_lamp(animal, scene) }
+  claim result.is_fleeing == is_startled(animal.species, scene.lighting_at(animal.position))
 
   var next = animal
   next.migrate(layer_y, seconds)

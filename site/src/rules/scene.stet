@@ -1,6 +1,6 @@
 import ./clock { Minute }
 import ./column { Depth, depth_at }
-import ./light { Lamp, lamplight, skylight }
+import ./light { Lamp, lamplight, sky_level, skylight }
 import ./point { Point, distance }
 import ./senses { Lighting }
 
@@ -8,6 +8,18 @@ import ./senses { Lighting }
 pub data Scene { minute: Minute, lamp: Lamp, submarine: Point }
 
 pub fn Scene.lighting_at(self, place: Point) -> Lighting {
+  // The sky's light fades with the place's own depth, and the lamp's with its own distance.
+  spec sky = sky_level(@minute)
+  spec depth = depth_at(place.y)
+  claim result.sky.red == max(0, sky - 10 * depth)
+    and result.sky.green == max(0, sky - 3 * depth)
+    and result.sky.blue == max(0, sky - depth)
+
+  spec gap = distance(@submarine, place)
+  claim result.lamp.red == (if @lamp == :off { 0 } else { max(0, 1000 - 4 * gap) })
+    and result.lamp.green == (if @lamp == :white { max(0, 1000 - 3 * gap) } else { 0 })
+    and result.lamp.blue == (if @lamp == :white { max(0, 1000 - 2 * gap) } else { 0 })
+
   Lighting {
     sky: skylight(depth_at(place.y), @minute),
     lamp: lamplight(@lamp, distance(@submarine, place)),

@@ -22,6 +22,17 @@ pub fn Lighting.total(self) -> Light { @sky.mixed_with(@lamp) }
 
 // A shy animal bolts when the lamp is bright, and outshines the sky, in a color that it can see.
 pub fn is_startled(species: Species, lighting: Lighting) -> Bool {
+  spec sky = lighting.sky
+  spec lamp = lighting.lamp
+  spec red_glares = lamp.red > max(399, sky.red)
+  spec others_glare = lamp.green > max(399, sky.green) or lamp.blue > max(399, sky.blue)
+  claim result
+    == (species.is_shy and match species.eyes {
+      :blind => false
+      :red_blind => others_glare
+      :all_colors => red_glares or others_glare
+    })
+
   species.is_shy and Color.all.any(color => {
     level = lighting.lamp.level(color)
     sees(species.eyes, color) and level >= startling_level and level > lighting.sky.level(color)
@@ -42,6 +53,21 @@ pub fn shows_glow(species: Species, lighting: Lighting) -> Bool {
 pub fn is_visible(species: Species, lighting: Lighting) -> Bool {
   // In the pitch dark, only a glow can be seen.
   claim if lighting.total().brightness() == 0 { result == species.glows }
+
+  // Otherwise it takes enough light in a color of its skin, or a glow that nothing drowns.
+  spec sky = lighting.sky
+  spec lamp = lighting.lamp
+  spec has_red = max(sky.red, lamp.red) >= 300
+  spec has_others = max(sky.green, lamp.green) >= 300 or max(sky.blue, lamp.blue) >= 300
+  spec is_dim =
+    max(sky.red, max(sky.green, sky.blue)) < 650 and max(lamp.red, max(lamp.green, lamp.blue)) < 350
+  claim result
+    == ((species.glows and is_dim) or match species.skin {
+      :pale => has_red or has_others
+      :red => has_red
+      :blue => has_others
+      :glass => false
+    })
 
   is_lit(species, lighting) or shows_glow(species, lighting)
 }
