@@ -87,13 +87,49 @@ fn nearest_refuge(wanted: Depth, home: Habitat, threats: [Threat]) -> Depth? {
   none
 }
 
-// The food web has no cycles, so this recursion ends at an animal that nothing hunts.
+// A predator always has a lower rank than its prey, so the food web has no cycles.
+spec fn rank(species: Species) -> Int {
+  match species {
+    :krill => 3
+    :lanternfish | :hatchet => 2
+    :sprat | :wrasse | :squid | :prawn | :cloak => 1
+    else => 0
+  }
+}
+
 pub fn layer_depth(species: Species, minute: Minute) -> Depth {
+  decreases rank(species)
+  claim terminates
+  claim never panics except ["deep recursion"]
+  claim habitat(species).top <= result <= habitat(species).bottom
+
   threats = food_web
     .filter(hunt => hunt.prey == species)
     .map(hunt => Threat { depth: layer_depth(hunt.predator, minute), range: hunt.range })
 
   home = habitat(species)
+
+  // Wherever the predators are, they can't cover a habitat's top, middle and bottom all at once.
+  prove is_refuge(home.top, home, threats)
+      or is_refuge((home.top + home.bottom) / 2, home, threats)
+      or is_refuge(home.bottom, home, threats) by {
+    cases species
+  }
+
   nearest_refuge(favorite_depth(home, minute), home, threats)
     else panic("every habitat has room to hide, at every minute")
+}
+
+spec fn is_safe(species: Species, depth: Depth, minute: Minute) -> Bool {
+  habitat(species).top <= depth <= habitat(species).bottom and every hunt in food_web {
+    hunt.prey != species or (depth - layer_depth(hunt.predator, minute)).abs() >= hunt.range
+  }
+}
+
+// A layer is clear of all its predators' layers, and no such depth is nearer to its favorite.
+pub proof fn a_layer_takes_the_best_safe_depth(species: Species, minute: Minute, other: Depth) {
+  spec layer = layer_depth(species, minute)
+  spec wanted = favorite_depth(habitat(species), minute)
+  claim is_safe(species, layer, minute)
+  claim if is_safe(species, other, minute) { (layer - wanted).abs() <= (other - wanted).abs() }
 }
