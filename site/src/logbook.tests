@@ -67,6 +67,20 @@ test "nothing is seen while the tab is hidden" {
   expect becomes_true(20s, () => kept(tab).size == 1)
 }
 
+test "a look that has begun isn't finished by the time that the tab spends hidden" {
+  set_time_limit(3m)
+  tab = at_noon_with("Red lamp")
+  expect becomes_true(20s, () => kept(tab).size == 1)
+  tab.type("Time of day", "780")  // At one o'clock, the squid in her ring is news again.
+  wait(200ms)
+  tab.hide()
+  wait(1s)
+  tab.show()
+  wait(200ms)
+  expect kept(tab).size == 1
+  expect becomes_true(1s, () => kept(tab).size == 2)
+}
+
 test "the chart still grows when the browser can't save it" {
   set_time_limit(3m)
   tab = at_noon_with("No lamp")

@@ -67,7 +67,12 @@ pub fn Dive.look(edit self, chart: Chart, seconds: F64) -> Sighting? {
 
   claim identical(@ocean, old @ocean) and identical(@scene, old @scene)
 
-  study = try (@study.take() else @nearest_news(chart))
+  // The seconds have already gone by, so they don't count for an animal that has only now shown.
+  study = @study.take() else {
+    @study = @nearest_news(chart)
+    return none
+  }
+
   sighting = try @news_at(study.index, chart)
   if study.seconds + seconds >= study_seconds { return sighting }
   @study = Study { ..study, seconds: study.seconds + seconds }

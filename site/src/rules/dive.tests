@@ -57,27 +57,43 @@ fn beside(species: Species) -> Dive {
   dive
 }
 
+// Catches sight of whatever is there, and looks again this much later.
+fn watch(edit dive: Dive, seconds: F64) -> Sighting? {
+  dive.look(Chart(), 0.0) else dive.look(Chart(), seconds)
+}
+
 test "a sighting takes most of a second" {
   var dive = beside(:angler)
-  expect dive.look(Chart(), 0.7) is none
+  expect watch(edit dive, 0.7) is none
   expect dive.look(Chart(), 0.2)?.species == :angler
+}
+
+test "at any frame rate, a sighting comes 0.8 seconds after the first frame that shows it" {
+  rate = each(5, 30, 60, 144, 240)
+  var dive = beside(:angler), frames_since = 0
+  while frames_since < rate * 2 and dive.look(Chart(), 1.0 / F64(rate)) is none {
+    frames_since += 1
+  }
+
+  // Rounding may cost one more frame.
+  expect rate * 4 <= frames_since * 5 <= rate * 4 + 5
 }
 
 test "a look starts over if the animal is lost to view" {
   var dive = beside(:chain)
-  expect dive.look(Chart(), 0.7) is none
+  expect watch(edit dive, 0.7) is none
   dive.set_lamp(:white)
   expect dive.look(Chart(), 0.2) is none
   dive.set_lamp(:off)
-  expect dive.look(Chart(), 0.7) is none
+  expect watch(edit dive, 0.7) is none
   expect dive.look(Chart(), 0.2) is not none
 }
 
 test "a look starts over if the clock is set" {
   var dive = beside(:angler)
-  expect dive.look(Chart(), 0.7) is none
+  expect watch(edit dive, 0.7) is none
   dive.set_time(0)
-  expect dive.look(Chart(), 0.7) is none
+  expect watch(edit dive, 0.7) is none
   expect dive.look(Chart(), 0.2)?.minute == 0
 }
 
@@ -86,14 +102,14 @@ test "nothing is seen from the surface, though sprats swim just under it at nigh
   dive.set_time(0)
   for _ in 0..40 {
     dive.advance(Point {}, 1.0)
-    expect dive.look(Chart(), 1.0) is none
+    expect watch(edit dive, 1.0) is none
   }
 }
 
 test "an animal counts up to the edge of the ring, and no further" {
   var dive = beside(:angler)
   dive.scene.submarine.y += 141.0
-  expect dive.look(Chart(), 1.0) is none
+  expect watch(edit dive, 1.0) is none
   dive.scene.submarine.y -= 1.0
-  expect dive.look(Chart(), 1.0) is not none
+  expect watch(edit dive, 1.0) is not none
 }
