@@ -7,6 +7,7 @@ import ./logbook
 import ./rules/chart { Chart }
 import ./rules/column { floor_y }
 import ./rules/dive { Dive }
+import ./rules/ocean { Ocean }
 import ./views/book { Book }
 import ./views/captions { Hint, Title }
 import ./views/controls { Controls }
@@ -21,18 +22,21 @@ import ./voyage
 claim never uses Storage.set except [logbook.save_sighting, logbook.save_empty_chart]
 
 claim before logbook.save_sighting(sighting) {
-  any Dive.look returned seen { seen == sighting }
+  any Dive.play_frame returned seen { seen == sighting }
 }
 
 claim before Chart.add(_, sighting) {
-  any Dive.look returned seen { seen == sighting }
+  any Dive.play_frame returned seen { seen == sighting }
 }
 
 claim before logbook.save_empty_chart() { dialog.confirm returned true }
 
 // So no other question's yes will do, and nor will a look from a dive that isn't on the screen.
 claim never uses logbook.save_empty_chart except [logbook.erase]
-claim never uses Dive.look except [voyage.advance]
+claim never uses Dive.play_frame except [voyage.advance]
+
+// The animals swim only in a frame, where a study would notice one leaving her ring.
+claim never uses Ocean.advance except [Dive.play_frame]
 
 view Page() {
   <div class="dark" role="presentation" on.keydown={keys.press(event)}>

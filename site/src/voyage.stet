@@ -24,9 +24,9 @@ pub live advice = @shown_hint.tip.advice
 // The page scrolls one pixel for each drawn unit, so the browser's own wheel, keys and touch all
 // work.
 pub fn advance(seconds: F64) {
-  if @is_clock_running { @current.run_clock(seconds) }
-  @current.advance(Point { x: @target_x, y: window.scroll_y.clamp(0.0, floor_y) }, seconds)
-  if @current.look(logbook.entries, seconds) is some(sighting) { logbook.record(sighting) }
+  target = Point { x: @target_x, y: window.scroll_y.clamp(0.0, floor_y) }
+  seen = @current.play_frame(target, logbook.entries, seconds, @is_clock_running)
+  if seen is some(sighting) { logbook.record(sighting) }
 }
 
 pub fn update_hint(was_clock_set: Bool = false) {

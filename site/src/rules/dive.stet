@@ -1,11 +1,12 @@
 // One dive: the ocean, the submarine in it, and the animal that the diver is studying.
+import ./animal { Animal }
 import ./chart { Chart }
 import ./clock { Minute, minutes_a_day }
 import ./light { Lamp }
 import ./ocean { Ocean }
 import ./point { Point, distance, easing }
 import ./scene { Scene }
-import ./sighting { Sighting, is_true_sighting, sight }
+import ./sighting { Sighting, can_be_studied, is_true_sighting, sight }
 
 const first_minute = 9 * 60
 
@@ -24,8 +25,13 @@ pub type Dive {
   pub readonly study: Study? = none,
   part_of_minute: F64 = 0.0,
 }
+  claim if @study is some(study) { study.index < @ocean.animals.size }
+  // Only looking can begin a study, or add to one.
+  claim every method except [look, play_frame] { @study is none or identical(@study, old @study) }
 
 pub fn Dive.new() -> Dive {
+  claim result.study is none
+
   Dive {
     ocean: Ocean(first_minute),
     scene: Scene { minute: first_minute, lamp: :off, submarine: Point {} },
@@ -36,12 +42,48 @@ pub fn Dive.set_lamp(edit self, lamp: Lamp) { @scene.lamp = lamp }
 
 // A look that began at one time of day mustn't be charted at another.
 pub fn Dive.set_time(edit self, minute: Minute) {
+  claim @scene.minute == minute and @study is none
+
   @scene.minute = minute
   @part_of_minute = 0.0
   @study = none
 }
 
-pub fn Dive.run_clock(edit self, seconds: F64) {
+// All that happens in one frame, which has lasted for `seconds`.
+pub fn Dive.play_frame(
+  edit self,
+  target: Point,
+  chart: Chart,
+  seconds: F64,
+  is_clock_running: Bool = false,
+) -> Sighting? {
+  // A study gains just the time that the animals have swum, and they never swim unwatched.
+  claim Dive.advance.calls.size == 1 and Dive.advance(seconds: seconds) called
+  claim keeps_watch(old @study, self, seconds, result)
+
+  if is_clock_running { @run_clock(seconds) }
+  @advance(target, seconds)
+  @look(chart, seconds)
+}
+
+// A study starts at no seconds, and lasts only while the same animal can be studied in every frame.
+// So a sighting is of an animal that has stayed in her ring, showing and calm, for 0.8 seconds.
+spec fn keeps_watch(before: Study?, dive: Dive, seconds: F64, made: Sighting?) -> Bool {
+  animals = dive.ocean.animals
+  match (before, dive.study, made) {
+    (_, none, none) => true
+    (none, some(begun), none) =>
+      begun.seconds == 0.0 and can_be_studied(animals[begun.index], dive.scene)
+    (some(earlier), some(later), none) => later.index == earlier.index
+      and identical(later.seconds, earlier.seconds + seconds)
+      and can_be_studied(animals[later.index], dive.scene)
+    (some(done), none, some(sighting)) =>
+      done.seconds + seconds >= 0.8 and is_true_sighting(sighting, animals[done.index], dive.scene)
+    else => false
+  }
+}
+
+fn Dive.run_clock(edit self, seconds: F64) {
   passed = @part_of_minute + seconds * minutes_a_second
   @part_of_minute = passed - passed.floor()
   @scene.minute = (@scene.minute + passed.floor().to_int_clamped(0, minutes_a_day)) % minutes_a_day
@@ -59,13 +101,24 @@ pub fn Dive.advance(edit self, target: Point, seconds: F64) {
 
 // Goes on studying an animal that would be news to the chart, and returns the sighting when it's
 // done.
-pub fn Dive.look(edit self, chart: Chart, seconds: F64) -> Sighting? {
+fn Dive.look(edit self, chart: Chart, seconds: F64) -> Sighting? {
   // There really is such an animal, at that depth and at this minute, and the diver can see it.
   claim if result is some(sighting) {
     any animal in @ocean.animals { is_true_sighting(sighting, animal, @scene) }
   }
 
   claim identical(@ocean, old @ocean) and identical(@scene, old @scene)
+  claim keeps_watch(old @study, self, seconds, result)
+
+  // A diver who never saw anything would keep those too. So news in her ring starts a study, which
+  // goes on while that animal is news, and no longer than it has to.
+  claim if old @study is none and @study is none {
+    every animal in @ocean.animals { not is_news(animal, @scene, chart) }
+  }
+
+  claim if old @study is some(earlier) and is_news(@ocean.animals[earlier.index], @scene, chart) {
+    if earlier.seconds + seconds >= 0.8 { result is not none } else { @study is not none }
+  }
 
   // The seconds have already gone by, so they don't count for an animal that has only now shown.
   study = @study.take() else {
@@ -79,12 +132,25 @@ pub fn Dive.look(edit self, chart: Chart, seconds: F64) -> Sighting? {
   none
 }
 
+spec fn is_news(animal: Animal, scene: Scene, chart: Chart) -> Bool {
+  sight(animal, scene) is some(sighting) and not chart.has_one_like(sighting)
+}
+
 fn Dive.news_at(self, index: Size, chart: Chart) -> Sighting? {
+  claim (result is not none) == is_news(@ocean.animals[index], @scene, chart)
+
   sighting = try sight(@ocean.animals[index], @scene)
   if chart.has_one_like(sighting) { none } else { sighting }
 }
 
 fn Dive.nearest_news(self, chart: Chart) -> Study? {
+  claim if result is some(study) { study.seconds == 0.0 }
+  claim if result is some(study) {
+    study.index < @ocean.animals.size and is_news(@ocean.animals[study.index], @scene, chart)
+  } else {
+    every animal in @ocean.animals { not is_news(animal, @scene, chart) }
+  }
+
   var candidates = List<Size>()
   for index in 0..@ocean.animals.size {
     if @news_at(index, chart) is not none { candidates.push(index) }

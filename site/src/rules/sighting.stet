@@ -3,6 +3,7 @@ import json { Json }
 import ./animal { Animal }
 import ./clock { Minute }
 import ./column { Depth, depth_at }
+import ./light { Lamp, sky_level }
 import ./point { distance }
 import ./scene { Scene }
 import ./senses { is_startled, is_visible }
@@ -22,6 +23,8 @@ pub Sighting is Json
 
 // The diver sees nothing from the surface, and has no time to name an animal that's bolting.
 pub fn is_in_plain_sight(animal: Animal, scene: Scene) -> Bool {
+  claim result == can_be_studied(animal, scene)
+
   if not scene.is_underwater() or distance(scene.submarine, animal.position) > ring_radius {
     return false
   }
@@ -30,12 +33,38 @@ pub fn is_in_plain_sight(animal: Animal, scene: Scene) -> Bool {
   is_visible(animal.species, lighting) and not is_startled(animal.species, lighting)
 }
 
+// She's under water, and the animal is in her ring, showing and calm. This is worded without
+// `lighting_at` or senses.stet, so that a slip in those doesn't change it too.
+pub spec fn can_be_studied(animal: Animal, scene: Scene) -> Bool {
+  gap = distance(scene.submarine, animal.position)
+  (depth, sky) = (depth_at(animal.position.y), sky_level(scene.minute))
+  depth_at(scene.submarine.y) > 0
+    and gap <= 140
+    and shows_in_the_ring(animal.species, scene.lamp, sky, depth)
+    and not bolts_in_the_ring(animal.species, scene.lamp, sky, depth, gap)
+}
+
+spec fn shows_in_the_ring(species: Species, lamp: Lamp, sky: Int, depth: Int) -> Bool {
+  is_glowing = species.glows and lamp == :off and sky - depth < 650
+  is_glowing or match species.skin {
+    :pale => lamp != :off or sky - depth >= 300
+    :red => lamp != :off or sky - 10 * depth >= 300
+    :blue => lamp == :white or sky - depth >= 300
+    :glass => false
+  }
+}
+
+spec fn bolts_in_the_ring(species: Species, lamp: Lamp, sky: Int, depth: Int, gap: Int) -> Bool {
+  if not species.is_shy or species.eyes == :blind or lamp == :off { return false }
+  if species.eyes == :all_colors and 1000 - 4 * gap > sky - 10 * depth { return true }
+  lamp == :white and (1000 - 3 * gap > sky - 3 * depth or 1000 - 2 * gap > sky - depth)
+}
+
 pub spec fn is_true_sighting(sighting: Sighting, animal: Animal, scene: Scene) -> Bool {
   sighting.species == animal.species
     and sighting.depth == depth_at(animal.position.y)
     and sighting.minute == scene.minute
-    and distance(scene.submarine, animal.position) <= ring_radius
-    and is_visible(animal.species, scene.lighting_at(animal.position))
+    and can_be_studied(animal, scene)
 }
 
 pub fn sight(animal: Animal, scene: Scene) -> Sighting? {
