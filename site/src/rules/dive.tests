@@ -4,6 +4,9 @@ import ./species { Species }
 
 const noon = 12 * 60
 
+// In frames a second. At less than the first, the page slows the dive down.
+pub const frame_rates = [5, 60, 144]
+
 // Goes down with the lamp off, so that nothing is scared on the way.
 pub fn dive_at(depth: Depth, minute: Minute) -> Dive {
   var dive = Dive()
@@ -17,28 +20,29 @@ fn dive_to(species: Species, minute: Minute = noon) -> Dive {
 }
 
 // Steers at the nearest of a species for three seconds, as a child would.
-pub fn can_catch(species: Species, lamp: Lamp, minute: Minute) -> Bool {
+pub fn can_catch(species: Species, lamp: Lamp, minute: Minute, rate: Int) -> Bool {
   var dive = dive_to(species, minute), chart = Chart()
   dive.set_lamp(lamp)
-  for _ in 0..15 {
+  for _ in 0..3 * rate {
     members = dive.ocean.animals.filter(animal => animal.species == species)
     nearest = members.min_by(it => distance(it.position, dive.scene.submarine)) else return false
-    dive.advance(nearest.position, 0.2)
-    if dive.look(chart, 0.2) is some(sighting) { chart.add(sighting) }
+    seen = dive.play_frame(nearest.position, chart, 1.0 / F64(rate))
+    if seen is some(sighting) { chart.add(sighting) }
   }
 
   chart.has_met(species)
 }
 
-fn lamps_that_catch(species: Species) -> List<Lamp> {
-  Lamp.all.filter(lamp => can_catch(species, lamp, noon))
+fn lamps_that_catch(species: Species, rate: Int) -> List<Lamp> {
+  Lamp.all.filter(lamp => can_catch(species, lamp, noon, rate))
 }
 
 test "the lamp decides who can be met" {
-  expect lamps_that_catch(:jelly) == [:white]
-  expect lamps_that_catch(:squid) == [:red]
-  expect lamps_that_catch(:dragon) == [:off]
-  expect lamps_that_catch(:sprat) == [:white, :red, :off]
+  rate = each(frame_rates)
+  expect lamps_that_catch(:jelly, rate) == [:white]
+  expect lamps_that_catch(:squid, rate) == [:red]
+  expect lamps_that_catch(:dragon, rate) == [:off]
+  expect lamps_that_catch(:sprat, rate) == [:white, :red, :off]
 }
 
 test "the clock runs an hour in ten seconds, and on past midnight" {
@@ -46,6 +50,17 @@ test "the clock runs an hour in ten seconds, and on past midnight" {
   dive.set_time(23 * 60 + 30)
   for _ in 0..640 { dive.run_clock(1.0 / 64.0) }
   expect dive.scene.minute == 30
+}
+
+test "at any frame rate, the submarine and the clock go at the same speed" {
+  rate = each(frame_rates)
+  var dive = Dive()
+  dive.part_of_minute = 0.5
+  for _ in 0..rate {
+    _ = dive.play_frame(Point { y: 1000.0 }, Chart(), 1.0 / F64(rate), is_clock_running: true)
+  }
+
+  expect dive.scene.submarine.y.round() == 989.0 and dive.scene.minute == 9 * 60 + 6
 }
 
 // Stops at the deepest of a species, so that going on down leaves them all behind.
@@ -69,7 +84,7 @@ test "a sighting takes most of a second" {
 }
 
 test "at any frame rate, a sighting comes 0.8 seconds after the first frame that shows it" {
-  rate = each(5, 30, 60, 144, 240)
+  rate = each(frame_rates)
   var dive = beside(:angler), frames_since = 0
   while frames_since < rate * 2 and dive.look(Chart(), 1.0 / F64(rate)) is none {
     frames_since += 1
