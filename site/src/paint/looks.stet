@@ -1,7 +1,7 @@
 // How an animal looks in the light that falls on it. The rules only say whether it can be seen, and
 // this fades smoothly across the same thresholds.
 import ../rules/light { Color, Level, Light }
-import ../rules/senses { Lighting, dazzling_level, drowning_level }
+import ../rules/senses { Lighting, dazzling_level, drowning_level, is_visible }
 import ../rules/species { Species, reflects }
 import ./colors { Rgb, ramp, rgb, water_color }
 
@@ -9,6 +9,11 @@ import ./colors { Rgb, ramp, rgb, water_color }
 pub data Look { reflected: Light, water: Rgb, glow: F64 }
 
 pub fn Look.new(species: Species, lighting: Lighting) -> Look {
+  // In any light, an animal that counts has its lights full on, or a good share of light on it.
+  claim if is_visible(species, lighting) {
+    result.glow == 1.0 or result.reflected.brightness() >= 300
+  }
+
   light = lighting.total()
   reflected = Light {
     red: reflected_level(species, light, :red),
@@ -30,6 +35,8 @@ pub fn Look.color_of(self, true_color: Int) -> Rgb {
 
 // A red or a blue animal has markings in other colors, which show only as well as its skin does.
 fn reflected_level(species: Species, light: Light, color: Color) -> Level {
+  claim if reflects(species.skin, color) { result == light.level(color) }
+
   var on_skin: Level = 0
   for other in Color.all {
     if reflects(species.skin, other) { on_skin = max(on_skin, light.level(other)) }
@@ -39,6 +46,8 @@ fn reflected_level(species: Species, light: Light, color: Color) -> Level {
 }
 
 fn glow_strength(lighting: Lighting) -> F64 {
+  claim if lighting.sky.brightness() < 650 and lighting.lamp.brightness() < 350 { result == 1.0 }
+
   ramp(F64(lighting.sky.brightness() - drowning_level), 120.0, 0.0)
     * ramp(F64(lighting.lamp.brightness() - dazzling_level), 80.0, 0.0)
 }
