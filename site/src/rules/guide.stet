@@ -22,17 +22,17 @@ pub table story(species: Species) -> Str {
   :sprat       => "They crowd into the brightest water they can find."
   :turtle      => "It swims so slowly that a garden grows on its shell."
   :wrasse      => "It blazes in a lamp, and turns dull where the sun's red runs out."
-  :sailjack    => "It's the fastest hunter here. When it rises at dusk, the wrasse duck underneath."
+  :sailjack    => "It's the fastest hunter here. When it rises at dusk, small fish duck underneath."
   :ray         => "It flies through the water on two soft wings."
   :krill       => "Each one would fit on your finger, and they climb a skyscraper's height for supper."
   :comb        => "It has no eyes and no bones, just rows of rippling lights."
   :lanternfish => "The lights on its belly hide its shadow from hunters below."
   :squid       => "Red is a fine disguise in water that has no red light."
   :hatchet     => "It's as thin as a coin, and its sides are mirrors."
-  :prawn       => "Its long feelers warn it when a dragon is near."
+  :prawn       => "Its long feelers warn it when a hunter is near."
   :whale       => "It holds its breath for a week, and waits where the last light runs out."
   :dragon      => "It's the only animal of the deep that sees red, and it carries its own red light."
-  :cloak       => "It would live at the edge of the dark, if the whales weren't there first."
+  :cloak       => "It would live at the edge of the dark, if a giant weren't there first."
   :angler      => "It never chases dinner. It lights a candle and waits."
   :eel         => "Its mouth can swallow a meal that's bigger than the rest of it."
   :chain       => "It's hundreds of tiny animals, all holding on to one another."

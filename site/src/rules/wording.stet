@@ -1,0 +1,47 @@
+// Claims about the very words of the hints. None of this runs on the page.
+import ./advice { Advice, asks_for }
+import ./light { Lamp }
+import ./species { Species }
+
+// If any is left out of this, the claims below are false.
+const all_advice: List<Advice> = [
+  :dive, :try_red, :red_is_seen, :get_closer, :needs_light, :needs_white, :needs_dark, :dawn, :dusk,
+  :floor, :explore,
+] + Species.all.map(species => Advice.admire(species))
+
+fn says_to_use(words: Str, lamp: Lamp) -> Bool {
+  match lamp {
+    :white => words.contains("Try white") or words.contains("Try a lamp")
+    :red => words.contains("Try the red one") or words.contains("Try a lamp")
+    :off => words.contains("Turn your lamp off")
+  }
+}
+
+// The last word of a name, such as "whale", is enough to give it away.
+fn kind_of(species: Species) -> Text {
+  (first, rest) = species.label.cut_last(' ')
+  (rest else first).lower_ascii()
+}
+
+fn mentions(words: Str, species: Species) -> Bool {
+  " {words.lower_ascii()}".contains(" {kind_of(species)}")
+}
+
+expect mentions("Whales were there first.", :whale) and mentions("Look, a sunsprat!", :sprat)
+expect not mentions("It has long feelers.", :eel)
+
+fn gives_away(advice: Advice, species: Species) -> Bool {
+  if advice is :admire(met) and kind_of(met) == kind_of(species) { return false }
+  mentions(advice.words(), species)
+}
+
+// The build reads every hint's words to make these lists.
+const plainly_worded = all_advice.filter(
+  advice => Lamp.all.all(lamp => says_to_use(advice.words(), lamp) == asks_for(advice, lamp))
+)
+
+const discreet = all_advice.filter(advice => not Species.all.any(it => gives_away(advice, it)))
+
+pub proof fn the_words_ask_for_just_those_lamps(advice: Advice) { claim plainly_worded.has(advice) }
+
+pub proof fn the_words_name_no_other_animal(advice: Advice) { claim discreet.has(advice) }
