@@ -66,6 +66,18 @@ spec fn can_chart(animal: Animal, minute: Minute, lamp: Lamp) -> Bool {
   }
 }
 
+// What the words say of the animal is so.
+spec fn is_true_of(advice: Advice, species: Species) -> Bool {
+  match advice {
+    :try_red => species.is_shy and species.eyes != :all_colors
+    :red_is_seen => species.is_shy and species.eyes == :all_colors
+    :needs_white => species.skin == :blue
+    :needs_dark => species.skin == :glass
+    :needs_light | :get_closer => true
+    :dive | :dawn | :dusk | :floor | :explore | :admire(_) => false
+  }
+}
+
 // If the advice is about a stranger, `subject` is that animal's place in the ocean's list.
 pub data Tip { advice: Advice = :dive, subject: Size? = none }
 
@@ -87,6 +99,26 @@ pub fn advise(animals: [Animal], scene: Scene, chart: Chart, last: Tip = Tip {})
   claim if result.subject is some(index) and result.advice != :needs_light {
     every lamp: Lamp {
       if asks_for(result.advice, lamp) { can_chart(animals[index], scene.minute, lamp) }
+    }
+  }
+
+  // "Try a lamp" comes only with the lamp off, and never once a lamp has been named for that
+  // animal.
+  claim if result.advice == :needs_light {
+    scene.lamp == :off
+      and (result.subject != last.subject or last.advice is :needs_light | :get_closer)
+  }
+
+  // It's about an animal that she hasn't met. The first advice is true of its animal, and so is any
+  // that follows true advice.
+  claim if result.subject is some(index) {
+    index < animals.size and not chart.has_met(animals[index].species)
+  }
+
+  claim if result.subject is some(index) {
+    species = animals[index].species
+    if last.subject != index or is_true_of(last.advice, species) {
+      is_true_of(result.advice, species)
     }
   }
 
@@ -121,6 +153,14 @@ fn Tip.unfinished_subject(self, animals: [Animal], scene: Scene, chart: Chart) -
 
 fn nearest_stranger(animals: [Animal], scene: Scene, chart: Chart) -> Size? {
   claim if result is some(index) {
+    every other in animals {
+      not is_stranger_within(noticing_distance, other, scene, chart)
+        or distance(scene.submarine, animals[index].position)
+          <= distance(scene.submarine, other.position)
+    }
+  }
+
+  claim if result is some(index) {
     index < animals.size and is_stranger_within(noticing_distance, animals[index], scene, chart)
   } else {
     every animal in animals {
@@ -130,6 +170,11 @@ fn nearest_stranger(animals: [Animal], scene: Scene, chart: Chart) -> Size? {
 
   var strangers = List<Size>()
   for index, animal in animals {
+    invariant every earlier in 0..index {
+      strangers.has(earlier)
+        == is_stranger_within(noticing_distance, animals[earlier], scene, chart)
+    }
+
     if is_stranger_within(noticing_distance, animal, scene, chart) { strangers.push(index) }
   }
 
