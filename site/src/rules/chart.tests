@@ -1,6 +1,7 @@
 import ./animal { Animal }
 import ./clock { Minute }
 import ./column { y_at }
+import ./guide { best_lamp }
 import ./point { Point }
 import ./scene { Scene }
 import ./sighting { sight }
@@ -20,7 +21,7 @@ pub fn animal_at(species: Species, depth: Depth) -> Animal {
 
 pub fn seen(species: Species, depth: Depth, minute: Minute) -> Sighting {
   animal = animal_at(species, depth)
-  sight(animal, Scene { minute, lamp: :red, submarine: animal.position })
+  sight(animal, Scene { minute, lamp: best_lamp(species), submarine: animal.position })
     else panic("it should show")
 }
 

@@ -2,10 +2,10 @@ import ./advice { Advice }
 import ./clock { Minute }
 import ./column { Depth, y_at }
 import ./migration { layer_depth }
-import ./point { Point }
+import ./point { Point, distance }
 import ./species { Species }
 import ./chart { animal_at, chart_of, seen }
-import ./dive { dive_at }
+import ./dive { Dive, dive_at }
 
 const deep = Scene { minute: 0, lamp: :red, submarine: Point { y: y_at(2000) } }
 
@@ -129,5 +129,95 @@ test "in any layer, the hints lead to a tap in two switches, and never back to a
     (lamps, last) = obey(minute, depth, lamp, pause, guess)
     expect lamps.size == 1 or last == :get_closer
     expect lamps.all(tried => lamps.count(it => it == tried) == 1)
+  }
+}
+
+// A child who does as the hints say, with the clock running and her chart filling up.
+data Pupil {
+  dive: Dive,
+  chart: Chart,
+  hint: Hint,
+  target: Point,
+  failed: List<Lamp> = [],  // The lamps that the hints have turned down for their present animal.
+}
+
+fn is_about_the_lamp(tip: Tip) -> Bool { Lamp.all.any(lamp => asks_for(tip.advice, lamp)) }
+
+fn Pupil.may_give_up_on(self, subject: Size) -> Bool {
+  (animal, scene) = (@dive.ocean.animals[subject], @dive.scene)
+  is_drowned = animal.species.skin == :glass and scene.lighting_at(animal.position).sky.blue >= 650
+  @chart.has_met(animal.species) or distance(scene.submarine, animal.position) > 310 or is_drowned
+}
+
+fn Pupil.read_hint(edit self, now: MonotonicTime) {
+  before = @hint.tip
+  @hint.update(@dive.ocean.animals, @dive.scene, @chart, now)
+  if @hint.tip.subject != before.subject {
+    if is_about_the_lamp(before) and before.subject is some(left) { expect @may_give_up_on(left) }
+    @failed.clear()
+  }
+
+  expect not @failed.any(lamp => asks_for(@hint.tip.advice, lamp))
+  if is_about_the_lamp(@hint.tip) { @failed.push(@dive.scene.lamp) } else { @failed.clear() }
+}
+
+fn Pupil.obey(edit self, guess: Lamp, now: MonotonicTime) {
+  tip = @hint.tip
+  if [guess, :white, :red, :off].first_where(it => asks_for(tip.advice, it)) is some(lamp) {
+    @dive.set_lamp(lamp)
+    @read_hint(now)
+  } else if tip.subject is some(subject) {
+    @target = @dive.ocean.animals[subject].position
+  }
+}
+
+// She acts every `pause` tenths of a second, until she meets someone new or has been left for a
+// while with nobody to look for. Returns false if the hints are still leading her on after a
+// minute.
+fn Pupil.follow_hints(edit self, pause: Pause, guess: Lamp) -> Bool {
+  (start, met_before) = (Clock.monotonic(), @chart.met_count())
+  for frame in 0..60 * 60 {
+    now = start + 1s * frame / 60
+    if frame % 24 == 0 { @read_hint(now) }
+    if (frame + 1) % (pause * 6) == 0 { @obey(guess, now) }
+    made = @dive.play_frame(@target, @chart, 1.0 / 60.0, is_clock_running: true)
+    if made is some(sighting) { @chart.add(sighting) }
+    if @chart.met_count() > met_before or (frame > 300 and @hint.tip.subject is none) {
+      return true
+    }
+  }
+
+  false
+}
+
+fn pupil_at(depth: Depth, minute: Minute, lamp: Lamp, met: [Species]) -> Pupil {
+  var dive = dive_at(depth, minute)
+  dive.set_lamp(lamp)
+  chart = chart_of(met.map(species => seen(species, 2000, 0)))
+  Pupil { dive, chart, hint: Hint(Clock.monotonic()), target: Point { y: y_at(depth) } }
+}
+
+test "with any chart and a running clock, the hints keep to an animal and never go in circles" (
+  species: Species,
+  minute: Minute,
+  offset: MetersOff,
+  pause: Pause,
+  met: List<Species>,
+) {
+  set_time_limit(2m)
+  depth = Depth.of(layer_depth(species, minute) + offset) else return
+  for (lamp, guess) in [(Lamp.white, Lamp.white), (:red, :white), (:off, :white), (:off, :red)] {
+    var pupil = pupil_at(depth, minute, lamp, met)
+    expect pupil.follow_hints(pause, guess)
+  }
+}
+
+test "the hints lead her to the one species that her chart lacks, even as its layer moves" {
+  set_time_limit(2m)
+  (species, hour) = (each(Species.all), each(6, 12, 18))
+  for lamp in Lamp.all {
+    others = Species.all.filter(it => it != species)
+    var pupil = pupil_at(layer_depth(species, hour * 60), hour * 60, lamp, others)
+    expect pupil.follow_hints(5, :white) and pupil.chart.has_met(species)
   }
 }
