@@ -8,7 +8,8 @@ import ./rules/hint { Hint }
 import ./rules/light { Lamp }
 import ./rules/point { Point }
 
-const steering_limit = 440.0
+// This keeps the place where animals wrap around out of view.
+pub const steering_limit = 440.0
 
 pub var current = Dive()
 pub var is_clock_running = true

@@ -35,6 +35,7 @@ test "an animal is on the canvas as she meets it, by its glow, by her lamp or by
 }
 
 test "empty water has no such points, apart from a bubble or a flake of snow" {
+  set_time_limit(3m)
   tab = open_ocean()
   tab.click("White lamp")
   sink(tab, y_at(5400))

@@ -1,4 +1,5 @@
 import ../rules/animal { ocean_width }
+import ../voyage { steering_limit }
 
 type Pixels = Int where 1 <= it <= 8000
 
@@ -6,7 +7,7 @@ test "on any canvas, the whole ring shows and the ocean's sides don't" (
   wide: Pixels,
   high: Pixels,
 ) {
-  submarine = Point { x: each(-440.0, 0.0, 440.0), y: each(0.0, 5000.0, floor_y) }
+  submarine = Point { x: each(-1.0, 0.0, 1.0) * steering_limit, y: each(0.0, 5000.0, floor_y) }
   frame = Frame(Scene { minute: 0, lamp: :off, submarine }, 0.0, F64(wide), F64(high))
   expect frame.shows(submarine, -F64(ring_radius))
 

@@ -1,5 +1,5 @@
 import test_tabs { BrowserTab, becomes_true, wait }
-import ../diving { open_ocean, sink, text_of }
+import ../diving { open_ocean, sea, sink, text_of }
 import ../rules/column { Depth, y_at }
 
 with test_tabs
@@ -52,6 +52,18 @@ test "among the lanternfish, each hint on the page lasts two seconds" {
 
   expect 1 <= changes.size <= 10
   for i in 1..changes.size { expect changes[i] - changes[i - 1] >= 2s }
+}
+
+test "the hint changes within 0.4 seconds of her leaving or reaching the surface" {
+  set_time_limit(3m)
+  tab = open_ocean()
+  for key in ["down", "up", "down", "up"] {
+    is_rising = key == "up"
+    tab.press(key)
+    expect becomes_true(3s, () => (tab.name_of(sea) == "The ocean at 0 m") == is_rising)
+    wait(400ms)
+    expect (hint(tab) == "Scroll down to dive.") == is_rising
+  }
 }
 
 test "the hint follows the clock at once when she sets it" {
