@@ -122,6 +122,11 @@ pub fn advise(animals: [Animal], scene: Scene, chart: Chart, last: Tip = Tip {})
     }
   }
 
+  // When it turns to another animal, that's the nearest stranger.
+  claim if result.subject is some(index) and last.subject != index {
+    is_nearest(animals[index], animals, scene, chart)
+  }
+
   // No stranger is overlooked.
   claim if scene.is_underwater() and result.subject is none {
     every animal in animals {
@@ -151,15 +156,15 @@ fn Tip.unfinished_subject(self, animals: [Animal], scene: Scene, chart: Chart) -
   if is_stranger_within(reach, animal, scene, chart) { @subject } else { none }
 }
 
-fn nearest_stranger(animals: [Animal], scene: Scene, chart: Chart) -> Size? {
-  claim if result is some(index) {
-    every other in animals {
-      not is_stranger_within(noticing_distance, other, scene, chart)
-        or distance(scene.submarine, animals[index].position)
-          <= distance(scene.submarine, other.position)
-    }
+spec fn is_nearest(animal: Animal, animals: [Animal], scene: Scene, chart: Chart) -> Bool {
+  every other in animals {
+    not is_stranger_within(noticing_distance, other, scene, chart)
+      or distance(scene.submarine, animal.position) <= distance(scene.submarine, other.position)
   }
+}
 
+fn nearest_stranger(animals: [Animal], scene: Scene, chart: Chart) -> Size? {
+  claim if result is some(index) { is_nearest(animals[index], animals, scene, chart) }
   claim if result is some(index) {
     index < animals.size and is_stranger_within(noticing_distance, animals[index], scene, chart)
   } else {
