@@ -20,13 +20,14 @@ The browser keeps the chart between visits. A species gets one mark for each hou
 
 ## The rules
 
-They're in site/src/rules, which has no vars or views.
+They're in site/src/rules, which has no vars or views. The proofs take the tables of species, habitats and predators as given.
 
 **An animal flees only from light that reaches it in a color it can see.**
 
-- Proved: an animal flees only if some of the lamp's light is left where it is, in a color that its eyes see. For any other animal, the step that moves it comes out exactly as it would with the lamp off and the submarine elsewhere. (ocean.stet)
+- Proved: an animal flees only if some of the lamp's light is left where it is, in a color that its eyes see. Any other animal moves exactly as it would with the lamp off and the submarine elsewhere. The lamp and the submarine that count are the dive's own. (ocean.stet, dive.stet)
 - Proved: nothing is startled with the lamp off, by a red lamp that it can't see, or if it's blind. In dim water, a white lamp nearby startles every shy animal. (senses.stet)
-- Only tested: working out the light from an animal's place and the submarine's, and that a startled animal then swims away.
+- Proved: the light at a place goes by its own depth and its own distance from the lamp. Inside the ocean, those are right to the nearest meter and drawn unit. (scene.stet, column.stet, point.stet)
+- Only tested: a startled animal then swims away, no animal leaves the ocean, and the buttons and keys switch to the right lamp.
 
 **Migration moves animals without changing any species' head count.**
 
@@ -34,20 +35,24 @@ They're in site/src/rules, which has no vars or views.
 
 **The chart holds only the depths and hours at which she really saw something.**
 
-- Proved: each sighting that a dive makes has the species and the depth of a real animal, and the minute on the clock. That animal is inside the ring, and the rules count it as lit or glowing. In the pitch dark, only a glowing one counts. (dive.stet, sighting.stet, senses.stet)
+- Proved: each sighting that a dive makes has the species and the depth of a real animal, and the minute on the clock. In every frame for 0.8 seconds of the dive, she has been under water, and that same animal has been in her ring, calm, and lit or glowing. Setting the clock starts a look over. (dive.stet, sighting.stet)
+- Proved: if such an animal would be news to the chart, a look begins, at it or another. One whose animal stays so for 0.8 seconds ends in a sighting. (dive.stet)
+- Proved: which light shows which animal. In the pitch dark, only a glowing one counts. The colors of one that counts are worked out from its full glow, or from at least 30% of the brightest light. (senses.stet, paint/looks.stet)
 - Proved: a chart starts empty. Given a sighting, it adds that very one unless it has one like it, and loses none. (chart.stet)
-- Only tested: turning a place into a depth, which light shows which animal, and that an animal which counts is on the canvas and painted brightly enough to see. So is the page's part: each mark is drawn in the right place, and nothing is sighted in a hidden tab or behind the logbook.
-- A saved chart is trusted if its species, depths and times are possible ones, so editing the browser's storage can forge a sighting.
+- Proved, of every handler on the page: a sighting is added or saved only if the dive made it, and an empty chart is saved only once she has agreed to erase it. Nothing else writes to the browser's storage. This relies on Stet's model of a page, which is experimental. (app.stet)
+- Only tested: those two saves do what their names say, and each sighting does get saved. So is the rest of the page's part: each mark and the ring are drawn in the right place, and an animal which counts is on the canvas and painted brightly enough to see. The dive's seconds are real ones, and nothing is sighted in a hidden tab or behind the logbook.
+- Checked as the page loads it: a saved chart's species, depths and times are possible ones. It's otherwise trusted, so editing the browser's storage can forge a sighting.
 
 **Each species follows its preferred brightness and avoids its predators.**
 
-- Proved: the depth that a species wants has the nearest light in its habitat to its favorite. Given the depths of its predators, it takes the nearest depth to that one which is out of their range. (migration.stet)
-- Only tested, though for every minute of the day: there always is such a depth, and each layer is clear of the predators that the food web gives it.
+- Proved: the depth that a species wants has the nearest light in its habitat to its favorite. Its layer is at the nearest depth to that one which is in its habitat and out of range of all its predators' layers, and there always is such a depth. (migration.stet)
+- Proved: each animal's step is given its own species' layer for that minute. (ocean.stet)
+- Only tested: the animals then get there.
 - It's the middles of the layers that keep apart. Single animals stray from those, and a layer may have to swim through a predator's to get to safety. Nothing is eaten.
 
 **Red fades, then green, then blue.**
 
-- Proved: at every depth and minute, the sky's light has no more red than green, and no more green than blue. Going deeper never brightens it. (light.stet)
+- Proved: at every depth and minute, the sky's light has no more red than green, and no more green than blue. Each color runs out deeper than the one before, and going deeper never brightens it. (light.stet)
 - Only tested: the colors that are painted for it.
 
 ## The hints
@@ -59,19 +64,23 @@ A hint starts with the nearest animal that she hasn't met. If none is near, it's
 With the lamp off it says to try a lamp, and with the wrong one on it names the one that the logbook gives. Whether the animal is bolting makes no difference. A glass animal gets no hint while daylight drowns its glow, as it can just after the clock is set.
 
 - Proved, for any animal at any place and minute: if the advice is to tap it, her lamp lets it count anywhere in her ring. Otherwise the advice asks for another lamp. Under water, there's always such advice when an unmet animal that some lamp would let count is near. (advice.stet)
-- Only tested: the words say what the advice means, and the animal that's chosen is the nearest.
+- Proved: when the advice turns to an animal, it's the nearest such one. What it says of that animal's shyness, eyes or skin is true. (advice.stet)
+- Proved: a hint has the words "Try white", "Try the red one", "Try a lamp" or "Turn your lamp off" just when the advice asks for those lamps. (wording.stet)
+- Only tested: the rest of the words, and that the page shows them.
 
 **The hints never send her back to a lamp that has just failed on that animal.**
 
 A hint about the lamp keeps to its animal until the lamp is right, she meets it, or it's out of range. The range is longer if her lamp has scared it, or she has just done as she was told. If she turns off a lamp that failed, the hint still names the right one. Once she has been told to tap, the next hint is about whoever is nearest.
 
 - Proved: a lamp that the advice names always works for that animal. If she stays in range, with the clock and the animals held still, doing as it says ends in "tap it" for the same animal in two switches at most, whoever else is near. (advice.stet)
-- Only tested: the same while the animals swim, and that "try a lamp" doesn't follow a lamp that failed.
+- Proved: "try a lamp" comes only with the lamp off, and never right after advice that named a lamp for that animal. (advice.stet)
+- Only tested: two switches are enough while the animals swim. With the clock running too, and any chart, the hints keep to their animal and never go back to a lamp. From its layer, they lead her to the one species that she lacks.
 
 **No hint gives away a name before she has met the animal.**
 
 - Proved: the advice tells an animal's story only if it's on her chart. (advice.stet)
-- The other hints are fixed words, with no names in them. A story that's up when she erases the chart still gets its two seconds.
+- Proved: no hint has the last word of any other species' name, such as "whale". The two squids share theirs. (wording.stet)
+- A story that's up when she erases the chart still gets its two seconds.
 
 **A hint stays up for at least two seconds.**
 
@@ -83,5 +92,7 @@ It changes sooner only when she switches the lamp, sets the clock, meets a new a
 ## The rest of the code
 
 In site/src, voyage.stet and logbook.stet hold the state. art/ has the animals' outlines, paint/ draws the canvas, and views/ has the markup.
+
+Swimming, looking and meeting each species are tested at 5, 60 and 144 frames a second. Painting is slow in a test, so the page's tests take 5, apart from those in voyage.tests, which take 60 and 144.
 
 The page uses Stet's look, icons, dialog, toasts, tooltips and shortcuts. It leaves out extra/gestures and extra/zoomable, since the browser's own scrolling does the diving. It leaves out extra/data_table and tabs, since the chart is one picture and there's no table, and extra/panes, since a child has no need to resize the sidebar.
