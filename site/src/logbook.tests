@@ -1,5 +1,5 @@
 import json
-import test_tabs { BrowserTab, becomes_true, wait }
+import test_tabs { BrowserTab, TabStorageArea, becomes_true, wait }
 import ./diving { earlier_finds, open_ocean, sink, text_of }
 
 with test_tabs
@@ -53,6 +53,22 @@ test "sightings outlast a reload" {
   expect becomes_true(20s, () => text_of(tab, "aside .progress") == "1 of 21")
   tab.reload()
   expect text_of(tab, "aside .progress") == "1 of 21"
+}
+
+// A killed browser can lose the latest saves in any other area.
+fn is_safe_from_a_crash(tab: BrowserTab) -> Bool {
+  TabStorageArea.all.all(area => area == :unsent or tab.stored_keys(area) == [])
+}
+
+test "whatever she does, it's saved only where a crash can't undo it" {
+  set_time_limit(3m)
+  tab = at_noon_with("Red lamp")
+  expect becomes_true(20s, () => kept(tab) != [])
+  expect is_safe_from_a_crash(tab)
+  for button in ["Logbook", "Start a new chart", "Erase it"] { tab.click(button) }
+  expect is_safe_from_a_crash(tab)
+  tab.run_random_steps(20)
+  expect is_safe_from_a_crash(tab)
 }
 
 test "nothing is seen while the tab is hidden" {
