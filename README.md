@@ -16,7 +16,7 @@ It's written in Stet, whose pages are experimental. It has been tried only in Ch
 - **Change the hour.** A day takes four minutes, and you can stop the clock (C) or drag it. Follow a layer up at dusk, and your sightings draw its climb.
 - **Open the logbook** (L) for a large chart, and a clue to each animal that you haven't met. The dive waits while it's open.
 
-The browser keeps the chart between visits. A species gets one mark for each hour in each of twenty bands of depth. The shallows are drawn larger than the deep, in the ocean and on the chart.
+The browser keeps the chart between visits, even if it crashes. A species gets one mark for each hour in each of twenty bands of depth. The shallows are drawn larger than the deep, in the ocean and on the chart.
 
 ## The rules
 

@@ -14,8 +14,12 @@ pub fn open_ocean(width: Int = 1280, height: Int = 800, saved: Str? = none) -> B
   tab = open_blank_tab()
   tab.resize(width, height)
   tab.set_frame_rate(5)
-  tab.store(:local, "chart", saved)
   tab.visit("/")
+  if saved is not none {
+    tab.store(:unsent, "chart", saved)  // Only an open page can find this area.
+    tab.reload()
+  }
+
   wait(600ms)
   tab
 }

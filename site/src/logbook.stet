@@ -6,7 +6,10 @@ import ./rules/chart { Chart }
 import ./rules/sighting { Sighting }
 import ./rules/species { Species }
 
-live saved = storage.slot("chart", Chart())
+// A killed browser can lose a minute of saves in any area but :unsent. A chart that an earlier
+// version of the page left in :local stands in until the first save.
+live inherited = storage.slot("chart", Chart())
+live saved = storage.slot("chart", @inherited.value, area: :unsent)
 
 pub var is_open = false
 pub var chosen: Species? = none
@@ -58,4 +61,7 @@ pub action erase() {
 // The claims in app.stet let only these two write to the browser's storage, and say when they may.
 fn save_sighting(sighting: Sighting) { @saved.change(chart => chart.add(sighting)) }
 
-fn save_empty_chart() { @saved.set(Chart()) }
+fn save_empty_chart() {
+  @saved.set(Chart())
+  if @inherited.found is not none { @inherited.set(Chart()) }
+}

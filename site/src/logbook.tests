@@ -17,7 +17,7 @@ fn at_noon_with(lamp: Str) -> BrowserTab {
 }
 
 fn kept(tab: BrowserTab) -> List<Sighting> {
-  text = tab.stored(:local, "chart") else return []
+  text = tab.stored(:unsent, "chart") else return []
   json.decode<Chart>(text).sightings
 }
 
@@ -71,6 +71,33 @@ test "whatever she does, it's saved only where a crash can't undo it" {
   expect is_safe_from_a_crash(tab)
 }
 
+fn with_an_inherited_chart() -> BrowserTab {
+  tab = open_ocean()
+  tab.store(:local, "chart", earlier_finds)
+  tab.reload()
+  expect text_of(tab, "aside .progress") == "2 of 21"
+  tab
+}
+
+test "a chart from an earlier version of the page is carried on, and left for a rollback" {
+  set_time_limit(3m)
+  tab = with_an_inherited_chart()
+  sink(tab, 720.0)
+  expect becomes_true(20s, () => kept(tab) != [])
+  expect kept(tab)[..4] == json.decode<Chart>(earlier_finds).sightings
+  tab.reload()
+  expect text_of(tab, "aside .progress") == "3 of 21"
+  expect tab.stored(:local, "chart") == earlier_finds
+}
+
+test "erasing such a chart erases the earlier version's copy too" {
+  tab = with_an_inherited_chart()
+  for button in ["Logbook", "Start a new chart", "Erase it"] { tab.click(button) }
+  tab.reload()
+  expect text_of(tab, "aside .progress") == "0 of 21"
+  expect tab.stored(:local, "chart") == `{"sightings":[]}`
+}
+
 test "nothing is seen while the tab is hidden" {
   set_time_limit(3m)
   tab = at_noon_with("No lamp")
@@ -97,12 +124,17 @@ test "a look that has begun isn't finished by the time that the tab spends hidde
   expect becomes_true(1s, () => kept(tab).size == 2)
 }
 
-test "the chart still grows when the browser can't save it" {
+test "the chart still grows when the browser can't save it, and the next save catches up" {
   set_time_limit(3m)
   tab = at_noon_with("No lamp")
   tab.set_storage_full(true)
   tab.click("Red lamp")
   expect becomes_true(20s, () => text_of(tab, "aside .progress") == "1 of 21")
+  expect kept(tab) == [] and tab.screen().contains("couldn't be saved")
+
+  tab.set_storage_full(false)
+  tab.type("Time of day", "780")
+  expect becomes_true(20s, () => kept(tab).map(it => it.minute) == [720, 780])
 }
 
 test "two tabs that dive at once share one chart" {

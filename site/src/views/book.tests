@@ -54,7 +54,7 @@ test "starting a new chart asks first" {
   expect tab.count(css("dialog .mark")) == 4
   tab.click("Start a new chart")
   tab.press("escape")
-  expect tab.stored(:local, "chart") == earlier_finds
+  expect tab.stored(:unsent, "chart") == earlier_finds
   tab.click("Start a new chart")
   tab.click("Erase it")
   expect tab.count(css(".mark")) == 0 and tab.is_disabled("Start a new chart")
