@@ -39,6 +39,19 @@ test "there's no advice about a glass animal while daylight drowns its glow" {
   expect advise([animal_at(:comb, 130)], scene, Chart()).advice == :explore
 }
 
+// She has steered as far as she can, toward a jelly that's this far from the middle.
+fn advice_at_the_side(x: F64) -> Advice {
+  jelly = Animal { ..animal_at(:jelly, 2000), position: Point { x, y: y_at(2000) } }
+  submarine = Point { x: x.clamp(-440.0, 440.0), y: y_at(2000) }
+  advise([jelly], Scene { minute: 0, lamp: :white, submarine }, Chart()).advice
+}
+
+test "she isn't told to tap an animal that she can't steer her ring to" {
+  side = each(-1.0, 1.0)
+  expect advice_at_the_side(side * 580.0) == :get_closer
+  expect advice_at_the_side(side * 581.0) == :explore
+}
+
 test "an animal that has been met gets no more hints, and has its story told when it's in the ring" {
   jelly = animal_at(:jelly, 2000)
   var chart = Chart()
