@@ -7,9 +7,7 @@ import ./rules/dive { Dive }
 import ./rules/hint { Hint }
 import ./rules/light { Lamp }
 import ./rules/point { Point }
-
-// This keeps the place where animals wrap around out of view.
-pub const steering_limit = 440.0
+import ./rules/scene { steering_limit }
 
 pub var current = Dive()
 pub var is_clock_running = true

@@ -1,5 +1,5 @@
 import ../rules/animal { ocean_width }
-import ../voyage { steering_limit }
+import ../rules/scene { steering_limit }
 
 type Pixels = Int where 1 <= it <= 8000
 

@@ -6,7 +6,7 @@ import ./column { Zone, depth_at, floor_depth }
 import ./guide { best_lamp, story }
 import ./light { Lamp, lamplight, skylight }
 import ./point { Point, distance }
-import ./scene { Scene }
+import ./scene { Scene, steering_limit }
 import ./senses { Lighting, is_startled, is_visible }
 import ./sighting { is_in_plain_sight, ring_radius, sight }
 import ./species { Species }
@@ -66,6 +66,13 @@ spec fn can_chart(animal: Animal, minute: Minute, lamp: Lamp) -> Bool {
   }
 }
 
+// There's a place that she can steer to which has the animal in her ring.
+spec fn can_steer_to(animal: Animal) -> Bool {
+  any submarine: Point {
+    submarine.x.abs() <= steering_limit and distance(submarine, animal.position) <= ring_radius
+  }
+}
+
 // What the words say of the animal is so.
 spec fn is_true_of(advice: Advice, species: Species) -> Bool {
   match advice {
@@ -90,7 +97,8 @@ pub fn advise(animals: [Animal], scene: Scene, chart: Chart, last: Tip = Tip {})
     == (result.advice == :get_closer or Lamp.all.any(lamp => asks_for(result.advice, lamp)))
   claim not asks_for(result.advice, scene.lamp)
 
-  // She's told to tap only what she can chart.
+  // She's sent only after what she can get to, and told to tap only what she can chart.
+  claim if result.subject is some(index) { can_steer_to(animals[index]) }
   claim if result.subject is some(index) and result.advice == :get_closer {
     can_chart(animals[index], scene.minute, scene.lamp)
   }

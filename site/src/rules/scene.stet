@@ -4,6 +4,9 @@ import ./light { Lamp, lamplight, sky_level, skylight }
 import ./point { Point, distance }
 import ./senses { Lighting }
 
+// The submarine goes no further to either side, so the place where animals wrap around never shows.
+pub const steering_limit = 440.0
+
 // All that decides the light: the time, the lamp, and where the submarine is holding it.
 pub data Scene { minute: Minute, lamp: Lamp, submarine: Point }
 
