@@ -57,20 +57,20 @@ They're in site/src/rules, which has no vars or views. The proofs take the table
 
 ## The hints
 
-A hint starts with the nearest animal that she hasn't met. If none is near, it's about an animal in her ring, or the place and the hour.
+A hint starts with the nearest animal that she hasn't met, unless it's further to the side than she can take her ring. If none is near, it's about an animal in her ring, or the place and the hour.
 
 **She's told to tap an animal only if her lamp would let her chart it. Otherwise the hint is about the lamp.**
 
 With the lamp off it says to try a lamp, and with the wrong one on it names the one that the logbook gives. Whether the animal is bolting makes no difference. A glass animal gets no hint while daylight drowns its glow, as it can just after the clock is set.
 
-- Proved, for any animal at any place and minute: if the advice is to tap it, her lamp lets it count anywhere in her ring. Otherwise the advice asks for another lamp. Under water, there's always such advice when an unmet animal that some lamp would let count is near. (advice.stet)
+- Proved, for any animal at any place and minute: if the advice is to tap it, her lamp lets it count anywhere in her ring. Otherwise the advice asks for another lamp. Either way, she can steer her ring to where the animal is now. Under water, there's always such advice when an unmet animal that some lamp would let count is near, and within her reach. (advice.stet)
 - Proved: when the advice turns to an animal, it's the nearest such one. What it says of that animal's shyness, eyes or skin is true. (advice.stet)
 - Proved: a hint has the words "Try white", "Try the red one", "Try a lamp" or "Turn your lamp off" just when the advice asks for those lamps. (wording.stet)
 - Only tested: the rest of the words, and that the page shows them.
 
 **The hints never send her back to a lamp that has just failed on that animal.**
 
-A hint about the lamp keeps to its animal until the lamp is right, she meets it, or it's out of range. The range is longer if her lamp has scared it, or she has just done as she was told. If she turns off a lamp that failed, the hint still names the right one. Once she has been told to tap, the next hint is about whoever is nearest.
+A hint about the lamp keeps to its animal until the lamp is right, she meets it, or it's out of range or reach. The range is longer if her lamp has scared it, or she has just done as she was told. If she turns off a lamp that failed, the hint still names the right one. Once she has been told to tap, the next hint is about whoever is nearest.
 
 - Proved: a lamp that the advice names always works for that animal. If she stays in range, with the clock and the animals held still, doing as it says ends in "tap it" for the same animal in two switches at most, whoever else is near. (advice.stet)
 - Proved: "try a lamp" comes only with the lamp off, and never right after advice that named a lamp for that animal. (advice.stet)

@@ -66,10 +66,11 @@ spec fn can_chart(animal: Animal, minute: Minute, lamp: Lamp) -> Bool {
   }
 }
 
-// There's a place that she can steer to which has the animal in her ring.
+// Some tap would bring the animal into her ring, though she stops at the steering limit.
 spec fn can_steer_to(animal: Animal) -> Bool {
-  any submarine: Point {
-    submarine.x.abs() <= steering_limit and distance(submarine, animal.position) <= ring_radius
+  any tap: Point {
+    stop = Point { x: tap.x.clamp(-steering_limit, steering_limit), y: tap.y }
+    distance(stop, animal.position) <= ring_radius
   }
 }
 
@@ -149,7 +150,7 @@ pub fn advise(animals: [Animal], scene: Scene, chart: Chart, last: Tip = Tip {})
   }
 
   nearest = nearest_stranger(animals, scene, chart)
-    else return Tip { advice: about_the_place(animals, scene) }
+    else return Tip { advice: about_the_place(animals, scene, chart) }
   Tip { advice: about_a_stranger(animals[nearest], scene), subject: nearest }
 }
 
@@ -197,7 +198,16 @@ fn nearest_stranger(animals: [Animal], scene: Scene, chart: Chart) -> Size? {
 fn is_stranger_within(reach: Size, animal: Animal, scene: Scene, chart: Chart) -> Bool {
   distance(scene.submarine, animal.position) <= reach
     and not chart.has_met(animal.species)
+    and is_reachable(animal)
     and can_be_met(animal, scene.minute)
+}
+
+// Animals swim further to each side than she can follow.
+fn is_reachable(animal: Animal) -> Bool {
+  claim if result { can_steer_to(animal) }
+
+  closest = Point { ..animal.position, x: animal.position.x.clamp(-steering_limit, steering_limit) }
+  distance(closest, animal.position) <= ring_radius
 }
 
 // A tap takes her right up to the animal, so the lamp has to show it and leave it calm all the way
@@ -258,12 +268,10 @@ pub proof fn the_advice_never_circles(
   claim if asks_for(second.advice, after_two.lamp) { third == Tip { advice: :get_closer, subject } }
 }
 
-fn about_the_place(animals: [Animal], scene: Scene) -> Advice {
+fn about_the_place(animals: [Animal], scene: Scene, chart: Chart) -> Advice {
   if scene.depth() == floor_depth { return :floor }
-  if animals.first_where(it => is_in_plain_sight(it, scene)) is some(animal) {
-    return :admire(animal.species)
-  }
-
+  known = animals.first_where(it => is_in_plain_sight(it, scene) and chart.has_met(it.species))
+  if known is some(animal) { return :admire(animal.species) }
   if scene.depth() > Zone.twilight.bottom { return :explore }
   if dawn_start <= scene.minute < dawn_start + twilight_length { return :dawn }
   if dusk_end - twilight_length <= scene.minute < dusk_end { :dusk } else { :explore }

@@ -3,6 +3,7 @@ import ./clock { Minute }
 import ./column { Depth, y_at }
 import ./migration { layer_depth }
 import ./point { Point, distance }
+import ./scene { steering_limit }
 import ./species { Species }
 import ./chart { animal_at, chart_of, seen }
 import ./dive { Dive, dive_at }
@@ -146,7 +147,8 @@ fn is_about_the_lamp(tip: Tip) -> Bool { Lamp.all.any(lamp => asks_for(tip.advic
 fn Pupil.may_give_up_on(self, subject: Size) -> Bool {
   (animal, scene) = (@dive.ocean.animals[subject], @dive.scene)
   is_drowned = animal.species.skin == :glass and scene.lighting_at(animal.position).sky.blue >= 650
-  @chart.has_met(animal.species) or distance(scene.submarine, animal.position) > 310 or is_drowned
+  has_gone = distance(scene.submarine, animal.position) > 310 or animal.position.x.abs() > 580.0
+  @chart.has_met(animal.species) or has_gone or is_drowned
 }
 
 fn Pupil.read_hint(edit self, now: MonotonicTime) {
@@ -168,6 +170,7 @@ fn Pupil.obey(edit self, guess: Lamp, now: MonotonicTime) {
     @read_hint(now)
   } else if tip.subject is some(subject) {
     @target = @dive.ocean.animals[subject].position
+    @target.x = @target.x.clamp(-steering_limit, steering_limit)
   }
 }
 
@@ -197,17 +200,22 @@ fn pupil_at(depth: Depth, minute: Minute, lamp: Lamp, met: [Species]) -> Pupil {
   Pupil { dive, chart, hint: Hint(Clock.monotonic()), target: Point { y: y_at(depth) } }
 }
 
+type Across = Int where -440 <= it <= 440
+
 test "with any chart and a running clock, the hints keep to an animal and never go in circles" (
   species: Species,
   minute: Minute,
   offset: MetersOff,
   pause: Pause,
   met: List<Species>,
+  across: Across,
 ) {
   set_time_limit(2m)
   depth = Depth.of(layer_depth(species, minute) + offset) else return
   for (lamp, guess) in [(Lamp.white, Lamp.white), (:red, :white), (:off, :white), (:off, :red)] {
     var pupil = pupil_at(depth, minute, lamp, met)
+    pupil.target.x = F64(across)
+    pupil.dive.advance(pupil.target, 1.0)
     expect pupil.follow_hints(pause, guess)
   }
 }
