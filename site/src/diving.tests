@@ -1,5 +1,7 @@
 // Steps that the page tests share.
+import json
 import test_tabs { BrowserTab, TestColor, css, open_blank_tab, wait }
+import ./rules/species { Species }
 
 pub const sea = css("canvas")
 
@@ -8,6 +10,13 @@ pub const earlier_finds = `{"sightings": [`
   + `{"species": "angler", "depth": 1800, "minute": 360},`
   + `{"species": "squid", "depth": 170, "minute": 0},`
   + `{"species": "squid", "depth": 400, "minute": 1080}]}`
+
+pub fn all_finds_but(missing: Species) -> Text {
+  others = Species.all
+    .filter(species => species != missing)
+    .map(species => json.fill(`{"species": ?, "depth": 5, "minute": 0}`, species.name))
+  `{"sightings": [` + others.join(",") + "]}"
+}
 
 // Painting is most of what these tests cost, so they take as few frames as the page allows.
 pub fn open_ocean(width: Int = 1280, height: Int = 800, saved: Str? = none) -> BrowserTab {

@@ -1,6 +1,10 @@
 // What small windows cut off or cover.
-import test_tabs { BrowserTab, becomes_true, css, wait }
-import ./diving { open_ocean, sea, sink, text_of }
+import test_tabs { BoundingBox, BrowserTab, becomes_true, css, wait }
+import ./diving { all_finds_but, open_ocean, sea, sink, text_of }
+import ./paint/frame { Frame }
+import ./rules/point { Point }
+import ./rules/scene { Scene, steering_limit }
+import ./rules/sighting { ring_radius }
 
 with test_tabs
 
@@ -30,4 +34,40 @@ test "nothing is sighted in a window that has no room for the ocean" {
   expect tab.stored(:unsent, "chart") is none
   tab.resize(1280, 800)
   expect becomes_true(20s, () => tab.stored(:unsent, "chart") is not none)
+}
+
+// From the smallest phones to a large screen, on each side of every size at which the styles
+// change.
+fn window_sizes() -> List<(Int, Int)> {
+  widths = [320, 375, 430, 559, 560, 599, 600, 639, 640, 844, 899, 900, 1280, 1920]
+  heights = [260, 320, 440, 499, 500, 549, 550, 640, 800]
+  widths
+    .flat_map(width => heights.map(height => (width, height)))
+    .filter(((width, height)) => (width >= 560 or height >= 440) and width <= 3 * height)
+}
+
+// All of the window that her ring sweeps as she steers from side to side.
+fn ring_sweep(tab: BrowserTab) -> BoundingBox {
+  (water, radius) = (tab.bounding_box(sea), F64(ring_radius))
+  submarine = Point { x: -steering_limit, y: 5000.0 }
+  frame = Frame(Scene { minute: 0, lamp: :off, submarine }, 0.0, water.width, water.height)
+  x = (submarine.x - radius - frame.left) * frame.zoom
+  y = (submarine.y - radius - frame.top) * frame.zoom
+  BoundingBox { x, y, width: water.width - 2.0 * x, height: 2.0 * radius * frame.zoom }
+}
+
+test "in any window, the longest toast leaves her ring and the controls clear" {
+  set_time_limit(3m)
+  tab = open_ocean(saved: all_finds_but(:lanternfish))
+  sink(tab, 4680.0)
+  expect becomes_true(20s, () => tab.is_visible("Penny lanternfish! Now you've met them all!"))
+  var covered = List<(Int, Int)>()
+  for (width, height) in window_sizes() {
+    tab.resize(width, height)
+    toast = tab.bounding_box(css(".toast"))
+    needed = tab.bounding_boxes(css(".controls, .corner")) + [ring_sweep(tab)]
+    if needed.any(box => box.overlaps(toast)) { covered.push((width, height)) }
+  }
+
+  expect covered == []
 }

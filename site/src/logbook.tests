@@ -1,6 +1,6 @@
 import json
 import test_tabs { BrowserTab, TabStorageArea, becomes_true, wait }
-import ./diving { earlier_finds, open_ocean, sink, text_of }
+import ./diving { all_finds_but, earlier_finds, open_ocean, sink, text_of }
 
 with test_tabs
 
@@ -172,10 +172,7 @@ test "a chart that's erased in one tab isn't brought back by a sighting in anoth
 
 test "the last species gets a cheer, and one that's been met gets no toast" {
   set_time_limit(3m)
-  others = Species.all
-    .filter(species => species != :comb)
-    .map(species => json.fill(`{"species": ?, "depth": 5, "minute": 0}`, species.name))
-  tab = open_ocean(saved: `{"sightings": [` + others.join(",") + "]}")
+  tab = open_ocean(saved: all_finds_but(:comb))
   sink(tab, 720.0)
   expect becomes_true(20s, () => kept(tab).size > 20)
   expect text_of(tab, ".toast") == ""
