@@ -28,7 +28,7 @@ test "nothing is sighted in a window that has no room for the ocean" {
   tab = open_ocean()
   tab.click("Stop the clock")
   sink(tab, 5220.0)
-  tab.resize(1280, 60)
+  tab.resize(1280, 100)
   tab.press("r")
   wait(20s)
   expect tab.stored(:unsent, "chart") is none

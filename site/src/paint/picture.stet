@@ -17,7 +17,6 @@ pub fn paint(
   seconds: F64,
 ) {
   canvas = pen.canvas
-  if canvas.client_width == 0 or canvas.client_height == 0 { return }
   fit_to_screen(canvas)
   frame = Frame(dive.scene, seconds, F64(canvas.width), F64(canvas.height))
   pen.set_transform(frame.zoom, 0, 0, frame.zoom, -frame.left * frame.zoom, -frame.top * frame.zoom)

@@ -10,6 +10,11 @@ import ../voyage
 // A hidden tab gets no frames, so a long gap counts as a short one.
 const longest_frame_ms = 200.0
 
+// The hint alone can cover a canvas that's this small.
+fn is_a_sliver(canvas: HTMLCanvasElement) -> Bool {
+  min(canvas.client_width, canvas.client_height) < 80
+}
+
 fn animate(canvas: HTMLCanvasElement) {
   pen = canvas.get_context("2d") else return
   stencils = Stencils()
@@ -19,8 +24,8 @@ fn animate(canvas: HTMLCanvasElement) {
     seconds = min(now - last_frame, longest_frame_ms) / 1000.0
     last_frame = now
 
-    // The open logbook hides the ocean, so the dive waits and nothing is sighted behind it.
-    if logbook.is_open { continue }
+    // The dive waits while she can't see the ocean, so that nothing is sighted.
+    if logbook.is_open or is_a_sliver(canvas) { continue }
     voyage.advance(seconds)
     picture.paint(pen, stencils, voyage.current, voyage.faces_left, now / 1000.0)
   }
