@@ -23,6 +23,16 @@ test "on a short phone, a toast doesn't hide the water just over the submarine" 
   expect toast.y + toast.height < water.height * 0.46 - 60.0
 }
 
+test "on a short phone, the clock fits" {
+  expect not open_ocean(320, 480).overflows_horizontally(css(".clock"))
+}
+
+test "on a phone, the gauge doesn't cover the hint's words" {
+  set_time_limit(3m)
+  tab = at_the_krill(375, 553)
+  expect not tab.bounding_box("Trench").overlaps(tab.bounding_box(css(".hint")))
+}
+
 test "nothing is sighted in a window that has no room for the ocean" {
   set_time_limit(3m)
   tab = open_ocean()
