@@ -81,3 +81,23 @@ test "in any window, the longest toast leaves her ring and the controls clear" {
 
   expect covered == []
 }
+
+test "in any window, every control fits, and nothing covers the longest hint" {
+  set_time_limit(3m)
+  tab = at_the_krill(1280, 800)
+  tab.click("Noon")  // No time is wider than this.
+  var cut_off = List<(Int, Int)>(), covered = List<(Int, Int)>()
+  for (width, height) in window_sizes() {
+    tab.resize(width, height)
+    if tab.overflows_horizontally(css("html, main, .controls, .clock, .lamps, .lamps button")) {
+      cut_off.push((width, height))
+    }
+
+    hint = tab.bounding_box(css(".hint", showing: "Spark krill: "))
+    if tab.bounding_boxes(css("main button, nav, .readout")).any(box => box.overlaps(hint)) {
+      covered.push((width, height))
+    }
+  }
+
+  expect (cut_off, covered) == ([], [])
+}
