@@ -17,7 +17,8 @@ hgroup p { margin: 0.3rem auto 0; max-width: none; color: white; font-size: clam
 
 .hint {
   position: absolute;
-  inset: auto 0.5rem 2.5%;
+  /* It keeps clear of the gauge's buttons, and is centered where there's room. */
+  inset: auto 5.75rem 2.5% clamp(0.5rem, 100cqw - 36rem, 5.75rem);
   width: fit-content;
   margin: 0 auto;
   padding: 0.4em 1em;
@@ -29,7 +30,7 @@ hgroup p { margin: 0.3rem auto 0; max-width: none; color: white; font-size: clam
   pointer-events: none;
 }
 
-.beckoning { background: var(--brass); color: var(--well); font-weight: 700 }
+.beckoning { inset-inline: 0.5rem; background: var(--brass); color: var(--well); font-weight: 700 }
 
 @media (prefers-reduced-motion: no-preference) {
   .beckoning { animation: beckon 0.9s ease-in-out infinite alternate }

@@ -20,8 +20,8 @@
 .time-of-day { flex: 2 1 20rem; min-width: 0; max-width: 44rem; display: grid; gap: 0.2rem }
 .clock { display: flex; align-items: center; min-width: 0 }
 .clock .icon { background: var(--seam) }
-.time { margin: 0 auto 0 0.6rem; font: 700 1.3rem var(--font-heading); font-variant-numeric: lining-nums tabular-nums; white-space: nowrap }
-.landmark { min-width: 0; padding-inline: clamp(0.2rem, 1.3vw, 0.7rem); color: var(--faint) }
+.time { margin: 0 auto 0 0.6rem; font: 700 min(1.3rem, 5vw) var(--font-heading); font-variant-numeric: lining-nums tabular-nums; white-space: nowrap }
+.landmark { flex: 0 1 3.8rem; min-width: auto; padding-inline: 0.2rem; color: var(--faint) }
 
 input {
   appearance: none;
@@ -42,5 +42,9 @@ input::-webkit-slider-thumb { appearance: none; width: 1.4rem; height: 1.4rem; m
 input::-moz-range-thumb { width: 1rem; height: 1rem; border: 3px solid var(--hull); border-radius: 50%; background: var(--brass); box-shadow: none }
 
 @media (height < 500px) {
-  .controls { flex-wrap: nowrap; gap: 0.75rem; padding-block: 0.25rem }
+  .controls { gap: 0.25rem 0.5rem; padding: 0.25rem 0.5rem }
+  .lamps { flex-basis: 15rem }
+  .lamps button { height: 3rem }
+  .time-of-day { flex-basis: 18.5rem }
+  .time { font-size: 1rem }
 }
