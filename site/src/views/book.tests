@@ -1,4 +1,4 @@
-import test_tabs { becomes_true, css, wait }
+import test_tabs { BrowserTab, becomes_true, css, wait }
 import ../diving { earlier_finds, open_ocean, sink, text_of }
 
 with test_tabs
@@ -18,6 +18,18 @@ test "a species' page sums up its own sightings, and the others fade" {
   expect tab.count(css(".mark.faded")) == 3
   tab.click(tile("Candle angler"))
   expect tab.count(css(".mark.faded")) == 0
+}
+
+// All that a species' page shows when it's opened with the keyboard.
+fn page_of(tab: BrowserTab, name: Str) -> Text {
+  tab.press_in(css("aside button[aria-label='{name}']"), "enter")
+  page = text_of(tab, ".species")
+  tab.press("escape")
+  page
+}
+
+test "with only a keyboard, she can find out when and where she saw a squid" {
+  expect page_of(open_ocean(saved: earlier_finds), "Arrow squid").contains("400 m, 6:00 pm")
 }
 
 test "an animal that hasn't been met has a clue for this hour, but no name" {
