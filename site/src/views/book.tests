@@ -1,5 +1,9 @@
+import json
 import test_tabs { BrowserTab, becomes_true, css, wait }
 import ../diving { earlier_finds, open_ocean, sink, text_of }
+import ../rules/clock { Minute }
+import ../rules/column { Depth }
+import ../rules/species { Species }
 
 with test_tabs
 
@@ -30,6 +34,26 @@ fn page_of(tab: BrowserTab, name: Str) -> Text {
 
 test "with only a keyboard, she can find out when and where she saw a squid" {
   expect page_of(open_ocean(saved: earlier_finds), "Arrow squid").contains("400 m, 6:00 pm")
+}
+
+test "on any chart, a keyboard can read all that a mark's tooltip says" (
+  finds: [(Species, Depth, Minute); 4],
+) {
+  set_time_limit(3m)
+  rows = finds.map(
+    ((species, depth, minute)) => json.fill(
+      `{"species": ?, "depth": ?, "minute": ?}`,
+      species.name,
+      depth,
+      minute,
+    )
+  )
+  tab = open_ocean(saved: `{"sightings": [` + rows.join(",") + "]}")
+  for number in 1..=finds.size {
+    tip = tab.attribute(css("aside .mark:nth-child({number})"), "data-tip") else panic("it has one")
+    (name, some(details)) = tip.cut(',') else panic("it begins with a name")
+    expect page_of(tab, name).contains(details)
+  }
 }
 
 test "an animal that hasn't been met has a clue for this hour, but no name" {
