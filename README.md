@@ -14,7 +14,7 @@ It's written in Stet, whose pages are experimental. It has been tried only in Ch
 - **Keep an animal in your ring** for a moment, and it goes on your chart at that depth and time.
 - **Switch the lamp** (W, R, N). White scares shy animals, and most of them can't see red. Blue animals stay black in red light, and glass ones show only by their glow, with the lamp off.
 - **Change the hour.** A day takes four minutes, and you can stop the clock (C) or drag it. Follow a layer up at dusk, and your sightings draw its climb.
-- **Open the logbook** (L) for a large chart, and a clue to each animal that you haven't met. The dive waits while it's open.
+- **Open the logbook** (L) for a large chart, a list of where and when you saw each animal, and a clue to each that you haven't met. The dive waits while it's open.
 
 The browser keeps the chart between visits, even if it crashes. A species gets one mark for each hour in each of twenty bands of depth. The shallows are drawn larger than the deep, in the ocean and on the chart.
 

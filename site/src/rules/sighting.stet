@@ -1,8 +1,8 @@
 // What counts as having seen an animal.
 import json { Json }
 import ./animal { Animal }
-import ./clock { Minute }
-import ./column { Depth, depth_at }
+import ./clock { Minute, time_text }
+import ./column { Depth, depth_at, depth_text }
 import ./light { Lamp, sky_level }
 import ./point { distance }
 import ./scene { Scene }
@@ -20,6 +20,8 @@ pub type Sighting {
 }
 
 pub Sighting is Json
+
+pub fn Sighting.where_and_when(self) -> Text { "{depth_text(@depth)}, {time_text(@minute)}" }
 
 // The diver sees nothing from the surface, and has no time to name an animal that's bolting.
 pub fn is_in_plain_sight(animal: Animal, scene: Scene) -> Bool {

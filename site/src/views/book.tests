@@ -1,8 +1,7 @@
 import json
+import random
 import test_tabs { BrowserTab, becomes_true, css, wait }
 import ../diving { earlier_finds, open_ocean, sink, text_of }
-import ../rules/clock { Minute }
-import ../rules/column { Depth }
 import ../rules/species { Species }
 
 with test_tabs
@@ -14,6 +13,7 @@ test "a species' page sums up its own sightings, and the others fade" {
   tab.click("Arrow squid")
   expect text_of(tab, "dialog .progress") == "2 of 21 met"
   expect text_of(tab, ".tally") == "3 sightings, from 170 m to 660 m"
+  expect text_of(tab, ".species li") == "170 m, 12:00 am | 660 m, 12:00 pm | 400 m, 6:00 pm"
   expect text_of(tab, ".predators") == "Keeps away from: Mystery animal 12"
   expect tab.name_of(css("dialog .mark.faded")) == "Candle angler, 1,800 m, 6:00 am"
 
@@ -36,10 +36,12 @@ test "with only a keyboard, she can find out when and where she saw a squid" {
   expect page_of(open_ocean(saved: earlier_finds), "Arrow squid").contains("400 m, 6:00 pm")
 }
 
-test "on any chart, a keyboard can read all that a mark's tooltip says" (
-  finds: [(Species, Depth, Minute); 4],
-) {
+// Opening a tab is slow, so this draws one large chart in place of many small ones.
+test "on a random chart, a keyboard can read all that each mark's tooltip says" {
   set_time_limit(3m)
+  var dice = random.new(1)
+  finds = [(Species.sprat, 0, 0), (:sprat, 0, 0), (:sea_pig, 7000, 1439)]
+    + List.filled_by(100, _ => (Species.all[dice.below(21)], dice.below(7001), dice.below(1440)))
   rows = finds.map(
     ((species, depth, minute)) => json.fill(
       `{"species": ?, "depth": ?, "minute": ?}`,
@@ -49,10 +51,12 @@ test "on any chart, a keyboard can read all that a mark's tooltip says" (
     )
   )
   tab = open_ocean(saved: `{"sightings": [` + rows.join(",") + "]}")
+  var pages = Map<Text, Text>()
   for number in 1..=finds.size {
     tip = tab.attribute(css("aside .mark:nth-child({number})"), "data-tip") else panic("it has one")
     (name, some(details)) = tip.cut(',') else panic("it begins with a name")
-    expect page_of(tab, name).contains(details)
+    if not pages.has(name) { pages[name] = page_of(tab, name) }
+    expect pages.get(name)?.contains(details) == true
   }
 }
 

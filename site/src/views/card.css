@@ -4,6 +4,8 @@
 h3 { margin: 0.2rem 0 0; font-size: 1.4rem }
 p { margin: 0 }
 .tally { color: var(--brass) }
+ul { columns: 8rem; margin: 0.3rem 0 0; padding: 0; list-style: none; font-size: 0.85em; clear: both }
+li { margin: 0 }
 .clue, .predators { color: var(--faint) }
 
 @media (width < 760px) {

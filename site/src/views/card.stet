@@ -8,6 +8,7 @@ import ../voyage
 import ./portrait { Portrait }
 
 pub view Card(species: Species) {
+  live sightings = logbook.entries.sightings_of(species).sorted_by(it => (it.minute, it.depth))
   live predators =
     food_web.filter(hunt => hunt.prey == species).map(hunt => logbook.known_name(hunt.predator))
 
@@ -19,7 +20,7 @@ pub view Card(species: Species) {
     if logbook.entries.depth_range(species) is some((top, bottom)) {
       <p>{story(species)}</p>
       <p class="tally">
-        {logbook.entries.sightings_of(species).size.with_noun("sighting", "sightings")}
+        {@sightings.size.with_noun("sighting", "sightings")}
         if top == bottom {
           ", at {depth_text(top)}"
         } else {
@@ -35,5 +36,10 @@ pub view Card(species: Species) {
       </p>
     }
     <p class="clue">{lamp_clue(species)}</p>
+    if not @sightings.is_empty() {
+      <ul aria-label="Where and when you saw it">
+        for i, sighting in @sightings key i { <li>{sighting.where_and_when()}</li> }
+      </ul>
+    }
   </article>
 }

@@ -1,5 +1,5 @@
 // The chart, with the hour across and the depth down. Each mark is one sighting.
-import ../rules/clock { Minute, minutes_a_day, time_text }
+import ../rules/clock { Minute, minutes_a_day }
 import ../rules/column { Depth, depth_text, percent_down }
 import ../rules/light { Color, sky_reach }
 import ../rules/sighting { Sighting }
@@ -42,8 +42,7 @@ pub view Plot(sightings: [Sighting], chosen: Species? = none) {
 }
 
 view Mark(sighting: Sighting, is_faded: Bool) {
-  live caption =
-    "{sighting.species.label}, {depth_text(sighting.depth)}, {time_text(sighting.minute)}"
+  live caption = "{sighting.species.label}, {sighting.where_and_when()}"
 
   <div
     class="mark"
