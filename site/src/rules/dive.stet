@@ -60,6 +60,11 @@ pub fn Dive.play_frame(
   // A study gains just the time that the animals have swum, and they never swim unwatched.
   claim Dive.advance.calls.size == 1 and Dive.advance(seconds: seconds) called
   claim keeps_watch(old @study, self, seconds, result)
+  claim misses_nothing(old @study, self, chart, seconds, result)
+
+  // The animals swim by the lamp that she chose, and by the place and time that she's then shown.
+  claim Ocean.advance.calls.size == 1 and Ocean.advance(_, @scene, seconds) called
+  claim @scene.lamp == old @scene.lamp and (is_clock_running or @scene.minute == old @scene.minute)
 
   if is_clock_running { @run_clock(seconds) }
   @advance(target, seconds)
@@ -81,6 +86,24 @@ spec fn keeps_watch(before: Study?, dive: Dive, seconds: F64, made: Sighting?) -
       done.seconds + seconds >= 0.8 and is_true_sighting(sighting, animals[done.index], dive.scene)
     else => false
   }
+}
+
+// A diver who never saw anything would keep watch too. So news in her ring starts a study, which
+// goes on while that animal is news, and no longer than it has to.
+spec fn misses_nothing(
+  before: Study?,
+  dive: Dive,
+  chart: Chart,
+  seconds: F64,
+  made: Sighting?,
+) -> Bool {
+  animals = dive.ocean.animals
+  earlier = before
+    else return dive.study is not none
+      or every animal in animals { not is_news(animal, dive.scene, chart) }
+
+  if not is_news(animals[earlier.index], dive.scene, chart) { return true }
+  if earlier.seconds + seconds >= 0.8 { made is not none } else { dive.study is not none }
 }
 
 fn Dive.run_clock(edit self, seconds: F64) {
@@ -109,16 +132,7 @@ fn Dive.look(edit self, chart: Chart, seconds: F64) -> Sighting? {
 
   claim identical(@ocean, old @ocean) and identical(@scene, old @scene)
   claim keeps_watch(old @study, self, seconds, result)
-
-  // A diver who never saw anything would keep those too. So news in her ring starts a study, which
-  // goes on while that animal is news, and no longer than it has to.
-  claim if old @study is none and @study is none {
-    every animal in @ocean.animals { not is_news(animal, @scene, chart) }
-  }
-
-  claim if old @study is some(earlier) and is_news(@ocean.animals[earlier.index], @scene, chart) {
-    if earlier.seconds + seconds >= 0.8 { result is not none } else { @study is not none }
-  }
+  claim misses_nothing(old @study, self, chart, seconds, result)
 
   // The seconds have already gone by, so they don't count for an animal that has only now shown.
   study = @study.take() else {
