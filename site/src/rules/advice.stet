@@ -138,9 +138,7 @@ pub fn advise(animals: [Animal], scene: Scene, chart: Chart, last: Tip = Tip {})
 
   // No stranger is overlooked.
   claim if scene.is_underwater() and result.subject is none {
-    every animal in animals {
-      not is_stranger_within(noticing_distance, animal, scene, chart)
-    }
+    every animal in animals { not is_stranger_within(310, animal, scene, chart) }
   }
 
   if not scene.is_underwater() { return Tip { advice: :dive } }
@@ -196,6 +194,15 @@ fn nearest_stranger(animals: [Animal], scene: Scene, chart: Chart) -> Size? {
 }
 
 fn is_stranger_within(reach: Size, animal: Animal, scene: Scene, chart: Chart) -> Bool {
+  // The claims above share this with the code, so it mustn't pass over anyone whom she could meet.
+  spec is_near = distance(scene.submarine, animal.position) <= reach
+  claim if result { is_near and not chart.has_met(animal.species) }
+  claim if is_near and not chart.has_met(animal.species) and is_reachable(animal) {
+    result or every other: Scene {
+      if other.minute == scene.minute { sight(animal, other) is none }
+    }
+  }
+
   distance(scene.submarine, animal.position) <= reach
     and not chart.has_met(animal.species)
     and is_reachable(animal)
@@ -205,6 +212,7 @@ fn is_stranger_within(reach: Size, animal: Animal, scene: Scene, chart: Chart) -
 // Animals swim further to each side than she can follow.
 fn is_reachable(animal: Animal) -> Bool {
   claim if result { can_steer_to(animal) }
+  claim if animal.position.x.abs() <= 580.0 and 0.0 <= animal.position.y <= 12000.0 { result }
 
   closest = Point { ..animal.position, x: animal.position.x.clamp(-steering_limit, steering_limit) }
   distance(closest, animal.position) <= ring_radius

@@ -37,6 +37,8 @@ pub fn band_at(depth: Depth) -> Int {
 }
 
 pub fn y_at(depth: Depth) -> F64 {
+  claim 0.0 <= result <= 12000.0 and (meters_at(result) - F64(depth)).abs() <= 0.01
+
   band = band_at(depth)
   (top, bottom) = (band_edges[band], band_edges[band + 1])
   band_height * F64(band) + band_height * F64(depth - top) / F64(bottom - top)

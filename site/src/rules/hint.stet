@@ -4,6 +4,7 @@ import ./animal { Animal }
 import ./chart { Chart }
 import ./light { Lamp }
 import ./scene { Scene }
+import ./species { Species }
 
 const reading_time = 2s
 
@@ -28,15 +29,16 @@ pub fn Hint.update(
   now: MonotonicTime,
   was_clock_set: Bool = false,
 ) {
+  spec species_met = Species.all.count(species => chart.has_met(species))
   spec may_change = now - old @shown_at >= 2s
     or scene.lamp != old @lamp
     or was_clock_set
-    or chart.met_count() > old @met_count
+    or species_met > old @met_count
     or scene.is_underwater() != old @is_underwater
   claim @tip == if may_change { advise(animals, scene, chart, old @tip) } else { old @tip }
   claim @shown_at == if @tip.advice == old @tip.advice { old @shown_at } else { now }
   claim @lamp == scene.lamp and @is_underwater == scene.is_underwater()
-  claim @met_count == chart.met_count()
+  claim @met_count == species_met
 
   met_count = chart.met_count()
   is_outdated = scene.lamp != @lamp
