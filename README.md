@@ -5,8 +5,17 @@ Sink from the sunlit surface of an invented ocean to the floor of a trench. Red 
 It's written in Stet, whose pages are experimental. It has been tried only in Chromium.
 
     stet run --watch    # serves it at http://127.0.0.1:8080, with Node 22.15 or later
-    stet test           # the page tests need Chromium
+    stet test --scripts # the page tests need Chromium, and the script needs Python too
     stet prove
+
+## Questions for the owner
+
+1. **Should an animal count while a see-through panel is over it?** It does. On a phone, the depth readout and the gauge's buttons can dim the edge of her ring. In a window as small as 320 by 256, which is a laptop's at 400% zoom, the hint dims most of it. The panels could move off the ocean, which would shrink it. Or such an animal could go uncounted, though it's in her ring.
+2. **May the wrasse swim through the sailjacks?** They do, for about a second at 7:26 am and again at 4:35 pm. While the clock runs, no other layer meets its predator's. They could stay on one side all day, but the sailjack's story tells of this.
+3. **May "Tap it" be about an animal that's off the screen?** A hint reaches 310 drawn units, or 500 after a bolt, and an upright phone shows 280 to each side. The hint could point the way. It could also stay silent, but then nothing would tell her that she had found the right lamp.
+4. **What should happen to a saved chart that has been edited or damaged?** One impossible mark hides the whole chart without a word, and the next save sets the old text aside. A possible but false mark, such as a sprat at 7,000 m, is shown. The page could keep the good marks and say so, but nothing in a browser can stop a forgery.
+5. **Should erasing the chart cut a hint short?** It doesn't, so a story can name a now unmet animal for up to two more seconds, behind the logbook. The rule about names and the rule about two seconds disagree there.
+6. **Are two loose hints all right?** "Something is hiding in the dark" is also said of a wrasse in bright water that has no red left. "Who did you miss on the way?" is also said when she has met them all.
 
 ## How to play
 
@@ -40,7 +49,8 @@ They're in site/src/rules, which has no vars or views. The proofs take the table
 - Proved: which light shows which animal. In the pitch dark, only a glowing one counts. The colors of one that counts are worked out from its full glow, or from at least 30% of the brightest light. (senses.stet, paint/looks.stet)
 - Proved: a chart starts empty. Given a sighting, it adds that very one unless it has one like it, and loses none. (chart.stet)
 - Proved, of every handler on the page: a sighting is added or saved only if the dive made it, and an empty chart is saved only once she has agreed to erase it. Nothing else writes to the browser's storage. This relies on Stet's model of a page, which is experimental. (app.stet)
-- Only tested: those two saves do what their names say, and each sighting does get saved. So is the rest of the page's part: each mark and the ring are drawn in the right place, and an animal which counts is on the canvas and painted brightly enough to see. The dive's seconds are real ones, and nothing is sighted in a hidden tab or behind the logbook.
+- Only tested: those two saves do what their names say, and each sighting does get saved. So is the rest of the page's part: each mark and the ring are drawn in the right place, and an animal which counts is on the canvas and painted brightly enough to see. The dive's seconds are real ones, and nothing is sighted in a hidden tab, behind the logbook, or while the canvas is under 80 pixels high. No toast covers her ring in a window of at least 320 by 440 or 560 by 260, unless it's over three times as wide as it's high.
+- Only tested: the chart outlasts a killed browser, and one from an earlier version of the page is carried on. If a save fails she's told, and the next save catches up. If two tabs save within a few milliseconds of each other, one of those two sightings can be lost.
 - Checked as the page loads it: a saved chart's species, depths and times are possible ones. It's otherwise trusted, so editing the browser's storage can forge a sighting.
 
 **Each species follows its preferred brightness and avoids its predators.**
@@ -95,4 +105,4 @@ In site/src, voyage.stet and logbook.stet hold the state. art/ has the animals' 
 
 Swimming, looking and meeting each species are tested at 5, 60 and 144 frames a second. Painting is slow in a test, so the page's tests take 5, apart from those in voyage.tests, which take 60 and 144.
 
-The page uses Stet's look, icons, dialog, toasts, tooltips and shortcuts. It leaves out extra/gestures and extra/zoomable, since the browser's own scrolling does the diving. It leaves out extra/data_table and tabs, since the chart is one picture and there's no table, and extra/panes, since a child has no need to resize the sidebar.
+The page uses Stet's look, icons, dialog, toasts, tooltips and shortcuts. It leaves out extra/gestures and extra/zoomable, since the browser's own scrolling does the diving. It leaves out extra/data_table and tabs, since the chart is one picture, a species' sightings are a short list, and there's no table, and extra/panes, since a child has no need to resize the sidebar.
