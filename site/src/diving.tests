@@ -11,6 +11,12 @@ pub const earlier_finds = `{"sightings": [`
   + `{"species": "squid", "depth": 170, "minute": 0},`
   + `{"species": "squid", "depth": 400, "minute": 1080}]}`
 
+// No ocean is 9,000 m deep.
+pub const damaged_finds = `{"sightings": [`
+  + `{"species": "squid", "depth": 660, "minute": 720},`
+  + `{"species": "angler", "depth": 9000, "minute": 360},`
+  + `{"species": "krill", "depth": 280, "minute": 720}]}`
+
 pub fn all_finds_but(missing: Species) -> Text {
   others = Species.all
     .filter(species => species != missing)

@@ -1,6 +1,6 @@
 import json
-import test_tabs { BrowserTab, TabStorageArea, becomes_true, wait }
-import ./diving { all_finds_but, earlier_finds, open_ocean, sink, text_of }
+import test_tabs { BrowserTab, TabStorageArea, becomes_true, css, wait }
+import ./diving { all_finds_but, damaged_finds, earlier_finds, open_ocean, sink, text_of }
 
 with test_tabs
 
@@ -179,4 +179,40 @@ test "the last species gets a cheer, and one that's been met gets no toast" {
   sink(tab, 3060.0)
   expect becomes_true(20s, () => tab.is_visible("Ghost comb! Now you've met them all!"))
   expect text_of(tab, "aside .progress") == "21 of 21"
+}
+
+const partly_read = "Part of your chart couldn't be read."
+const not_read = "Your chart couldn't be read."
+
+// The count of animals met, and then any message.
+fn report(tab: BrowserTab) -> List<Text> {
+  [text_of(tab, "aside .progress")] + tab.texts(css(".toast")).map(it => it.replace("×", "").trim())
+}
+
+test "one impossible mark costs her only that mark, and she's told until the chart is next saved" {
+  set_time_limit(3m)
+  tab = open_ocean(saved: damaged_finds)
+  expect report(tab) == ["2 of 21", partly_read]
+  expect [1, 2].map(number => tab.name_of(css(".mark:nth-child({number})")))
+    == ["Arrow squid, 660 m, 12:00 pm", "Spark krill, 280 m, 12:00 pm"]
+  expect tab.count(css(".mark")) == 2
+
+  tab.click("Stop the clock")
+  sink(tab, 720.0)
+  expect becomes_true(20s, () => tab.is_visible("New animal: Ember wrasse!"))
+  tab.reload()
+  expect report(tab) == ["3 of 21"]
+}
+
+test "if nothing can be read, she starts with an empty chart and is told" {
+  expect report(open_ocean(saved: "oops")) == ["0 of 21", not_read]
+}
+
+test "a first visit, a whole chart and an erased one get no message" {
+  expect report(open_ocean()) == ["0 of 21"]
+  tab = open_ocean(saved: earlier_finds)
+  expect report(tab) == ["2 of 21"]
+  for button in ["Logbook", "Start a new chart", "Erase it"] { tab.click(button) }
+  tab.reload()
+  expect report(tab) == ["0 of 21"]
 }
