@@ -1,4 +1,5 @@
 import json
+import random
 import test_tabs { BrowserTab, TabStorageArea, becomes_true, css, wait }
 import ./diving { all_finds_but, damaged_finds, earlier_finds, open_ocean, sink, text_of }
 
@@ -189,13 +190,15 @@ fn report(tab: BrowserTab) -> List<Text> {
   [text_of(tab, "aside .progress")] + tab.texts(css(".toast")).map(it => it.replace("×", "").trim())
 }
 
+fn marks(tab: BrowserTab) -> List<Text> {
+  List.filled_by(tab.count(css(".mark")), i => tab.name_of(css(".mark:nth-child({i + 1})")))
+}
+
 test "one impossible mark costs her only that mark, and she's told until the chart is next saved" {
   set_time_limit(3m)
   tab = open_ocean(saved: damaged_finds)
   expect report(tab) == ["2 of 21", partly_read]
-  expect [1, 2].map(number => tab.name_of(css(".mark:nth-child({number})")))
-    == ["Arrow squid, 660 m, 12:00 pm", "Spark krill, 280 m, 12:00 pm"]
-  expect tab.count(css(".mark")) == 2
+  expect marks(tab) == ["Arrow squid, 660 m, 12:00 pm", "Spark krill, 280 m, 12:00 pm"]
 
   tab.click("Stop the clock")
   sink(tab, 720.0)
@@ -215,4 +218,63 @@ test "a first visit, a whole chart and an erased one get no message" {
   for button in ["Logbook", "Start a new chart", "Erase it"] { tab.click(button) }
   tab.reload()
   expect report(tab) == ["0 of 21"]
+}
+
+// Two of these are alike, and the sprat's is forged.
+const possible_marks: List<(Text, Text)> = [
+  (`{"species": "squid", "depth": 660, "minute": 720}`, "Arrow squid, 660 m, 12:00 pm"),
+  (`{"minute": 721, "depth": 661, "species": "squid"}`, "Arrow squid, 661 m, 12:01 pm"),
+  (`{"species": "sprat", "depth": 7000, "minute": 1439}`, "Sunsprat, 7,000 m, 11:59 pm"),
+  (`{"species": "eel", "depth": 0, "minute": 0, "note": 1}`, "Pouchmouth eel, 0 m, 12:00 am"),
+]
+
+const impossible_marks: List<Text> = [
+  `{"species": "kraken", "depth": 660, "minute": 720}`,
+  `{"species": "Squid", "depth": 660, "minute": 720}`,
+  `{"species": "squid", "depth": 7001, "minute": 720}`,
+  `{"species": "squid", "depth": -1, "minute": 720}`,
+  `{"species": "squid", "depth": 660.5, "minute": 720}`,
+  `{"species": "squid", "depth": "660", "minute": 720}`,
+  `{"species": "squid", "depth": 99999999999999999999, "minute": 720}`,
+  `{"species": "squid", "depth": 660, "minute": 1440}`,
+  `{"species": "squid", "depth": 660, "minute": null}`,
+  `{"species": "squid", "depth": 660}`,
+  `{"species": "squid", "depth": 660, "depth": 9000, "minute": 720}`,
+  `{}`,
+  `[]`,
+  `null`,
+  `7`,
+  `"squid"`,
+  // With one of these in it, the chart isn't even JSON.
+  `{"species": "squid", "depth": NaN, "minute": 720}`,
+  `{"species": "squid", "depth": 660, "minute": 72`,
+  `{"species": "squ`,
+  `"depth": 660, "minute": 720}`,
+]
+
+test "whatever is wrong with a mark, and wherever it is, she keeps just the possible ones" {
+  set_time_limit(3m)
+  area = each(TabStorageArea.unsent, :local)
+  tab = open_ocean()
+  var dice = random.new(u64(Int(area)))
+  for bad in impossible_marks {
+    good = List.filled_by(dice.below(6), _ => possible_marks[dice.below(possible_marks.size)])
+    var rows = good.map(mark => mark.0)
+    for _ in 0..=dice.below(2) { rows.insert(dice.below(rows.size + 1), bad) }
+    tab.store(area, "chart", `{"sightings": [` + rows.join(",") + "]}")
+    tab.reload()
+    expect (bad, marks(tab)) == (bad, good.map(mark => mark.1))
+    expect report(tab)[1..] == [if good.is_empty() { not_read } else { partly_read }]
+  }
+}
+
+test "only the chart in use is read, and only that one's damage is reported" {
+  tab = with_an_inherited_chart()
+  tab.store(:unsent, "chart", "oops")
+  tab.reload()
+  expect report(tab) == ["0 of 21", not_read]
+  tab.store(:local, "chart", "oops")
+  tab.store(:unsent, "chart", earlier_finds)
+  tab.reload()
+  expect report(tab) == ["2 of 21"]
 }
