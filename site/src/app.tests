@@ -115,3 +115,14 @@ test "nothing that a child presses breaks the page" {
   set_time_limit(3m)
   open_ocean(saved: earlier_finds).run_random_steps(40)
 }
+
+test "when she meets two animals in quick succession, the second's toast takes the first's place" {
+  set_time_limit(3m)
+  tab = open_ocean()
+  for (pixels, progress) in [(720.0, "1 of 21"), (2160.0, "2 of 21")] {
+    tab.scroll_by(sea, 0.0, pixels)
+    expect becomes_true(20s, () => text_of(tab, "aside .progress") == progress)
+  }
+
+  expect tab.count(css(".toast")) == 2 and text_of(tab, ".toast") == "New animal: Spark krill! ×"
+}
