@@ -25,7 +25,7 @@ dialog { border: 1px solid var(--seam); background: var(--hull) }
 .toasts { --toasts-inset: 0.75rem auto auto 11rem; width: 17.5rem }
 .toast { border: 0; background: var(--brass); color: var(--well); font-weight: 700 }
 .toast button { color: inherit }
-.toast:has(+ .toast) { display: none }
+.toast + .toast { display: none }
 
 @media (width < 600px), (height < 500px) {
   .toasts { --toasts-inset: 0.2rem auto auto 9rem; width: 18rem }
