@@ -13,7 +13,6 @@ It's written in Stet, whose pages are experimental. It has been tried only in Ch
 1. **Should an animal count while a see-through panel is over it?** It does. On a phone, the depth readout and the gauge's buttons can dim the edge of her ring. In a window as small as 320 by 256, which is a laptop's at 400% zoom, the hint dims most of it. The panels could move off the ocean, which would shrink it. Or such an animal could go uncounted, though it's in her ring.
 2. **May the wrasse swim through the sailjacks?** They do, for about a second at 7:26 am and again at 4:35 pm. While the clock runs, no other layer meets its predator's. They could stay on one side all day, but the sailjack's story tells of this.
 3. **May "Tap it" be about an animal that's off the screen?** A hint reaches 310 drawn units, or 500 after a bolt, and an upright phone shows 280 to each side. The hint could point the way. It could also stay silent, but then nothing would tell her that she had found the right lamp.
-4. **What should happen to a saved chart that has been edited or damaged?** One impossible mark hides the whole chart without a word, and the next save sets the old text aside. A possible but false mark, such as a sprat at 7,000 m, is shown. The page could keep the good marks and say so, but nothing in a browser can stop a forgery.
 5. **Should erasing the chart cut a hint short?** It doesn't, so a story can name a now unmet animal for up to two more seconds, behind the logbook. The rule about names and the rule about two seconds disagree there.
 6. **Are two loose hints all right?** "Something is hiding in the dark" is also said of a wrasse in bright water that has no red left. "Who did you miss on the way?" is also said when she has met them all.
 
@@ -51,7 +50,14 @@ They're in site/src/rules, which has no vars or views. The proofs take the table
 - Proved, of every handler on the page: a sighting is added or saved only if the dive made it, and an empty chart is saved only once she has agreed to erase it. Nothing else writes to the browser's storage. This relies on Stet's model of a page, which is experimental. (app.stet)
 - Only tested: those two saves do what their names say, and each sighting does get saved. So is the rest of the page's part: each mark and the ring are drawn in the right place, and an animal which counts is on the canvas and painted brightly enough to see. The dive's seconds are real ones, and nothing is sighted in a hidden tab, behind the logbook, or while the canvas is under 80 pixels high. No toast covers her ring in a window of at least 320 by 440 or 560 by 260, unless it's over three times as wide as it's high.
 - Only tested: the chart outlasts a killed browser, and one from an earlier version of the page is carried on. If a save fails she's told, and the next save catches up. If two tabs save within a few milliseconds of each other, one of those two sightings can be lost.
-- Checked as the page loads it: a saved chart's species, depths and times are possible ones. It's otherwise trusted, so editing the browser's storage can forge a sighting.
+- Checked as the page loads it: each saved mark's species, depth and time are possible ones. A possible mark is trusted, so editing the browser's storage can forge a sighting.
+
+**Loading a chart loses no possible mark, and adds or alters none.**
+
+The other marks are dropped, and never repaired. As the page opens, she's told "Part of your chart couldn't be read", or "Your chart couldn't be read" if no mark is left. That comes at each visit until the chart is next saved.
+
+- Proved: a chart that isn't damaged is read just as it was saved. (chart.stet)
+- Only tested: a damaged one keeps its possible marks in order, even if its text is no longer JSON, and she's told.
 
 **Each species follows its preferred brightness and avoids its predators.**
 

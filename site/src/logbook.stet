@@ -2,14 +2,23 @@
 import storage
 import widgets/dialog
 import widgets/toasts
-import ./rules/chart { Chart }
+import ./rules/chart { Chart, is_damaged, read_chart }
 import ./rules/sighting { Sighting }
 import ./rules/species { Species }
 
 // A killed browser can lose a minute of saves in any area but :unsent. A chart that an earlier
 // version of the page left in :local stands in until the first save.
-live inherited = storage.slot("chart", Chart())
-live saved = storage.slot("chart", @inherited.value, area: :unsent)
+live inherited = storage.slot("chart", Chart(), from_text: from_text)
+live saved = storage.slot("chart", @inherited.value, from_text: from_text, area: :unsent)
+
+fn from_text(text: Str) -> Chart? { read_chart(text) }
+
+task report_damage {
+  text = Storage.get(:unsent, "chart") else Storage.get(:local, "chart") else return
+  if not is_damaged(text) { return }
+  what = if @entries.sightings.is_empty() { "Your chart" } else { "Part of your chart" }
+  toasts.show("{what} couldn't be read.", duration: 8s)
+}
 
 pub var is_open = false
 pub var chosen: Species? = none

@@ -18,6 +18,29 @@ pub fn Chart.new() -> Chart {
   Chart { sightings: [] }
 }
 
+// All the possible marks in a saved chart, however damaged the rest of it is.
+pub fn read_chart(text: Str) -> Chart {
+  json.try_decode<Chart>(text)
+    else Chart { sightings: marks_in(text).filter_map(mark => json.try_decode<Sighting>(mark)) }
+}
+
+pub fn is_damaged(text: Str) -> Bool { json.try_decode<Chart>(text) is none }
+
+pub proof fn a_saved_chart_reads_back(chart: Chart) {
+  claim read_chart(json.encode(chart)) == chart and not is_damaged(json.encode(chart))
+}
+
+data Unchecked is Json { sightings: List<json.RawJson> }
+
+// The text of each mark, whether it's possible or not.
+fn marks_in(text: Str) -> List<Text> {
+  if json.try_decode<Unchecked>(text) is some(chart) { return chart.sightings.map(it => it.json()) }
+
+  // Even in a list that isn't JSON any more, a mark that's intact is between a pair of braces.
+  (_, some(list)) = text.cut_text(`"sightings"`) else return []
+  list.split('{').list()[1..].filter_map(piece => "\{" + piece[..=try piece.find('}')])
+}
+
 // So that marks don't pile up, a species gets just one for each hour in each band of depth.
 pub fn Chart.has_one_like(self, sighting: Sighting) -> Bool {
   claim result == any other in @sightings {

@@ -51,3 +51,18 @@ test "a species' range covers only its own sightings" {
   expect chart.depth_range(:squid) == (170, 670)
   expect chart.depth_range(:whale) is none
 }
+
+test "a chart that's cut off anywhere keeps just the marks before the cut" (saved: List<Sighting>) {
+  text = json.encode(Chart { sightings: saved })
+  for end in 0..min(text.size, 200) {
+    left = text[..end]
+    expect read_chart(left).sightings == saved[..left.bytes.count(it => it == '}')]
+    expect is_damaged(left)
+  }
+}
+
+test "a damaged chart gains no mark from a field that isn't its sightings" {
+  mark = json.encode(seen(:squid, 660, 720))
+  expect read_chart(`{"sightings": [7], "wishes": [` + mark + "]}").sightings == []
+  expect read_chart(`{"wishes": [` + mark + "]}").sightings == []
+}
