@@ -1,7 +1,7 @@
 import json
 import random
 import test_tabs { BrowserTab, TabStorageArea, becomes_true, css, wait }
-import ./diving { all_finds_but, damaged_finds, earlier_finds, open_ocean, sink, text_of }
+import ./diving { all_finds_but, damaged_finds, earlier_finds, open_ocean, sea, sink, text_of }
 
 with test_tabs
 
@@ -277,4 +277,27 @@ test "only the chart in use is read, and only that one's damage is reported" {
   tab.store(:unsent, "chart", earlier_finds)
   tab.reload()
   expect report(tab) == ["2 of 21"]
+}
+
+// Each key in the browser's storage that has a sighting under it.
+fn traces(tab: BrowserTab) -> List<(TabStorageArea, Text)> {
+  TabStorageArea.all
+    .flat_map(area => tab.stored_keys(area).map(key => (area, key)))
+    .filter(((area, key)) => tab.stored(area, key)?.contains("species") == true)
+}
+
+// She erases a damaged chart just as the wrasse's story comes up.
+fn erased_beside_a_wrasse() -> BrowserTab {
+  tab = open_ocean(saved: damaged_finds)
+  for button in ["Stop the clock", "Noon"] { tab.click(button) }
+  tab.scroll_by(sea, 0.0, 720.0)
+  expect becomes_true(20s, () => text_of(tab, ".hint").starts_with("Ember wrasse: "))
+  expect traces(tab) != []
+  for button in ["Logbook", "Start a new chart", "Erase it"] { tab.click(button) }
+  tab
+}
+
+test "erasing a damaged chart leaves no sighting in the browser" {
+  set_time_limit(3m)
+  expect traces(erased_beside_a_wrasse()) == []
 }
