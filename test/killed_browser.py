@@ -1,5 +1,8 @@
 #!/usr/bin/env python3
-"""Her chart outlasts a browser that's killed. A page test can't kill its browser, so this does."""
+"""Her chart outlasts a browser that's killed, and so does its erasure.
+
+A page test can't kill its browser, or see the copy that Stet keeps in IndexedDB, so this does.
+"""
 import contextlib
 import http.server
 import json
@@ -12,6 +15,26 @@ import threading
 import time
 
 CHROMIUM = os.environ.get("CHROME") or os.environ.get("CHROME_PATH") or shutil.which("chromium")
+
+# Stet does this when it saves over a damaged chart.
+SET_A_COPY_ASIDE = """for (const key of Object.keys(localStorage)) {
+  if (key.endsWith("chart")) localStorage[key + ".replaced"] = localStorage[key];
+}"""
+
+ALL_THAT_IS_STORED = """(async () => {
+  const answer = request => new Promise(resolve => request.onsuccess = () => resolve(request.result));
+  const found = [{...localStorage}, {...sessionStorage}];
+  for (const {name} of await indexedDB.databases()) {
+    const database = await answer(indexedDB.open(name));
+    for (const store of database.objectStoreNames) {
+      for (const value of await answer(database.transaction(store).objectStore(store).getAll())) {
+        found.push(value instanceof Blob ? await value.text() : value);
+      }
+    }
+    database.close();
+  }
+  return JSON.stringify(found, (_, value) => value instanceof Map ? [...value] : value);
+})()"""
 
 
 class Site(http.server.SimpleHTTPRequestHandler):
@@ -49,8 +72,18 @@ class Tab:
 
     def run(self, script):
         """Gives None if the page isn't there yet."""
-        reply = self.call("Runtime.evaluate", expression=script, returnByValue=True)
+        reply = self.call(
+            "Runtime.evaluate", expression=script, returnByValue=True, awaitPromise=True
+        )
         return reply.get("result", {}).get("value")
+
+    def click(self, label):
+        button = f"[...document.querySelectorAll('button')].find(it => it.innerText == '{label}')"
+        assert becomes_true(lambda: self.run(f"!!{button}")), f"no {label} came"
+        self.run(f"{button}.click()")
+
+    def stored_sightings(self):
+        return self.run(ALL_THAT_IS_STORED).count("species")
 
     def marks(self):
         return self.run("[...document.querySelectorAll('aside .mark')].map(it => it.ariaLabel)")
@@ -108,6 +141,16 @@ def main():
 
         with tab_that_is_killed(profile, url) as tab:
             assert becomes_true(lambda: tab.marks() == made), f"{made} became {tab.marks()}"
+            assert tab.stored_sightings() >= 2 * len(made), "the copy in IndexedDB wasn't found"
+            tab.run(SET_A_COPY_ASIDE)
+            for label in ["Logbook", "Start a new chart", "Erase it"]:
+                tab.click(label)
+            assert becomes_true(lambda: tab.stored_sightings() == 0), tab.run(ALL_THAT_IS_STORED)
+            time.sleep(3)
+
+        with tab_that_is_killed(profile, url) as tab:
+            assert becomes_true(lambda: tab.stored_sightings() == 0), tab.run(ALL_THAT_IS_STORED)
+            assert tab.marks() == []
 
 
 main()

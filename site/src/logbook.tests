@@ -301,3 +301,23 @@ test "erasing a damaged chart leaves no sighting in the browser" {
   set_time_limit(3m)
   expect traces(erased_beside_a_wrasse()) == []
 }
+
+test "whatever this page or an earlier one has stored, erasing leaves no sighting under any key" {
+  set_time_limit(3m)
+  tab = open_ocean()
+  charts: List<Text?> = [none, earlier_finds, damaged_finds, earlier_finds[3..]]
+  for current in charts {
+    for inherited in charts {
+      for (area, chart) in [(TabStorageArea.unsent, current), (TabStorageArea.local, inherited)] {
+        tab.store(area, "chart", chart)
+        for key in ["chart.replaced", "chart.unread"] { tab.store(area, key, earlier_finds) }
+      }
+
+      tab.reload()
+      tab.click("Logbook")
+      if tab.is_disabled("Start a new chart") { continue }
+      for button in ["Start a new chart", "Erase it"] { tab.click(button) }
+      expect traces(tab) == []
+    }
+  }
+}
