@@ -49,7 +49,7 @@ They're in site/src/rules, which has no vars or views. The proofs take the table
 - Proved: a chart starts empty. Given a sighting, it adds that very one unless it has one like it, and loses none. (chart.stet)
 - Proved, of every handler on the page: a sighting is added or saved only if the dive made it, and an empty chart is saved only once she has agreed to erase it. Nothing else writes to the browser's storage. This relies on Stet's model of a page, which is experimental. (app.stet)
 - Only tested: those two saves do what their names say, and each sighting does get saved. So is the rest of the page's part: each mark and the ring are drawn in the right place, and an animal which counts is on the canvas and painted brightly enough to see. The dive's seconds are real ones, and nothing is sighted in a hidden tab, behind the logbook, or while the canvas is under 80 pixels high. No toast covers her ring in a window of at least 320 by 440 or 560 by 260, unless it's over three times as wide as it's high.
-- Only tested: the chart outlasts a killed browser, and one from an earlier version of the page is carried on. If a save fails she's told, and the next save catches up. If two tabs save within a few milliseconds of each other, one of those two sightings can be lost.
+- Only tested: the chart outlasts a killed browser, and one from an earlier version of the page is carried on. Erasing it leaves no copy in the browser. If a save fails she's told, and the next save catches up. If two tabs save within a few milliseconds of each other, one of those two sightings can be lost.
 - Checked as the page loads it: each saved mark's species, depth and time are possible ones. A possible mark is trusted, so editing the browser's storage can forge a sighting.
 
 **Loading a chart loses no possible mark, and adds or alters none.**

@@ -1,4 +1,5 @@
 // The diver's chart, which the browser keeps between visits.
+import json
 import storage
 import widgets/dialog
 import widgets/toasts
@@ -72,5 +73,13 @@ fn save_sighting(sighting: Sighting) { @saved.change(chart => chart.add(sighting
 
 fn save_empty_chart() {
   @saved.set(Chart())
-  if @inherited.found is not none { @inherited.set(Chart()) }
+
+  // That can fail, or leave text that reads as an empty chart, or set a copy of the old one aside.
+  for name in ["chart", "chart.replaced", "chart.unread"] {
+    _ = Storage.set(:unsent, name, none)
+    _ = Storage.set(:local, name, none)
+  }
+
+  // A crash could bring back the chart in :local, which mustn't stand in again.
+  _ = Storage.set(:unsent, "chart", json.encode(Chart()))
 }

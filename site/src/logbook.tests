@@ -96,7 +96,7 @@ test "erasing such a chart erases the earlier version's copy too" {
   for button in ["Logbook", "Start a new chart", "Erase it"] { tab.click(button) }
   tab.reload()
   expect text_of(tab, "aside .progress") == "0 of 21"
-  expect tab.stored(:local, "chart") == `{"sightings":[]}`
+  expect tab.stored(:local, "chart") is none and tab.stored(:unsent, "chart") == `{"sightings":[]}`
 }
 
 test "nothing is seen while the tab is hidden" {
@@ -320,4 +320,14 @@ test "whatever this page or an earlier one has stored, erasing leaves no sightin
       expect traces(tab) == []
     }
   }
+}
+
+test "erasing leaves nothing even if the browser is full, and her last sighting wasn't saved" {
+  set_time_limit(3m)
+  tab = open_ocean(saved: each(earlier_finds, earlier_finds[3..]))
+  tab.set_storage_full(true)
+  sink(tab, 720.0)
+  expect becomes_true(20s, () => tab.screen().contains("couldn't be saved"))
+  for button in ["Logbook", "Start a new chart", "Erase it"] { tab.click(button) }
+  expect traces(tab) == [] and tab.count(css(".mark")) == 0
 }
