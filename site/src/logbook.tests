@@ -331,3 +331,19 @@ test "erasing leaves nothing even if the browser is full, and her last sighting 
   for button in ["Logbook", "Start a new chart", "Erase it"] { tab.click(button) }
   expect traces(tab) == [] and tab.count(css(".mark")) == 0
 }
+
+test "erasing stops the hint from naming the wrasse at once" {
+  set_time_limit(3m)
+  expect text_of(erased_beside_a_wrasse(), ".hint")
+    == "Who's that? Tap it, and keep it inside your ring."
+}
+
+test "so does erasing in another tab" {
+  set_time_limit(3m)
+  (eraser, diver) = (open_ocean(), open_ocean())
+  diver.scroll_by(sea, 0.0, 720.0)
+  expect becomes_true(20s, () => text_of(diver, ".hint").starts_with("Ember wrasse: "))
+  for button in ["Logbook", "Start a new chart", "Erase it"] { eraser.click(button) }
+  expect text_of(diver, "aside .progress") == "0 of 21"
+  expect not text_of(diver, ".hint").contains("wrasse")
+}
