@@ -40,6 +40,9 @@ pub fn Hint.update(
   claim @lamp == scene.lamp and @is_underwater == scene.is_underwater()
   claim @met_count == species_met
 
+  // However the chart has changed, no name is given away.
+  claim if @tip.advice is :admire(species) { chart.has_met(species) }
+
   met_count = chart.met_count()
   is_outdated = scene.lamp != @lamp
     or was_clock_set
