@@ -13,7 +13,6 @@ It's written in Stet, whose pages are experimental. It has been tried only in Ch
 1. **Should an animal count while a see-through panel is over it?** It does. On a phone, the depth readout and the gauge's buttons can dim the edge of her ring. In a window as small as 320 by 256, which is a laptop's at 400% zoom, the hint dims most of it. The panels could move off the ocean, which would shrink it. Or such an animal could go uncounted, though it's in her ring.
 2. **May the wrasse swim through the sailjacks?** They do, for about a second at 7:26 am and again at 4:35 pm. While the clock runs, no other layer meets its predator's. They could stay on one side all day, but the sailjack's story tells of this.
 3. **May "Tap it" be about an animal that's off the screen?** A hint reaches 310 drawn units, or 500 after a bolt, and an upright phone shows 280 to each side. The hint could point the way. It could also stay silent, but then nothing would tell her that she had found the right lamp.
-5. **Should erasing the chart cut a hint short?** It doesn't, so a story can name a now unmet animal for up to two more seconds, behind the logbook. The rule about names and the rule about two seconds disagree there.
 6. **Are two loose hints all right?** "Something is hiding in the dark" is also said of a wrasse in bright water that has no red left. "Who did you miss on the way?" is also said when she has met them all.
 
 ## How to play
@@ -96,14 +95,14 @@ A hint about the lamp keeps to its animal until the lamp is right, she meets it,
 
 - Proved: the advice tells an animal's story only if it's on her chart. (advice.stet)
 - Proved: no hint has the last word of any other species' name, such as "whale". The two squids share theirs. (wording.stet)
-- A story that's up when she erases the chart still gets its two seconds.
+- Proved: after an update, the same goes for a hint that's being held on the screen. So this rule wins over the two seconds below. (hint.stet)
 
 **A hint stays up for at least two seconds.**
 
-It changes sooner only when she switches the lamp, sets the clock, meets a new animal, or leaves or reaches the surface. So while she travels, or the clock runs, it can be a couple of seconds behind.
+It changes sooner only when she switches the lamp, sets the clock, meets a new animal, erases the chart, or leaves or reaches the surface. So while she travels, or the clock runs, it can be a couple of seconds behind.
 
 - Proved: an update keeps the hint unless two seconds have passed or one of those has happened, and then it gives the latest advice. After an update, the hint never asks for the lamp that's on. (hint.stet)
-- Only tested: the page updates the hint as she switches the lamp or sets the clock, and every 0.4 seconds besides.
+- Only tested: the page updates the hint as she switches the lamp, sets the clock, meets a new animal or erases the chart, and every 0.4 seconds besides.
 
 ## The rest of the code
 

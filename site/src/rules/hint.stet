@@ -33,7 +33,8 @@ pub fn Hint.update(
   spec may_change = now - old @shown_at >= 2s
     or scene.lamp != old @lamp
     or was_clock_set
-    or species_met > old @met_count
+    or species_met != old @met_count
+    or (old @tip.advice is :admire(named) and not chart.has_met(named))
     or scene.is_underwater() != old @is_underwater
   claim @tip == if may_change { advise(animals, scene, chart, old @tip) } else { old @tip }
   claim @shown_at == if @tip.advice == old @tip.advice { old @shown_at } else { now }
@@ -46,7 +47,8 @@ pub fn Hint.update(
   met_count = chart.met_count()
   is_outdated = scene.lamp != @lamp
     or was_clock_set
-    or met_count > @met_count
+    or met_count != @met_count
+    or (@tip.advice is :admire(species) and not chart.has_met(species))
     or scene.is_underwater() != @is_underwater
   if is_outdated or now - @shown_at >= reading_time {
     latest = advise(animals, scene, chart, @tip)

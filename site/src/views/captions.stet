@@ -1,4 +1,5 @@
 // The words that lie over the ocean.
+import ../logbook
 import ../voyage
 
 pub view Title() {
@@ -10,9 +11,11 @@ pub view Title() {
 
 pub view Hint() {
   task look_around {
+    restart on logbook.entries.met_count()
+
     loop {
-      await sleep(400ms)
       voyage.update_hint()
+      await sleep(400ms)
     }
   }
 
