@@ -17,9 +17,9 @@ pub const damaged_finds = `{"sightings": [`
   + `{"species": "angler", "depth": 9000, "minute": 360},`
   + `{"species": "krill", "depth": 280, "minute": 720}]}`
 
-pub fn all_finds_but(missing: Species) -> Text {
+pub fn all_finds_but(missing: Species?) -> Text {
   others = Species.all
-    .filter(species => species != missing)
+    .filter(species => missing != species)
     .map(species => json.fill(`{"species": ?, "depth": 5, "minute": 0}`, species.name))
   `{"sightings": [` + others.join(",") + "]}"
 }

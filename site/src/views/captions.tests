@@ -1,5 +1,5 @@
 import test_tabs { BrowserTab, becomes_true, wait }
-import ../diving { open_ocean, sea, sink, text_of }
+import ../diving { all_finds_but, open_ocean, sea, sink, text_of }
 import ../rules/column { Depth, y_at }
 
 with test_tabs
@@ -82,4 +82,27 @@ test "at the dragons, she's told to turn the lamp off, then to tap, and meets on
   tab.click("No lamp")
   expect hint(tab) == tap_it
   expect becomes_true(40s, () => tab.is_visible("New animal: Ruby dragon!"))
+}
+
+test "a wrasse in bright blue water is hard to see, and isn't in the dark" {
+  set_time_limit(3m)
+  tab = open_ocean(saved: all_finds_but(:wrasse))
+  tab.click("Stop the clock")
+  tab.type("Time of day", "440")
+  sink(tab, y_at(80))
+  expect hint(tab) == "Something here is hard to see. Try a lamp."
+}
+
+test "on the floor, she's asked who she missed only if she missed someone" {
+  set_time_limit(3m)
+  for (saved, words) in [
+    (all_finds_but(:sprat), "You've reached the trench floor! Who did you miss on the way?"),
+    (all_finds_but(none), "You've reached the trench floor, and you've met them all!"),
+  ] {
+    tab = open_ocean(saved: saved)
+    sink(tab, y_at(7000))
+    wait(2s)
+    expect hint(tab) == words
+    tab.close()
+  }
 }
