@@ -92,6 +92,9 @@ pub data Tip { advice: Advice = :dive, subject: Size? = none }
 // An animal that she hasn't met comes first, so no name is given away before it's on the chart.
 pub fn advise(animals: [Animal], scene: Scene, chart: Chart, last: Tip = Tip {}) -> Tip {
   claim if result.advice is :admire(species) { chart.has_met(species) }
+  claim if result.advice == :floor {
+    any species: Species { not chart.has_met(species) }
+  }
 
   // Advice about a stranger is to tap it or to switch the lamp, and no other advice says either.
   claim (result.subject is not none)

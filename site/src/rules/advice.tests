@@ -3,7 +3,7 @@ import ./light { Lamp }
 import ./point { Point }
 import ./sighting { sight }
 import ./species { Species }
-import ./chart { animal_at }
+import ./chart { animal_at, chart_of, seen }
 import ./dive { dive_at }
 
 // The advice with a white lamp, a red one and none.
@@ -113,4 +113,25 @@ test "with a white lamp among the krill, the only advice is to try red" {
 test "the jellies call for white, and a fairy chain for the dark" {
   expect advice_while_still(12, :red, 4800) == [:needs_white]
   expect advice_while_still(12, each(Lamp.white, Lamp.red), 2900) == [:needs_dark]
+}
+
+// This goes by the words, so that it covers a hint that's reworded or added.
+test "what a hint says of the water, the animal and her chart is so" (minute: Minute, lamp: Lamp) {
+  (species, depth) = (each(Species.all), each(5, 80, 300, 2000, 7000))
+  animal = animal_at(species, depth)
+  scene = Scene { minute, lamp, submarine: animal.position }
+  for unmet in [Species.all.size, 1, 0] {
+    chart = chart_of(Species.all[unmet..].map(it => seen(it, 2000, 0)))
+    advice = advise([animal], scene, chart).advice
+    if advice is :admire(_) { continue }
+    words = advice.words()
+    if words.contains("dark") {
+      expect scene.lighting_at(animal.position).sky.brightness() < 300
+    }
+
+    if words.contains("hard to see") { expect sight(animal, scene) is none }
+    if words.contains("floor") { expect depth == 7000 }
+    if words.contains("miss") { expect unmet > 0 }
+    if words.contains("met them all") { expect unmet == 0 }
+  }
 }
