@@ -13,7 +13,6 @@ It's written in Stet, whose pages are experimental. It has been tried only in Ch
 1. **Should an animal count while a see-through panel is over it?** It does. On a phone, the depth readout and the gauge's buttons can dim the edge of her ring. In a window as small as 320 by 256, which is a laptop's at 400% zoom, the hint dims most of it. The panels could move off the ocean, which would shrink it. Or such an animal could go uncounted, though it's in her ring.
 2. **May the wrasse swim through the sailjacks?** They do, for about a second at 7:26 am and again at 4:35 pm. While the clock runs, no other layer meets its predator's. They could stay on one side all day, but the sailjack's story tells of this.
 3. **May "Tap it" be about an animal that's off the screen?** A hint reaches 310 drawn units, or 500 after a bolt, and an upright phone shows 280 to each side. The hint could point the way. It could also stay silent, but then nothing would tell her that she had found the right lamp.
-6. **Are two loose hints all right?** "Something is hiding in the dark" is also said of a wrasse in bright water that has no red left. "Who did you miss on the way?" is also said when she has met them all.
 
 ## How to play
 
@@ -81,6 +80,7 @@ With the lamp off it says to try a lamp, and with the wrong one on it names the 
 - Proved, for any animal at any place and minute: if the advice is to tap it, her lamp lets it count anywhere in her ring. Otherwise the advice asks for another lamp. Either way, she can steer her ring to where the animal is now. Under water, there's always such advice when an unmet animal that some lamp would let count is near, and within her reach. (advice.stet)
 - Proved: when the advice turns to an animal, it's the nearest such one. What it says of that animal's shyness, eyes or skin is true. (advice.stet)
 - Proved: a hint has the words "Try white", "Try the red one", "Try a lamp" or "Turn your lamp off" just when the advice asks for those lamps. (wording.stet)
+- Proved: on the floor, she's asked who she missed only if she missed someone, and told that she has met them all only if she has. (advice.stet)
 - Only tested: the rest of the words, and that the page shows them.
 
 **The hints never send her back to a lamp that has just failed on that animal.**

@@ -44,7 +44,7 @@ test "a child who does what the hints say meets a shy animal" {
   tab = open_ocean()
   expect text_of(tab, ".hint") == "Scroll down to dive."
   sink(tab, 10110.0)
-  expect becomes_true(9s, () => tab.is_visible("Something is hiding in the dark. Try a lamp."))
+  expect becomes_true(9s, () => tab.is_visible("Something here is hard to see. Try a lamp."))
   tab.click("White lamp")
   expect becomes_true(
     3s,

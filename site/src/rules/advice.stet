@@ -27,6 +27,7 @@ pub type Advice =
   | dawn
   | dusk
   | floor
+  | met_them_all
   | explore
   | admire(Species)
 
@@ -36,12 +37,13 @@ pub fn Advice.words(self) -> Text {
     :try_red => "Something here is shy of the white lamp. Try the red one."
     :red_is_seen => "That one is shy, and it can even see red! Turn your lamp off."
     :get_closer => "Who's that? Tap it, and keep it inside your ring."
-    :needs_light => "Something is hiding in the dark. Try a lamp."
+    :needs_light => "Something here is hard to see. Try a lamp."
     :needs_white => "Something here stays black in red light. Try white."
     :needs_dark => "Something here is as clear as glass. Turn your lamp off."
     :dawn => "It's dawn. Whole layers of animals are sinking away from the light."
     :dusk => "It's dusk. Whole layers of animals are rising. Can you follow one?"
     :floor => "You've reached the trench floor! Who did you miss on the way?"
+    :met_them_all => "You've reached the trench floor, and you've met them all!"
     :explore => "Go deeper, or change the hour and see who comes."
     :admire(species) => "{species.label}: {story(species)}"
   }
@@ -82,7 +84,7 @@ spec fn is_true_of(advice: Advice, species: Species) -> Bool {
     :needs_white => species.skin == :blue
     :needs_dark => species.skin == :glass
     :needs_light | :get_closer => true
-    :dive | :dawn | :dusk | :floor | :explore | :admire(_) => false
+    :dive | :dawn | :dusk | :floor | :met_them_all | :explore | :admire(_) => false
   }
 }
 
@@ -94,6 +96,10 @@ pub fn advise(animals: [Animal], scene: Scene, chart: Chart, last: Tip = Tip {})
   claim if result.advice is :admire(species) { chart.has_met(species) }
   claim if result.advice == :floor {
     any species: Species { not chart.has_met(species) }
+  }
+
+  claim if result.advice == :met_them_all {
+    every species: Species { chart.has_met(species) }
   }
 
   // Advice about a stranger is to tap it or to switch the lamp, and no other advice says either.
@@ -280,7 +286,10 @@ pub proof fn the_advice_never_circles(
 }
 
 fn about_the_place(animals: [Animal], scene: Scene, chart: Chart) -> Advice {
-  if scene.depth() == floor_depth { return :floor }
+  if scene.depth() == floor_depth {
+    return if Species.all.all(species => chart.has_met(species)) { :met_them_all } else { :floor }
+  }
+
   known = animals.first_where(it => is_in_plain_sight(it, scene) and chart.has_met(it.species))
   if known is some(animal) { return :admire(animal.species) }
   if scene.depth() > Zone.twilight.bottom { return :explore }

@@ -125,10 +125,7 @@ test "what a hint says of the water, the animal and her chart is so" (minute: Mi
     advice = advise([animal], scene, chart).advice
     if advice is :admire(_) { continue }
     words = advice.words()
-    if words.contains("dark") {
-      expect scene.lighting_at(animal.position).sky.brightness() < 300
-    }
-
+    expect not words.contains("dark") or scene.lighting_at(animal.position).sky.brightness() < 300
     if words.contains("hard to see") { expect sight(animal, scene) is none }
     if words.contains("floor") { expect depth == 7000 }
     if words.contains("miss") { expect unmet > 0 }

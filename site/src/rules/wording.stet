@@ -6,7 +6,7 @@ import ./species { Species }
 // If any is left out of this, the claims below are false.
 const all_advice: List<Advice> = [
   :dive, :try_red, :red_is_seen, :get_closer, :needs_light, :needs_white, :needs_dark, :dawn, :dusk,
-  :floor, :explore,
+  :floor, :met_them_all, :explore,
 ] + Species.all.map(species => Advice.admire(species))
 
 fn says_to_use(words: Str, lamp: Lamp) -> Bool {
