@@ -33,6 +33,19 @@ test "on a phone, the gauge doesn't cover the hint's words" {
   expect not tab.bounding_box("Trench").overlaps(tab.bounding_box(css(".hint")))
 }
 
+test "on a laptop at 400% zoom, the wrasse's story, the depth and her ring are all clear" {
+  set_time_limit(3m)
+  tab = open_ocean(320, 256)
+  tab.click("Stop the clock")
+  sink(tab, 696.0)
+  expect becomes_true(20s, () => text_of(tab, ".hint").starts_with("Ember wrasse: "))
+  expect text_of(tab, ".depth") == "58 m" and tab.is_visible("New animal: Ember wrasse!")
+  (hint, depth) = (tab.bounding_box(css(".hint")), tab.bounding_box(css(".depth")))
+  expect not hint.overlaps(ring_sweep(tab)) and not hint.overlaps(depth)
+  others = tab.bounding_boxes(css(".toast, .corner, nav, nav button, .controls"))
+  expect not others.any(box => box.overlaps(hint) or box.overlaps(depth))
+}
+
 test "nothing is sighted in a window that has no room for the ocean" {
   set_time_limit(3m)
   tab = open_ocean()
@@ -63,7 +76,7 @@ fn ring_sweep(tab: BrowserTab) -> BoundingBox {
   frame = Frame(Scene { minute: 0, lamp: :off, submarine }, 0.0, water.width, water.height)
   x = (submarine.x - radius - frame.left) * frame.zoom
   y = (submarine.y - radius - frame.top) * frame.zoom
-  BoundingBox { x, y, width: water.width - 2.0 * x, height: 2.0 * radius * frame.zoom }
+  BoundingBox { x, y: water.y + y, width: water.width - 2.0 * x, height: 2.0 * radius * frame.zoom }
 }
 
 test "in any window, the longest toast leaves her ring and the controls clear" {
