@@ -1,7 +1,8 @@
 // What small windows cut off or cover.
 import test_tabs { BoundingBox, BrowserTab, becomes_true, css, wait }
-import ./diving { all_finds_but, open_ocean, sea, sink, text_of }
+import ./diving { all_finds_but, damaged_finds, open_ocean, sea, sink, text_of }
 import ./paint/frame { Frame }
+import ./rules/column { floor_y }
 import ./rules/point { Point }
 import ./rules/scene { Scene, steering_limit }
 import ./rules/sighting { ring_radius }
@@ -59,58 +60,88 @@ test "nothing is sighted in a window that has no room for the ocean" {
   expect becomes_true(20s, () => tab.stored(:unsent, "chart") is not none)
 }
 
-// From the smallest phones to a large screen, on each side of every size at which the styles
+// From a laptop at 400% zoom to a large screen, on each side of every size at which the styles
 // change.
 fn window_sizes() -> List<(Int, Int)> {
-  widths = [320, 375, 430, 559, 560, 599, 600, 639, 640, 844, 899, 900, 1280, 1920]
-  heights = [260, 320, 440, 499, 500, 549, 550, 640, 800]
-  widths
-    .flat_map(width => heights.map(height => (width, height)))
-    .filter(((width, height)) => (width >= 560 or height >= 440) and width <= 3 * height)
+  widths = [320, 375, 430, 559, 560, 599, 600, 639, 640, 844, 899, 900, 1280, 1920, 3840]
+  heights = [256, 260, 320, 390, 440, 499, 500, 549, 550, 599, 600, 640, 800, 2160]
+  widths.flat_map(width => heights.map(height => (width, height)))
 }
 
-// All of the window that her ring sweeps as she steers from side to side.
-fn ring_sweep(tab: BrowserTab) -> BoundingBox {
-  (water, radius) = (tab.bounding_box(sea), F64(ring_radius))
-  submarine = Point { x: -steering_limit, y: 5000.0 }
+// Her ring, when she has steered as far left as she can.
+fn ring_at(y: F64, water: BoundingBox) -> BoundingBox {
+  (submarine, radius) = (Point { x: -steering_limit, y }, F64(ring_radius))
   frame = Frame(Scene { minute: 0, lamp: :off, submarine }, 0.0, water.width, water.height)
-  x = (submarine.x - radius - frame.left) * frame.zoom
-  y = (submarine.y - radius - frame.top) * frame.zoom
-  BoundingBox { x, y: water.y + y, width: water.width - 2.0 * x, height: 2.0 * radius * frame.zoom }
+  BoundingBox {
+    x: (submarine.x - radius - frame.left) * frame.zoom,
+    y: water.y + (submarine.y - radius - frame.top) * frame.zoom,
+    width: 2.0 * radius * frame.zoom,
+    height: 2.0 * radius * frame.zoom,
+  }
 }
 
-test "in any window, the longest toast leaves her ring and the controls clear" {
-  set_time_limit(3m)
+// All of the window that her ring sweeps as she steers from side to side and sinks to the floor.
+fn ring_sweep(tab: BrowserTab) -> BoundingBox {
+  water = tab.bounding_box(sea)
+  (high, low) = (ring_at(5000.0, water), ring_at(floor_y, water))
+  BoundingBox { ..high, width: water.width - 2.0 * high.x, height: low.y + low.height - high.y }
+}
+
+fn faults(tab: BrowserTab, width: F64, height: F64) -> List<Text> {
+  var found = List<Text>()
+  panels = tab.bounding_boxes(
+    css(
+      "hgroup:not(.gone) > *, .readout, .hint, nav, nav button, .corner, .controls, aside, .toast"
+    )
+  )
+  for i, panel in panels {
+    if panels[..i].any(other => other.overlaps(panel)) { found.push("panels overlap") }
+    (right, bottom) = (panel.x + panel.width, panel.y + panel.height)
+    if min(panel.x, panel.y) < 0.0 or right > width or bottom > height { found.push("cut off") }
+  }
+
+  holders = "html, main, .controls, .clock, .lamps, .lamps button, .readout, .hint, .corner button"
+  if tab.overflows_horizontally(css(holders)) { found.push("words spill") }
+  if tab.bounding_box(sea).height < 80.0 { found.push("no room to dive") }
+  ring = ring_sweep(tab)
+  if tab.bounding_boxes(css(".hint, .toast")).any(box => box.overlaps(ring)) {
+    found.push("her ring is covered")
+  }
+
+  found
+}
+
+// No time passes, so the hint and the toast stay as they are.
+fn expect_every_window_to_fit(tab: BrowserTab) {
+  var found = List<Text>()
+  for (width, height) in window_sizes() {
+    tab.resize(width, height)
+    for fault in faults(tab, F64(width), F64(height)) { found.push("{width} by {height}: {fault}") }
+  }
+
+  expect found == []
+}
+
+test "in any window, the longest toast leaves her ring and the panels clear" {
+  set_time_limit(5m)
   tab = open_ocean(saved: all_finds_but(:lanternfish))
   sink(tab, 4680.0)
   expect becomes_true(20s, () => tab.is_visible("Penny lanternfish! Now you've met them all!"))
-  var covered = List<(Int, Int)>()
-  for (width, height) in window_sizes() {
-    tab.resize(width, height)
-    toast = tab.bounding_box(css(".toast"))
-    needed = tab.bounding_boxes(css(".controls, .corner")) + [ring_sweep(tab)]
-    if needed.any(box => box.overlaps(toast)) { covered.push((width, height)) }
-  }
-
-  expect covered == []
+  expect_every_window_to_fit(tab)
 }
 
-test "in any window, every control fits, and nothing covers the longest hint" {
-  set_time_limit(3m)
+test "in any window, every control fits, and the longest hint leaves her ring and the panels clear" {
+  set_time_limit(5m)
   tab = at_the_krill(1280, 800)
   tab.click("Noon")  // No time is wider than this.
-  var cut_off = List<(Int, Int)>(), covered = List<(Int, Int)>()
-  for (width, height) in window_sizes() {
-    tab.resize(width, height)
-    if tab.overflows_horizontally(css("html, main, .controls, .clock, .lamps, .lamps button")) {
-      cut_off.push((width, height))
-    }
+  expect text_of(tab, ".hint").starts_with("Spark krill: ")
+  expect_every_window_to_fit(tab)
+}
 
-    hint = tab.bounding_box(css(".hint", showing: "Spark krill: "))
-    if tab.bounding_boxes(css("main button, nav, .readout")).any(box => box.overlaps(hint)) {
-      covered.push((width, height))
-    }
-  }
-
-  expect (cut_off, covered) == ([], [])
+test "in any window, the title, the widest depth and a message leave the panels clear" {
+  set_time_limit(5m)
+  tab = open_ocean(saved: damaged_finds)
+  sink(tab, each(0.0, 12.0, 9000.0))
+  expect tab.is_visible("Part of your chart couldn't be read.")
+  expect_every_window_to_fit(tab)
 }
