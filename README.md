@@ -10,7 +10,6 @@ It's written in Stet, whose pages are experimental. It has been tried only in Ch
 
 ## Questions for the owner
 
-1. **Should an animal count while a see-through panel is over it?** It does. On a phone, the depth readout and the gauge's buttons can dim the edge of her ring. In a window as small as 320 by 256, which is a laptop's at 400% zoom, the hint dims most of it. The panels could move off the ocean, which would shrink it. Or such an animal could go uncounted, though it's in her ring.
 2. **May the wrasse swim through the sailjacks?** They do, for about a second at 7:26 am and again at 4:35 pm. While the clock runs, no other layer meets its predator's. They could stay on one side all day, but the sailjack's story tells of this.
 3. **May "Tap it" be about an animal that's off the screen?** A hint reaches 310 drawn units, or 500 after a bolt, and an upright phone shows 280 to each side. The hint could point the way. It could also stay silent, but then nothing would tell her that she had found the right lamp.
 
@@ -46,7 +45,7 @@ They're in site/src/rules, which has no vars or views. The proofs take the table
 - Proved: which light shows which animal. In the pitch dark, only a glowing one counts. The colors of one that counts are worked out from its full glow, or from at least 30% of the brightest light. (senses.stet, paint/looks.stet)
 - Proved: a chart starts empty. Given a sighting, it adds that very one unless it has one like it, and loses none. (chart.stet)
 - Proved, of every handler on the page: a sighting is added or saved only if the dive made it, and an empty chart is saved only once she has agreed to erase it. Nothing else writes to the browser's storage. This relies on Stet's model of a page, which is experimental. (app.stet)
-- Only tested: those two saves do what their names say, and each sighting does get saved. So is the rest of the page's part: each mark and the ring are drawn in the right place, and an animal which counts is on the canvas and painted brightly enough to see. The dive's seconds are real ones, and nothing is sighted in a hidden tab, behind the logbook, or while the canvas is under 80 pixels high. No toast covers her ring in a window of at least 320 by 440 or 560 by 260, unless it's over three times as wide as it's high.
+- Only tested: those two saves do what their names say, and each sighting does get saved. So is the rest of the page's part: each mark and the ring are drawn in the right place, and an animal which counts is on the canvas and painted brightly enough to see. The dive's seconds are real ones, and nothing is sighted in a hidden tab, behind the logbook, or while the canvas is under 80 pixels high.
 - Only tested: the chart outlasts a killed browser, and one from an earlier version of the page is carried on. Erasing it leaves no copy in the browser. If a save fails she's told, and the next save catches up. If two tabs save within a few milliseconds of each other, one of those two sightings can be lost.
 - Checked as the page loads it: each saved mark's species, depth and time are possible ones. A possible mark is trusted, so editing the browser's storage can forge a sighting.
 
@@ -103,6 +102,14 @@ It changes sooner only when she switches the lamp, sets the clock, meets a new a
 
 - Proved: an update keeps the hint unless two seconds have passed or one of those has happened, and then it gives the latest advice. After an update, the hint never asks for the lamp that's on. (hint.stet)
 - Only tested: the page updates the hint as she switches the lamp, sets the clock, meets a new animal or erases the chart, and every 0.4 seconds besides.
+
+## Small windows
+
+**In any window of 320 by 256 or more, the hint keeps off her ring, and the panels and their words keep off each other.** A toast keeps off her ring too. An animal still counts where another see-through panel dims the ring's edge.
+
+Under 600 pixels wide or high, the hint goes in a strip below the ocean. In the smallest windows, the depth, a toast and the logbook's button go in a bar above it, without the light bars. The gauge goes if the ocean is under 272 pixels high. Stet's own notice of a failed save lies over the controls until it's dismissed.
+
+- Only tested: 210 sizes up to 3840 by 2160, with the longest hint, the longest toast and the title, in the test browser's fonts.
 
 ## The rest of the code
 

@@ -6,9 +6,24 @@ main {
   background: var(--hull);
 }
 
-.window { grid-area: window; position: relative; overflow: clip; container-type: size }
+/* The panels lie over the ocean, but a small window has a bar above it and a strip below. */
+.window {
+  grid-area: window;
+  position: relative;
+  display: grid;
+  grid-template: "bar" var(--bar-height) "ocean" minmax(0, 1fr) "strip" auto / minmax(0, 1fr);
+  overflow: clip;
+  container-type: size;
+}
+
+.ocean { grid-area: ocean; position: relative; overflow: clip; container-type: size }
 .scroll-room { box-sizing: content-box; padding-bottom: 100lvh }
 
 .corner { position: absolute; top: 0.75rem; right: 0.75rem; display: flex; gap: 0.4rem }
 .corner button { border: 1px solid var(--seam); background: #050c18b8; color: var(--brass) }
 .corner button:hover { background: var(--seam) }
+
+@media (height < 390px), (width < 560px) and (height < 550px) {
+  .corner { top: 0.125rem; right: 0.25rem }
+  .corner button { gap: 0.2rem; height: 1.75rem; min-height: 0; padding: 0 0.3rem; font-size: 0.75rem }
+}

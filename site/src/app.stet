@@ -42,11 +42,13 @@ view Page() {
   <div class="dark" role="presentation" on.keydown={keys.press(event)}>
     <main>
       <section class="window" aria-label="The ocean">
-        <Sea/>
-        <Title/>
+        <div class="ocean">
+          <Sea/>
+          <Title/>
+          <Gauge/>
+        </div>
         if voyage.depth > 0 { <Readout/> }
         <Hint/>
-        <Gauge/>
         <div class="corner">
           <button on.click={logbook.open(none)}><Icon name={icons.book_open}/>"Logbook"</button>
         </div>

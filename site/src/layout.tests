@@ -1,6 +1,6 @@
 // What small windows cut off or cover.
 import test_tabs { BoundingBox, BrowserTab, becomes_true, css, wait }
-import ./diving { all_finds_but, damaged_finds, open_ocean, sea, sink, text_of }
+import ./diving { all_finds_but, open_ocean, sea, sink, text_of }
 import ./paint/frame { Frame }
 import ./rules/column { floor_y }
 import ./rules/point { Point }
@@ -140,7 +140,7 @@ test "in any window, every control fits, and the longest hint leaves her ring an
 
 test "in any window, the title, the widest depth and a message leave the panels clear" {
   set_time_limit(5m)
-  tab = open_ocean(saved: damaged_finds)
+  tab = open_ocean(saved: all_finds_but(none).replace("]", ", 7]"))  // So nobody new is greeted.
   sink(tab, each(0.0, 12.0, 9000.0))
   expect tab.is_visible("Part of your chart couldn't be read.")
   expect_every_window_to_fit(tab)

@@ -1,6 +1,6 @@
 hgroup {
   position: absolute;
-  inset: 15% 1rem auto;
+  inset: max(15%, var(--headroom)) 1rem auto;
   text-align: center;
   text-shadow: 0 2px 14px #04143c99;
   pointer-events: none;
@@ -8,17 +8,22 @@ hgroup {
 }
 
 hgroup.gone { opacity: 0; translate: 0 -4rem }
-h1 { margin: 0; color: white; font-size: min(8cqw, 8cqh); line-height: 1.1 }
+h1 { margin: 0; color: white; font-size: max(1rem, 8cqmin); line-height: 1.1 }
 hgroup p { margin: 0.3rem auto 0; max-width: none; color: white; font-size: clamp(0.9rem, 2.6cqmin, 1.5rem); text-wrap: balance }
 
 @container (height < 420px) {
-  hgroup { top: 3% }
+  hgroup { top: var(--headroom) }
+}
+
+/* The gauge reaches up beside the title. */
+@container (272px <= height < 480px) {
+  hgroup { inset-inline: clamp(0.5rem, 100cqw - 26rem, 6rem) 6rem }
 }
 
 .hint {
   position: absolute;
   /* It keeps clear of the gauge's buttons, and is centered where there's room. */
-  inset: auto 5.75rem 2.5% clamp(0.5rem, 100cqw - 36rem, 5.75rem);
+  inset: auto 5.75rem 2.5cqmin clamp(0.5rem, 100cqw - 36rem, 5.75rem);
   width: fit-content;
   margin: 0 auto;
   padding: 0.4em 1em;
@@ -31,6 +36,23 @@ hgroup p { margin: 0.3rem auto 0; max-width: none; color: white; font-size: clam
 }
 
 .beckoning { inset-inline: 0.5rem; background: var(--brass); color: var(--well); font-weight: 700 }
+
+/* There's no room under her ring, so it goes below the ocean. The strip has room for two lines, so
+   that the ocean's size doesn't change with the words. */
+@media (width < 600px), (height < 600px) {
+  .hint {
+    grid-area: strip;
+    position: static;
+    display: grid;
+    align-content: center;
+    min-height: 2.4rem;
+    padding: 0 0.4rem;
+    font-size: clamp(0.75rem, 3.6cqw, 0.85rem);
+    line-height: 1.25;
+  }
+
+  .beckoning { min-height: 2rem; margin-block: 0.2rem; padding-inline: 1rem }
+}
 
 @media (prefers-reduced-motion: no-preference) {
   .beckoning { animation: beckon 0.9s ease-in-out infinite alternate }

@@ -3,7 +3,7 @@ import ../logbook
 import ../voyage
 
 pub view Title() {
-  <hgroup class.gone={voyage.depth > 2}>
+  <hgroup class.gone={voyage.depth > 0}>
     <h1>"Down the Water Column"</h1>
     <p>"The hour and the color of your lamp decide who you meet."</p>
   </hgroup>
