@@ -229,3 +229,53 @@ test "the hints lead her to the one species that her chart lacks, even as its la
     expect pupil.follow_hints(5, :white) and pupil.chart.has_met(species)
   }
 }
+
+// The hint and the animals at each tenth of a second, while she keeps still and charts nobody. The
+// page updates the hint every 0.4 seconds.
+fn watch(
+  species: Species,
+  minute: Minute,
+  lamp: Lamp,
+  across: Across,
+) -> List<(Tip, List<Animal>)> {
+  var pupil = pupil_at(layer_depth(species, minute), minute, lamp, [])
+  var moments = List<(Tip, List<Animal>)>()
+  pupil.target.x = F64(across)
+  start = Clock.monotonic()
+  for tenths in 0..200 {
+    if tenths % 4 == 0 { pupil.read_hint(start + 100ms * tenths) }
+    _ = pupil.dive.play_frame(pupil.target, pupil.chart, 0.1, is_clock_running: true)
+    moments.push((pupil.hint.tip, pupil.dive.ocean.animals))
+  }
+
+  moments
+}
+
+test "she's told to tap the same animal for two seconds" (
+  species: Species,
+  minute: Minute,
+  lamp: Lamp,
+  across: Across,
+) {
+  set_time_limit(2m)
+  tips = watch(species, minute, lamp, across).map(moment => moment.0)
+  for i in 1..tips.size {
+    if tips[i - 1].advice == :get_closer and tips[i] != tips[i - 1] {
+      expect i >= 20 and tips[i - 20..i].all(tip => tip == tips[i - 1])
+    }
+  }
+}
+
+test "for as long as she's told to tap an animal, she can steer her ring to it" (
+  species: Species,
+  minute: Minute,
+  lamp: Lamp,
+  across: Across,
+) {
+  set_time_limit(2m)
+  for (tip, animals) in watch(species, minute, lamp, across) {
+    if tip.advice == :get_closer and tip.subject is some(subject) {
+      expect animals[subject].position.x.abs() < 580.5
+    }
+  }
+}

@@ -1,6 +1,9 @@
+import random
 import test_tabs { BrowserTab, becomes_true, css, wait }
 import ../diving { open_ocean, sea, sink, text_of }
 import ../rules/column { Depth, y_at }
+import ../rules/migration { layer_depth }
+import ../rules/species { Species }
 
 with test_tabs
 
@@ -57,4 +60,24 @@ test "if she goes back to white, the hint is about the lamp again, and the marke
   expect tab.count(marker) == 1
   tab.click("White lamp")
   expect says(tab, "Try the red one") and tab.count(marker) == 0
+}
+
+test "on a random dive in any window, there's something to tap just when the hint says to tap" {
+  set_time_limit(5m)
+  (width, height) = each((320, 256), (320, 480), (375, 553), (844, 390), (900, 600))
+  tab = at_noon(0, "No lamp", width, height)
+  var dice = random.new(u64(width + height)), times_shown = 0
+  for _ in 0..5 {
+    tab.scroll_by(sea, 0.0, -20000.0)
+    tab.scroll_by(sea, 0.0, y_at(layer_depth(Species.all[dice.below(21)], 12 * 60)))
+    for _ in 0..8 {
+      tab.press(["w", "r", "n", "left", "right", "up", "down"][dice.below(7)])
+      check_marker(tab)
+      wait(200ms * (1 + dice.below(3)))
+      check_marker(tab)
+      times_shown += tab.count(marker)
+    }
+  }
+
+  expect times_shown >= 5
 }
