@@ -91,6 +91,13 @@ spec fn is_true_of(advice: Advice, species: Species) -> Bool {
 // If the advice is about a stranger, `subject` is that animal's place in the ocean's list.
 pub data Tip { advice: Advice = :dive, subject: Size? = none }
 
+// The subject, if she's told to tap it.
+pub fn Tip.marked(self) -> Size? {
+  claim result is none or result == @subject
+
+  if @advice == :get_closer { @subject } else { none }
+}
+
 // An animal that she hasn't met comes first, so no name is given away before it's on the chart.
 pub fn advise(animals: [Animal], scene: Scene, chart: Chart, last: Tip = Tip {}) -> Tip {
   claim if result.advice is :admire(species) { chart.has_met(species) }

@@ -18,6 +18,8 @@ pub type Hint {
 }
   // It never asks for the lamp that she has on.
   claim not asks_for(@tip.advice, @lamp)
+  // There's an animal to mark while it says to tap, and only then.
+  claim (@tip.marked() is not none) == (@tip.advice == :get_closer)
 
 pub fn Hint.new(now: MonotonicTime) -> Hint { Hint { shown_at: now } }
 
@@ -37,7 +39,15 @@ pub fn Hint.update(
     or (old @tip.advice is :admire(named) and not chart.has_met(named))
     or scene.is_underwater() != old @is_underwater
   claim @tip == if may_change { advise(animals, scene, chart, old @tip) } else { old @tip }
-  claim @shown_at == if @tip.advice == old @tip.advice { old @shown_at } else { now }
+
+  // The two seconds start over with new words, or with another animal to tap.
+  claim @shown_at
+    == if @tip.advice == old @tip.advice and @tip.marked() == old @tip.marked() {
+      old @shown_at
+    } else {
+      now
+    }
+
   claim @lamp == scene.lamp and @is_underwater == scene.is_underwater()
   claim @met_count == species_met
 
@@ -52,7 +62,7 @@ pub fn Hint.update(
     or scene.is_underwater() != @is_underwater
   if is_outdated or now - @shown_at >= reading_time {
     latest = advise(animals, scene, chart, @tip)
-    if latest.advice != @tip.advice { @shown_at = now }
+    if latest.advice != @tip.advice or latest.marked() != @tip.marked() { @shown_at = now }
     @tip = latest
   }
 
