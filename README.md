@@ -70,13 +70,14 @@ The other marks are dropped, and never repaired. As the page opens, she's told "
 
 ## The hints
 
-A hint starts with the nearest animal that she hasn't met, unless it's further to the side than she can take her ring. If none is near, it's about an animal in her ring, or the place and the hour.
+A hint starts with the nearest animal that she hasn't met, unless it's further to the side than she can take her ring, or may be within the 2.4 seconds that a hint can be held. If none is near, it's about an animal in her ring, or the place and the hour.
 
 **She's told to tap an animal only if her lamp would let her chart it. Otherwise the hint is about the lamp.**
 
 With the lamp off it says to try a lamp, and with the wrong one on it names the one that the logbook gives. Whether the animal is bolting makes no difference. A glass animal gets no hint while daylight drowns its glow, as it can just after the clock is set.
 
-- Proved, for any animal at any place and minute: if the advice is to tap it, her lamp lets it count anywhere in her ring. Otherwise the advice asks for another lamp. Either way, she can steer her ring to where the animal is now. Under water, there's always such advice when an unmet animal that some lamp would let count is near, and within her reach. (advice.stet)
+- Proved, for any animal at any place and minute: if the advice is to tap it, her lamp lets it count anywhere in her ring. Otherwise the advice asks for another lamp. Either way, she can steer her ring to where the animal is now. Under water, there's always such advice when an unmet animal that some lamp would let count is near, and neither out of her reach nor about to swim out of it. (advice.stet)
+- Only tested: an animal that she's told to tap stays within her reach for as long as the hint is up.
 - Proved: when the advice turns to an animal, it's the nearest such one. What it says of that animal's shyness, eyes or skin is true. (advice.stet)
 - Proved: a hint has the words "Try white", "Try the red one", "Try a lamp" or "Turn your lamp off" just when the advice asks for those lamps. (wording.stet)
 - Proved: on the floor, she's asked who she missed only if she missed someone, and told that she has met them all only if she has. (advice.stet)

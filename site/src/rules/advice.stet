@@ -16,6 +16,9 @@ const noticing_distance = 310
 // An animal that bolts coasts well past the light that scared it, but not this far.
 const bolting_distance = 500
 
+// A hint is held for two seconds, and may wait 0.4 more for the page to update it.
+const longest_hold = 2.4
+
 pub type Advice =
   | dive
   | try_red
@@ -225,13 +228,19 @@ fn is_stranger_within(reach: Size, animal: Animal, scene: Scene, chart: Chart) -
     and can_be_met(animal, scene.minute)
 }
 
-// Animals swim further to each side than she can follow.
+// Animals swim further to each side than she can follow, so one that's about to do so is left
+// alone.
 fn is_reachable(animal: Animal) -> Bool {
   claim if result { can_steer_to(animal) }
-  claim if animal.position.x.abs() <= 580.0 and 0.0 <= animal.position.y <= 12000.0 { result }
+  claim if animal.position.x.abs() <= 580.0
+      and animal.furthest_across(2.4) <= 580.0
+      and 0.0 <= animal.position.y <= 12000.0 {
+    result
+  }
 
   closest = Point { ..animal.position, x: animal.position.x.clamp(-steering_limit, steering_limit) }
   distance(closest, animal.position) <= ring_radius
+    and animal.furthest_across(longest_hold) <= steering_limit + F64(ring_radius)
 }
 
 // A tap takes her right up to the animal, so the lamp has to show it and leave it calm all the way

@@ -40,8 +40,9 @@ test "there's no advice about a glass animal while daylight drowns its glow" {
 }
 
 // She has steered as far as she can, toward a jelly that's this far from the middle.
-fn advice_at_the_side(x: F64) -> Advice {
-  jelly = Animal { ..animal_at(:jelly, 2000), position: Point { x, y: y_at(2000) } }
+fn advice_at_the_side(x: F64, cruise: F64 = 0.0) -> Advice {
+  (position, velocity) = (Point { x, y: y_at(2000) }, Point { x: cruise })
+  jelly = Animal { ..animal_at(:jelly, 2000), position, velocity, cruise }
   submarine = Point { x: x.clamp(-440.0, 440.0), y: y_at(2000) }
   advise([jelly], Scene { minute: 0, lamp: :white, submarine }, Chart()).advice
 }
@@ -50,6 +51,13 @@ test "she isn't told to tap an animal that she can't steer her ring to" {
   side = each(-1.0, 1.0)
   expect advice_at_the_side(side * 580.0) == :get_closer
   expect advice_at_the_side(side * 581.0) == :explore
+}
+
+test "nor one that will have swum out of her reach before the hint may change" {
+  side = each(-1.0, 1.0)
+  expect advice_at_the_side(side * 555.0, cruise: side * 10.0) == :get_closer
+  expect advice_at_the_side(side * 557.0, cruise: side * 10.0) == :explore
+  expect advice_at_the_side(side * 580.0, cruise: side * -10.0) == :get_closer
 }
 
 test "an animal that has been met gets no more hints, and has its story told when it's in the ring" {

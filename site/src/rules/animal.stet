@@ -7,6 +7,7 @@ import ./species { Species }
 pub const ocean_width = 2200.0
 
 const escape_speed = 330.0
+const agility = 2.5
 const shallowest_y = 24.0
 
 // `spread` is how far from the middle of its layer an animal may keep.
@@ -57,8 +58,17 @@ pub fn Animal.flee(edit self, lamp: Point, seconds: F64) {
   @swim(Point { x: away.cos() * escape_speed, y: away.sin() * escape_speed }, seconds)
 }
 
+// If it's left in peace for this long, it gets no further than this from the middle of the ocean.
+pub fn Animal.furthest_across(self, seconds: F64) -> F64 {
+  (cruising, coasting) = (@cruise * seconds, (@velocity.x - @cruise) / agility)
+  max(
+    max(@position.x.abs(), (@position.x + coasting).abs()),
+    max((@position.x + cruising).abs(), (@position.x + cruising + coasting).abs()),
+  )
+}
+
 fn Animal.swim(edit self, wanted: Point, seconds: F64) {
-  @velocity = @velocity.toward(wanted, easing(2.5, seconds))
+  @velocity = @velocity.toward(wanted, easing(agility, seconds))
   x = @position.x + @velocity.x * seconds
   @position = Point {
     x: (x + ocean_width / 2.0).floor_mod(ocean_width) - ocean_width / 2.0,

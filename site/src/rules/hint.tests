@@ -147,7 +147,10 @@ fn is_about_the_lamp(tip: Tip) -> Bool { Lamp.all.any(lamp => asks_for(tip.advic
 fn Pupil.may_give_up_on(self, subject: Size) -> Bool {
   (animal, scene) = (@dive.ocean.animals[subject], @dive.scene)
   is_drowned = animal.species.skin == :glass and scene.lighting_at(animal.position).sky.blue >= 650
-  has_gone = distance(scene.submarine, animal.position) > 310 or animal.position.x.abs() > 580.0
+  ahead = animal.position.x + animal.cruise * 2.4
+  coast = (animal.velocity.x - animal.cruise).abs() * 0.4
+  is_leaving = max(animal.position.x.abs(), ahead.abs()) + coast > 580.0
+  has_gone = distance(scene.submarine, animal.position) > 310 or is_leaving
   @chart.has_met(animal.species) or has_gone or is_drowned
 }
 
