@@ -282,3 +282,23 @@ test "for as long as she's told to tap an animal, she can steer her ring to it" 
     }
   }
 }
+
+// She takes `pause` seconds to try red on the snailfish, and then 2.4 more to look at the marker.
+test "a snailfish that bolted stays marked for a slow child, and white brings back the hint" {
+  (pause, start) = (each(5, 7, 9), Clock.monotonic())
+  var pupil = pupil_at(6000, 12 * 60, :white, [])
+  for tick in 0..=pause * 5 + 12 {
+    if tick == pause * 5 {
+      expect pupil.hint.tip.advice == :try_red
+      pupil.dive.set_lamp(:red)
+    }
+
+    pupil.read_hint(start + 200ms * tick)
+    pupil.dive.advance(pupil.target, 0.2)
+  }
+
+  expect pupil.hint.tip.advice == :get_closer
+  pupil.dive.set_lamp(:white)
+  pupil.read_hint(start + 1m)
+  expect pupil.hint.tip.advice == :try_red
+}
