@@ -160,6 +160,11 @@ pub fn advise(animals: [Animal], scene: Scene, chart: Chart, last: Tip = Tip {})
     every animal in animals { not is_stranger_within(310, animal, scene, chart) }
   }
 
+  // Nor is she left with nothing while the one that she was told to tap is only a bolt away.
+  claim if scene.is_underwater() and result.subject is none and last.marked() is some(index) {
+    index >= animals.size or not is_stranger_within(500, animals[index], scene, chart)
+  }
+
   if not scene.is_underwater() { return Tip { advice: :dive } }
   if last.unfinished_subject(animals, scene, chart) is some(subject) {
     was_lamp_named = last.advice != :needs_light
