@@ -172,6 +172,7 @@ pub fn advise(animals: [Animal], scene: Scene, chart: Chart, last: Tip = Tip {})
   }
 
   nearest = nearest_stranger(animals, scene, chart)
+    else last.marked_stranger(animals, scene, chart)
     else return Tip { advice: about_the_place(animals, scene, chart) }
   Tip { advice: about_a_stranger(animals[nearest], scene), subject: nearest }
 }
@@ -185,6 +186,12 @@ fn Tip.unfinished_subject(self, animals: [Animal], scene: Scene, chart: Chart) -
   has_obeyed = asks_for(@advice, scene.lamp)
   reach = if is_scared or has_obeyed { bolting_distance } else { noticing_distance }
   if is_stranger_within(reach, animal, scene, chart) { @subject } else { none }
+}
+
+// The animal that she was told to tap may have bolted too far to be noticed afresh.
+fn Tip.marked_stranger(self, animals: [Animal], scene: Scene, chart: Chart) -> Size? {
+  animal = try animals.get(try @marked())
+  if is_stranger_within(bolting_distance, animal, scene, chart) { @subject } else { none }
 }
 
 spec fn is_nearest(animal: Animal, animals: [Animal], scene: Scene, chart: Chart) -> Bool {

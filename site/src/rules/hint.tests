@@ -286,7 +286,16 @@ test "for as long as she's told to tap an animal, she can steer her ring to it" 
 // She takes `pause` seconds to try red on the snailfish, and then 2.4 more to look at the marker.
 test "a snailfish that bolted stays marked for a slow child, and white brings back the hint" {
   (pause, start) = (each(5, 7, 9), Clock.monotonic())
-  var pupil = pupil_at(6000, 12 * 60, :white, [])
+  var pupil = Pupil {
+    dive: Dive(),
+    chart: Chart(),
+    hint: Hint(start),
+    target: Point { y: y_at(6000) },
+  }
+
+  pupil.dive.set_time(12 * 60)
+  pupil.dive.set_lamp(:white)
+  for _ in 0..10 { pupil.dive.advance(Point {}, 0.2) }
   for tick in 0..=pause * 5 + 12 {
     if tick == pause * 5 {
       expect pupil.hint.tip.advice == :try_red
