@@ -11,11 +11,11 @@ It's written in Stet, whose pages are experimental. It has been tried only in Ch
 ## Questions for the owner
 
 2. **May the wrasse swim through the sailjacks?** They do, for about a second at 7:26 am and again at 4:35 pm. While the clock runs, no other layer meets its predator's. They could stay on one side all day, but the sailjack's story tells of this.
-3. **May "Tap it" be about an animal that's off the screen?** A hint reaches 310 drawn units, or 500 after a bolt, and an upright phone shows 280 to each side. The hint could point the way. It could also stay silent, but then nothing would tell her that she had found the right lamp.
 
 ## How to play
 
 - **Scroll** to sink, and **tap** the water to steer. The arrow keys do both.
+- **Tap the marker** when the hint says to, and the submarine goes to that animal. It's a button, so Tab and Enter work too.
 - **Keep an animal in your ring** for a moment, and it goes on your chart at that depth and time.
 - **Switch the lamp** (W, R, N). White scares shy animals, and most of them can't see red. Blue animals stay black in red light, and glass ones show only by their glow, with the lamp off.
 - **Change the hour.** A day takes four minutes, and you can stop the clock (C) or drag it. Follow a layer up at dusk, and your sightings draw its climb.
@@ -103,6 +103,20 @@ It changes sooner only when she switches the lamp, sets the clock, meets a new a
 
 - Proved: an update keeps the hint unless two seconds have passed or one of those has happened, and then it gives the latest advice. After an update, the hint never asks for the lamp that's on. (hint.stet)
 - Only tested: the page updates the hint as she switches the lamp, sets the clock, meets a new animal or erases the chart, and every 0.4 seconds besides.
+
+## The marker
+
+**Whenever she's told to tap an animal, there's something on the screen to tap that takes her to it.**
+
+While the hint says to tap, and only then, four white corners follow its animal. If the animal is off the screen or under a panel, or there's no room around it, they become an arrow that points to it. Either is 44 pixels square for every animal. A tap steers her to where the animal is, as far as she can steer.
+
+- Proved: a hint has an animal to mark just while it says to tap. That animal changes only when the words may, and each new one starts the two seconds over. (hint.stet)
+- Proved: given the canvas's size and the panels' places, the marker is wholly on the canvas and under no panel, if there's any such spot. It's centered on the animal's pixel if it fits there, and is an arrow just when it isn't around that pixel. (paint/marker.stet)
+- Only tested: measuring the panels and finding that pixel, that there is such a spot, that the nearest is taken, and that the page draws the marker and steers by it. In a window too small to have a spot, it's in the middle of the canvas.
+
+**The marker changes nothing about who flees or what counts as a sighting.**
+
+It's a button that lies over the canvas, and a tap on it only steers. The dive is never told of it, so the rules above hold as they are.
 
 ## Small windows
 

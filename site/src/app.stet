@@ -12,6 +12,7 @@ import ./views/book { Book }
 import ./views/captions { Hint, Title }
 import ./views/controls { Controls }
 import ./views/gauge { Gauge }
+import ./views/marker { Marker }
 import ./views/readout { Readout }
 import ./views/sea { Sea }
 import ./views/sidebar { Sidebar }
@@ -45,6 +46,7 @@ view Page() {
         <div class="ocean">
           <Sea/>
           <Title/>
+          if voyage.marked is some(animal) { <Marker animal={animal}/> }
           <Gauge/>
         </div>
         if voyage.depth > 0 { <Readout/> }

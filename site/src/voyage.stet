@@ -20,6 +20,9 @@ pub live minute = @current.scene.minute
 pub live lamp = @current.scene.lamp
 pub live advice = @shown_hint.tip.advice
 
+// Where the animal is that she's told to tap.
+pub live marked = @shown_hint.tip.marked().map(index => @current.ocean.animals[index].position)
+
 // The page scrolls one pixel for each drawn unit, so the browser's own wheel, keys and touch all
 // work.
 pub fn advance(seconds: F64) {

@@ -48,6 +48,10 @@ pub fn Frame.place_at(self, pixel_x: F64, pixel_y: F64) -> Point {
   Point { x: @left + pixel_x / @zoom, y: @top + pixel_y / @zoom }
 }
 
+pub fn Frame.pixel_of(self, place: Point) -> Point {
+  Point { x: (place.x - @left) * @zoom, y: (place.y - @top) * @zoom }
+}
+
 pub fn Frame.shows(self, place: Point, margin: F64) -> Bool {
   @left - margin < place.x < @right() + margin and @top - margin < place.y < @bottom() + margin
 }

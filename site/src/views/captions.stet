@@ -19,5 +19,11 @@ pub view Hint() {
     }
   }
 
+  task surface {
+    run while voyage.depth == 0
+
+    voyage.update_hint()
+  }
+
   <p class="hint" class.beckoning={voyage.advice == :dive} role="status">{voyage.advice.words()}</p>
 }

@@ -3,11 +3,12 @@ import test_tabs { BrowserTab, becomes_true, css, wait }
 import ../diving { open_ocean, sea, sink, text_of }
 import ../rules/column { Depth, y_at }
 import ../rules/migration { layer_depth }
+import ../rules/point { distance }
 import ../rules/species { Species }
 
 with test_tabs
 
-const marker = css(".marker")
+const the_marker = css(".marker")
 
 fn says(tab: BrowserTab, words: Str) -> Bool { text_of(tab, ".hint").contains(words) }
 
@@ -22,7 +23,7 @@ fn at_noon(depth: Depth, lamp: Str, width: Int = 1280, height: Int = 800) -> Bro
 fn after_trying_red(width: Int, height: Int) -> BrowserTab {
   tab = at_noon(6000, "White lamp", width, height)
   wait(2s)
-  expect says(tab, "Try the red one") and tab.count(marker) == 0
+  expect says(tab, "Try the red one") and tab.count(the_marker) == 0
   tab.click("Red lamp")
   expect says(tab, "Tap it")
   tab
@@ -30,9 +31,9 @@ fn after_trying_red(width: Int, height: Int) -> BrowserTab {
 
 // There's a marker just when the hint says to tap, and a finger can get at all of it.
 fn check_marker(tab: BrowserTab) {
-  expect tab.count(marker) == if says(tab, "Tap it") { 1 } else { 0 }
-  if tab.count(marker) == 0 { return }
-  (box, water) = (tab.bounding_box(marker), tab.bounding_box(sea))
+  expect tab.count(the_marker) == if says(tab, "Tap it") { 1 } else { 0 }
+  if tab.count(the_marker) == 0 { return }
+  (box, water) = (tab.bounding_box(the_marker), tab.bounding_box(sea))
   expect min(box.width, box.height) >= 44.0
   expect water.x <= box.x and box.x + box.width <= water.x + water.width
   expect water.y <= box.y and box.y + box.height <= water.y + water.height
@@ -45,8 +46,8 @@ test "in black water, tapping only the marker leads her to the snailfish" {
   tab = after_trying_red(each(390, 1280), 800)
   for _ in 0..10 {
     check_marker(tab)
-    if tab.count(marker) == 0 { break }
-    tab.tap(marker)
+    if tab.count(the_marker) == 0 { break }
+    tab.tap(the_marker)
     wait(1s)
   }
 
@@ -57,9 +58,9 @@ test "if she goes back to white, the hint is about the lamp again, and the marke
   set_time_limit(3m)
   tab = after_trying_red(each(390, 1280), 800)
   wait(each(0s, 1.6s))
-  expect tab.count(marker) == 1
+  expect tab.count(the_marker) == 1
   tab.click("White lamp")
-  expect says(tab, "Try the red one") and tab.count(marker) == 0
+  expect says(tab, "Try the red one") and tab.count(the_marker) == 0
 }
 
 test "on a random dive in any window, there's something to tap just when the hint says to tap" {
@@ -75,9 +76,99 @@ test "on a random dive in any window, there's something to tap just when the hin
       check_marker(tab)
       wait(200ms * (1 + dice.below(3)))
       check_marker(tab)
-      times_shown += tab.count(marker)
+      times_shown += tab.count(the_marker)
     }
   }
 
   expect times_shown >= 5
+}
+
+// In pixels from the canvas's top left corner.
+fn middle_of_marker(tab: BrowserTab) -> Point {
+  (box, water) = (tab.bounding_box(the_marker), tab.bounding_box(sea))
+  Point { x: box.x + box.width / 2.0 - water.x, y: box.y + box.height / 2.0 - water.y }
+}
+
+test "the marker follows its animal, which is painted right under it" {
+  set_time_limit(3m)
+  tab = after_trying_red(1280, 800)
+  start = middle_of_marker(tab)
+  expect becomes_true(20s, () => {
+    middle = middle_of_marker(tab)
+    tab.color_at(sea, middle.x, middle.y).r > 70
+  })
+
+  expect distance(start, middle_of_marker(tab)) > 44 and tab.count(css(".arrow")) == 0
+}
+
+test "on a phone an arrow points off the side, and one tap takes her all the way to the animal" {
+  set_time_limit(3m)
+  tab = after_trying_red(390, 800)
+  (arrow, water) = (middle_of_marker(tab), tab.bounding_box(sea))
+  is_right = arrow.x > water.width / 2.0
+  turn = tab.attribute(css(".arrow path"), "transform")
+  expect turn == if is_right { "rotate(0)" } else { "rotate(180)" }
+
+  tab.tap(the_marker)
+  wait(800ms)
+
+  // The view slides with her, to keep her 250 units from its edge. The animal has swum on, but it's
+  // in the inner half of her ring, which it wouldn't be if she had stopped at the arrow.
+  side = 250.0 * water.width / 560.0
+  submarine = Point { x: if is_right { water.width - side } else { side }, y: water.height * 0.46 }
+  expect distance(submarine, middle_of_marker(tab)) < 49 and tab.count(css(".arrow")) == 0
+}
+
+test "a slow press counts though the marker has moved on, and so does a key" {
+  set_time_limit(3m)
+  tab = after_trying_red(1280, 800)
+  if each(true, false) {
+    start = middle_of_marker(tab)
+    tab.hover(the_marker)
+    tab.pointer_down()
+    for _ in 0..2 { tab.press("up") }
+    wait(1s)
+    expect distance(start, middle_of_marker(tab)) > 100
+    tab.pointer_up()
+  } else {
+    tab.press_in("Steer to the mystery animal", "enter")
+  }
+
+  expect becomes_true(2s, () => tab.is_visible("New animal: Moon snailfish!"))
+
+  // The marker has gone with the focus, and the keys still work.
+  tab.press("n")
+  expect text_of(tab, ".lamps [aria-pressed=true]") == "No lamp"
+}
+
+test "among the krill it doesn't hop from one to the next, and it leaves when she meets one" {
+  set_time_limit(3m)
+  tab = at_noon(280, "White lamp")
+  expect becomes_true(5s, () => says(tab, "Try the red one"))
+  tab.click("Red lamp")
+  var last = middle_of_marker(tab), frames_since_hop = 0
+  for _ in 0..150 {
+    wait(200ms)
+    frames_since_hop += 1
+    if tab.count(the_marker) == 0 { break }
+    if distance(last, middle_of_marker(tab)) > 60 {
+      expect frames_since_hop >= 10
+      frames_since_hop = 0
+    }
+
+    last = middle_of_marker(tab)
+  }
+
+  expect tab.is_visible("New animal: Spark krill!") and says(tab, "Spark krill: ")
+  expect tab.count(the_marker) == 0
+}
+
+test "there's no marker at the surface, even in the frame that she gets there" {
+  set_time_limit(3m)
+  tab = at_noon(0, "No lamp")
+  tab.press("down")
+  expect becomes_true(3s, () => tab.count(the_marker) == 1)
+  tab.press("up")
+  expect becomes_true(3s, () => tab.name_of(sea) == "The ocean at 0 m")
+  expect tab.count(the_marker) == 0
 }
