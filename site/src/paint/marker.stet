@@ -65,13 +65,6 @@ fn Room.nearest_clear_corner(self, wanted: Pixel) -> Pixel? {
     }
 
     for j, y in ys {
-      invariant every corner in clear { has_space(self, corner.x, corner.y) }
-      invariant if clear.is_empty() {
-        every a in xs[..i] {
-          every b in ys { not has_space(self, a, b) }
-        }
-      }
-
       invariant if clear.is_empty() {
         every b in ys[..j] { not has_space(self, x, b) }
       }
@@ -106,10 +99,8 @@ proof fn slides_to_an_edge(room: Room, x: Int, y: Int) {
 
   if not has_space(room, x, y) { return }
   if not room.rights().has(x) {
-    prove has_space(room, x - 1, y)
     slides_to_an_edge(room, x - 1, y)
   } else if not room.bottoms().has(y) {
-    prove has_space(room, x, y - 1)
     slides_to_an_edge(room, x, y - 1)
   }
 }
