@@ -1,0 +1,54 @@
+#!/usr/bin/env python3
+"""The panels keep apart beside a desktop's scrollbar, which the page tests' browser hides."""
+import itertools
+import json
+import tempfile
+
+from chromium import becomes_true, serve_site, tab_that_is_killed
+
+OTHERS = """sprat turtle wrasse sailjack ray krill comb squid hatchet prawn whale dragon cloak angler
+    eel chain octopus jelly snailfish sea_pig""".split()
+WIDTHS = [320, 360, 480, 559, 560, 580, 599, 600, 899, 900, 1000, 1280]
+HEIGHTS = [256, 389, 390, 499, 500, 549, 550, 599, 600, 700]
+
+# A copy of the page keeps its toast and its hint for as long as the test takes.
+FREEZE_AT_THE_LONGEST_TOAST = """(() => {
+  const page = document.querySelector("main").parentElement;
+  if (!page.querySelector(".toast")?.innerText.includes("met them all")) return false;
+  page.replaceWith(page.cloneNode(true));
+  document.querySelector(".toasts").showPopover();
+  return true;
+})()"""
+
+FAULTS = """(() => {
+  const panels = [...document.querySelectorAll(".readout, .hint, nav, nav button, .corner, .toast")];
+  const overlap = (a, b) =>
+    a.left < b.right && b.left < a.right && a.top < b.bottom && b.top < a.bottom;
+  const faults = panels.flatMap((panel, i) => panels.slice(0, i)
+    .filter(other => overlap(panel.getBoundingClientRect(), other.getBoundingClientRect()))
+    .map(other => `${panel.innerText} is on ${other.innerText}`));
+  if (document.querySelector("canvas").clientHeight < 80) faults.push("no room to dive");
+  return faults;
+})()"""
+
+
+def main():
+    chart = json.dumps({"sightings": [{"species": it, "depth": 5, "minute": 0} for it in OTHERS]})
+    with tempfile.TemporaryDirectory(ignore_cleanup_errors=True) as profile:
+        with tab_that_is_killed(profile, serve_site()) as tab:
+            assert tab.run("innerWidth > document.documentElement.clientWidth"), "no scrollbar"
+            tab.run(f"localStorage['stet-account/:unsent/chart'] = {json.dumps(chart)}")
+            tab.call("Page.reload")
+            assert becomes_true(lambda: tab.run("document.querySelectorAll('.mark').length"))
+            tab.click("Noon")
+            tab.run("scrollTo(0, 4680)")
+            assert becomes_true(lambda: tab.run(FREEZE_AT_THE_LONGEST_TOAST)), "no lanternfish came"
+            found = []
+            for width, height in itertools.product(WIDTHS, HEIGHTS):
+                size = dict(width=width, height=height, deviceScaleFactor=1, mobile=False)
+                tab.call("Emulation.setDeviceMetricsOverride", **size)
+                found += [(width, height, fault) for fault in tab.run(FAULTS)]
+            assert found == [], found
+
+
+main()
