@@ -5,7 +5,7 @@ Sink from the sunlit surface of an invented ocean to the floor of a trench. Red 
 It's written in Stet, whose pages are experimental. It has been tried only in Chromium.
 
     stet run --watch    # serves it at http://127.0.0.1:8080, with Node 22.15 or later
-    stet test --scripts # the page tests need Chromium, and the script needs Python too
+    stet test --scripts # the page tests need Chromium, and the scripts need Python too
     stet prove
 
 ## Questions for the owner
@@ -124,7 +124,7 @@ It's a button that lies over the canvas, and a tap on it only steers. The dive i
 
 Under 600 pixels wide or high, the hint goes in a strip below the ocean. In the smallest windows, the depth, a toast and the logbook's button go in a bar above it, without the light bars. The gauge goes if the ocean is under 272 pixels high. Stet's own notice of a failed save lies over the controls until it's dismissed.
 
-- Only tested: 210 sizes up to 3840 by 2160, with the longest hint, the longest toast and the title, in the test browser's fonts.
+- Only tested: 210 sizes up to 3840 by 2160, with the longest hint, the longest toast and the title, in the test browser's fonts. A script tries 120 sizes beside a desktop's scrollbar.
 
 ## The rest of the code
 

@@ -24,19 +24,20 @@ dialog { border: 1px solid var(--seam); background: var(--hull) }
 
 /* Only the newest toast shows. It keeps to the top, between the other panels, since an animal in her
    ring is charted even if a toast hides it. */
-.toasts { --toasts-inset: 0.75rem auto auto 11rem; width: 17.5rem }
+.toasts { --toasts-inset: 0.75rem auto auto 11rem; width: 17rem }
 .toast { border: 0; background: var(--brass); color: var(--well); font-weight: 700 }
 .toast button { color: inherit }
 .toast + .toast { display: none }
 
 @media (width < 600px), (height < 600px), (aspect-ratio > 3) {
   :root { --headroom: 3.25rem }
-  .toasts { --toasts-inset: 0.2rem auto auto 11rem; width: min(100vw - 18.5rem, clamp(18rem, 32vw, 22rem)) }
-  .toast { margin: 0; padding-block: 0; font-size: 0.8rem; line-height: 1.15 }
+  .toasts { --toasts-inset: 0.2rem auto auto 11rem; width: min(100% - 18.5rem, clamp(17rem, 30%, 22rem)) }
+  .toast { gap: 0; margin: 0; min-height: 0; padding: 0 0 0 0.4rem; font-size: min(0.8rem, 3.5vw); line-height: 1.15 }
+  .toast button { width: 1.25rem; min-width: 0; height: 1.5rem; min-height: 0; margin: 0; padding: 0 }
 }
 
 @media (width < 560px) {
-  .toasts { --toasts-inset: 0.75rem auto auto 0.75rem; width: calc(100vw - 9.25rem) }
+  .toasts { --toasts-inset: 0.75rem auto auto 0.75rem; width: calc(100% - 9.25rem) }
 }
 
 @media (width < 560px) and (height >= 550px) {
@@ -45,7 +46,6 @@ dialog { border: 1px solid var(--seam); background: var(--hull) }
 
 @media (height < 390px), (width < 560px) and (height < 550px) {
   :root { --bar-height: 2rem; --headroom: 0.25rem }
-  .toasts { --toasts-inset: 0.125rem auto auto 4.75rem; width: min(100vw - 10.25rem, 20rem) }
-  .toast { gap: 0; min-height: 1.75rem; padding-inline: 0.4rem 0; font-size: 0.7rem }
-  .toast button { width: 1.25rem; min-width: 0; height: 1.75rem; min-height: 0; margin: 0; padding: 0 }
+  .toasts { --toasts-inset: 0.125rem auto auto 4.75rem; width: min(100% - 10.25rem, 20rem) }
+  .toast { font-size: 0.7rem }
 }

@@ -49,7 +49,7 @@ input::-moz-range-thumb { width: 1rem; height: 1rem; border: 3px solid var(--hul
   .time { font-size: 1rem }
 }
 
-@media (width < 560px) and (height < 390px) {
+@media (width < 600px) and (height < 390px) {
   .lamps button, .clock button { height: 1.75rem; min-height: 0 }
   .lamps button { flex-direction: row; font-size: 0.75rem }
   .lamps :global(svg) { width: 1rem; height: 1rem }
