@@ -250,6 +250,12 @@ fn is_reachable(animal: Animal) -> Bool {
     result
   }
 
+  // So a slip in `furthest_across` can't turn them all away.
+  spec is_calm = animal.cruise.abs() <= 90.0 and animal.velocity.x.abs() <= 90.0
+  claim if is_calm and animal.position.x.abs() <= 290.0 and 0.0 <= animal.position.y <= 12000.0 {
+    result
+  }
+
   closest = Point { ..animal.position, x: animal.position.x.clamp(-steering_limit, steering_limit) }
   distance(closest, animal.position) <= ring_radius
     and animal.furthest_across(longest_hold) <= steering_limit + F64(ring_radius)
