@@ -8,10 +8,6 @@ It's written in Stet, whose pages are experimental. It has been tried only in Ch
     stet test --scripts # the page tests need Chromium, and the scripts need Python too
     stet prove
 
-## Questions for the owner
-
-2. **May the wrasse swim through the sailjacks?** They do, for about a second at 7:26 am and again at 4:35 pm. While the clock runs, no other layer meets its predator's. They could stay on one side all day, but the sailjack's story tells of this.
-
 ## How to play
 
 - **Scroll** to sink, and **tap** the water to steer. The arrow keys do both.
@@ -61,7 +57,7 @@ The other marks are dropped, and never repaired. As the page opens, she's told "
 - Proved: the depth that a species wants has the nearest light in its habitat to its favorite. Its layer is at the nearest depth to that one which is in its habitat and out of range of all its predators' layers, and there always is such a depth. (migration.stet)
 - Proved: each animal's step is given its own species' layer for that minute. (ocean.stet)
 - Only tested: the animals then get there.
-- It's the middles of the layers that keep apart. Single animals stray from those, and a layer may have to swim through a predator's to get to safety. Nothing is eaten.
+- It's the middles of the layers that keep apart. Single animals stray from those, and a layer may have to swim through a predator's to get to safety. The wrasse do, through the sailjacks, for about a second at 7:26 am and at 4:35 pm. Nothing is eaten.
 
 **Red fades, then green, then blue.**
 
@@ -77,7 +73,7 @@ A hint starts with the nearest animal that she hasn't met, unless it's further t
 With the lamp off it says to try a lamp, and with the wrong one on it names the one that the logbook gives. Whether the animal is bolting makes no difference. A glass animal gets no hint while daylight drowns its glow, as it can just after the clock is set.
 
 - Proved, for any animal at any place and minute: if the advice is to tap it, her lamp lets it count anywhere in her ring. Otherwise the advice asks for another lamp. Either way, she can steer her ring to where the animal is now. Under water, there's always such advice when an unmet animal that some lamp would let count is near, and neither out of her reach nor about to swim out of it. (advice.stet)
-- Only tested: an animal that she's told to tap stays within her reach for as long as the hint is up.
+- Only tested: telling which ones are about to, apart from calm ones within 290 drawn units of the middle, which are proved not to be. It's also only tested that one that she's told to tap stays within her reach for as long as the hint is up.
 - Proved: when the advice turns to an animal, it's the nearest such one. What it says of that animal's shyness, eyes or skin is true. (advice.stet)
 - Proved: a hint has the words "Try white", "Try the red one", "Try a lamp" or "Turn your lamp off" just when the advice asks for those lamps. (wording.stet)
 - Proved: on the floor, she's asked who she missed only if she missed someone, and told that she has met them all only if she has. (advice.stet)
@@ -85,7 +81,7 @@ With the lamp off it says to try a lamp, and with the wrong one on it names the 
 
 **The hints never send her back to a lamp that has just failed on that animal.**
 
-A hint about the lamp keeps to its animal until the lamp is right, she meets it, or it's out of range or reach. The range is longer if her lamp has scared it, or she has just done as she was told. If she turns off a lamp that failed, the hint still names the right one. Once she has been told to tap, the next hint is about whoever is nearest. If nobody is near, it keeps to that animal at the longer range.
+A hint about the lamp keeps to its animal until the lamp is right, she meets it, or it's out of range or reach. So it lets go of one that bolts out of her reach, or is about to. The range is longer if her lamp has scared it, or she has just done as she was told. If she turns off a lamp that failed, the hint still names the right one. Once she has been told to tap, the next hint is about whoever is nearest. If nobody is near, it keeps to that animal at the longer range.
 
 - Proved: a lamp that the advice names always works for that animal. If she stays in range, with the clock and the animals held still, doing as it says ends in "tap it" for the same animal in two switches at most, whoever else is near. (advice.stet)
 - Proved: "try a lamp" comes only with the lamp off, and never right after advice that named a lamp for that animal. (advice.stet)
@@ -96,10 +92,11 @@ A hint about the lamp keeps to its animal until the lamp is right, she meets it,
 - Proved: the advice tells an animal's story only if it's on her chart. (advice.stet)
 - Proved: no hint has the last word of any other species' name, such as "whale". The two squids share theirs. (wording.stet)
 - Proved: after an update, the same goes for a hint that's being held on the screen. So this rule wins over the two seconds below. (hint.stet)
+- The toast that greets a new animal isn't a hint, and runs out its four seconds even if she erases the chart.
 
 **A hint stays up for at least two seconds.**
 
-It changes sooner only when she switches the lamp, sets the clock, meets a new animal, erases the chart, or leaves or reaches the surface. So while she travels, or the clock runs, it can be a couple of seconds behind.
+It changes sooner only when she switches the lamp, sets the clock, meets a new animal, erases the chart, or leaves or reaches the surface. So while she travels, or the clock runs, it can be a couple of seconds behind, and while she drags the clock it can change fast.
 
 - Proved: an update keeps the hint unless two seconds have passed or one of those has happened, and then it gives the latest advice. After an update, the hint never asks for the lamp that's on. (hint.stet)
 - Only tested: the page updates the hint as she switches the lamp, sets the clock, meets a new animal or erases the chart, and every 0.4 seconds besides.
