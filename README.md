@@ -81,7 +81,7 @@ With the lamp off it says to try a lamp, and with the wrong one on it names the 
 
 **The hints never send her back to a lamp that has just failed on that animal.**
 
-A hint about the lamp keeps to its animal until the lamp is right, she meets it, or it's out of range or reach. So it lets go of one that bolts out of her reach, or is about to. The range is longer if her lamp has scared it, or she has just done as she was told. If she turns off a lamp that failed, the hint still names the right one. Once she has been told to tap, the next hint is about whoever is nearest. If nobody is near, it keeps to that animal at the longer range.
+A hint about the lamp keeps to its animal until the lamp is right, she meets it, or it's out of range or reach. So it lets go of one that bolts out of her reach, or is about to. The range is longer if her lamp has scared it, or she has just done as she was told. If she turns off a lamp that failed, the hint still names the right one. Once she has been told to tap, the next hint is about whoever is nearest. If nobody is near, and she had to switch her lamp for that animal, it keeps to it at the longer range.
 
 - Proved: a lamp that the advice names always works for that animal. If she stays in range, with the clock and the animals held still, doing as it says ends in "tap it" for the same animal in two switches at most, whoever else is near. (advice.stet)
 - Proved: "try a lamp" comes only with the lamp off, and never right after advice that named a lamp for that animal. (advice.stet)

@@ -92,7 +92,8 @@ spec fn is_true_of(advice: Advice, species: Species) -> Bool {
 }
 
 // If the advice is about a stranger, `subject` is that animal's place in the ocean's list.
-pub data Tip { advice: Advice = :dive, subject: Size? = none }
+// `follows_lamp_advice` says that an earlier tip about that animal was to switch the lamp.
+pub data Tip { advice: Advice = :dive, subject: Size? = none, follows_lamp_advice: Bool = false }
 
 // The subject, if she's told to tap it.
 pub fn Tip.marked(self) -> Size? {
@@ -160,21 +161,32 @@ pub fn advise(animals: [Animal], scene: Scene, chart: Chart, last: Tip = Tip {})
     every animal in animals { not is_stranger_within(310, animal, scene, chart) }
   }
 
-  // Nor is she left with nothing while the one that she was told to tap is only a bolt away.
-  claim if scene.is_underwater() and result.subject is none and last.marked() is some(index) {
+  // Nor is she left with nothing while the one that she switched her lamp for is only a bolt away.
+  claim if result.subject is not none
+      and result.subject == last.subject
+      and (last.follows_lamp_advice or last.advice != :get_closer) {
+    result.follows_lamp_advice
+  }
+
+  claim if scene.is_underwater()
+      and result.subject is none
+      and last.follows_lamp_advice
+      and last.marked() is some(index) {
     index >= animals.size or not is_stranger_within(500, animals[index], scene, chart)
   }
 
   if not scene.is_underwater() { return Tip { advice: :dive } }
   if last.unfinished_subject(animals, scene, chart) is some(subject) {
     was_lamp_named = last.advice != :needs_light
-    return Tip { advice: about_a_stranger(animals[subject], scene, was_lamp_named), subject }
+    advice = about_a_stranger(animals[subject], scene, was_lamp_named)
+    return Tip { advice, subject, follows_lamp_advice: true }
   }
 
   nearest = nearest_stranger(animals, scene, chart)
     else last.marked_stranger(animals, scene, chart)
     else return Tip { advice: about_the_place(animals, scene, chart) }
-  Tip { advice: about_a_stranger(animals[nearest], scene), subject: nearest }
+  follows_lamp_advice = last.follows_lamp_advice and last.subject == nearest
+  Tip { advice: about_a_stranger(animals[nearest], scene), subject: nearest, follows_lamp_advice }
 }
 
 // Advice about the lamp keeps to one animal until the lamp is right, or two neighbors that need
@@ -188,8 +200,9 @@ fn Tip.unfinished_subject(self, animals: [Animal], scene: Scene, chart: Chart) -
   if is_stranger_within(reach, animal, scene, chart) { @subject } else { none }
 }
 
-// The animal that she was told to tap may have bolted too far to be noticed afresh.
+// An animal that she switched her lamp for may have bolted too far to be noticed afresh.
 fn Tip.marked_stranger(self, animals: [Animal], scene: Scene, chart: Chart) -> Size? {
+  if not @follows_lamp_advice { return none }
   animal = try animals.get(try @marked())
   if is_stranger_within(bolting_distance, animal, scene, chart) { @subject } else { none }
 }
@@ -316,7 +329,9 @@ pub proof fn the_advice_never_circles(
   require asks_for(first.advice, after_one.lamp)
 
   claim second.subject == subject
-  claim if asks_for(second.advice, after_two.lamp) { third == Tip { advice: :get_closer, subject } }
+  claim if asks_for(second.advice, after_two.lamp) {
+    third.advice == :get_closer and third.subject == subject
+  }
 }
 
 fn about_the_place(animals: [Animal], scene: Scene, chart: Chart) -> Advice {

@@ -97,6 +97,20 @@ test advice_after {
   :get_closer, :red, 200.0  => :needs_dark
 }
 
+// She was told to tap a squid that's now `gap` away, and nobody else is near.
+fn advice_after_tap_it(follows_lamp_advice: Bool, lamp: Lamp, gap: F64) -> Advice {
+  scene = Scene { minute: 0, lamp, submarine: Point { x: gap, y: y_at(2000) } }
+  last = Tip { advice: :get_closer, subject: 0, follows_lamp_advice }
+  advise([animal_at(:squid, 2000)], scene, Chart(), last).advice
+}
+
+test advice_after_tap_it {
+  true, :red, 500.0   => :get_closer
+  true, :white, 500.0 => :try_red
+  true, :red, 501.0   => :explore
+  false, :red, 311.0  => :explore
+}
+
 // Each kind of advice about an animal that comes up in 20 seconds, at 60 frames a second.
 fn advice_while_still(hour: Int, lamp: Lamp, depth: Depth) -> List<Advice> {
   var dive = dive_at(depth, hour * 60), heard = List<Advice>()

@@ -261,10 +261,10 @@ test "she's told to tap the same animal for two seconds" (
   across: Across,
 ) {
   set_time_limit(2m)
-  tips = watch(species, minute, lamp, across).map(moment => moment.0)
-  for i in 1..tips.size {
-    if tips[i - 1].advice == :get_closer and tips[i] != tips[i - 1] {
-      expect i >= 20 and tips[i - 20..i].all(tip => tip == tips[i - 1])
+  marked = watch(species, minute, lamp, across).map(moment => moment.0.marked())
+  for i in 1..marked.size {
+    if marked[i - 1] is not none and marked[i] != marked[i - 1] {
+      expect i >= 20 and marked[i - 20..i].all(it => it == marked[i - 1])
     }
   }
 }
