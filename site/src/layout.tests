@@ -60,6 +60,17 @@ test "nothing is sighted in a window that has no room for the ocean" {
   expect becomes_true(20s, () => tab.stored(:unsent, "chart") is not none)
 }
 
+// The bar and the strip mustn't take the room of a dive that would fit without them.
+test "she can still dive in a window that's under 256 pixels high" {
+  tab = open_ocean()
+  for (width, height) in [
+    (320, 202), (320, 210), (480, 235), (560, 150), (1280, 150), (1280, 210),
+  ] {
+    tab.resize(width, height)
+    expect tab.bounding_box(sea).height >= 80.0
+  }
+}
+
 // From a laptop at 400% zoom to a large screen, on each side of every size at which the styles
 // change.
 fn window_sizes() -> List<(Int, Int)> {

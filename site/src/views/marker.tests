@@ -172,3 +172,15 @@ test "there's no marker at the surface, even in the frame that she gets there" {
   expect becomes_true(3s, () => tab.name_of(sea) == "The ocean at 0 m")
   expect tab.count(the_marker) == 0
 }
+
+test "the marker outlasts a window that has no ocean at all" {
+  set_time_limit(3m)
+  tab = after_trying_red(1280, 800)
+  for height in [40, 800] {
+    tab.resize(1280, height)
+    wait(400ms)
+  }
+
+  expect says(tab, "Tap it")
+  check_marker(tab)
+}
