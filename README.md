@@ -109,7 +109,7 @@ While the hint says to tap, and only then, four white corners follow its animal.
 
 - Proved: a hint has an animal to mark just while it says to tap. That animal changes only when the words may, and each new one starts the two seconds over. (hint.stet)
 - Proved: given the canvas's size and the panels' places, the marker is wholly on the canvas and under no panel, if there's any such spot. It's centered on the animal's pixel if it fits there, and is an arrow just when it isn't around that pixel. (paint/marker.stet)
-- Only tested: measuring the panels and finding that pixel, that there is such a spot, that the nearest is taken, and that the page draws the marker and steers by it. In a window too small to have a spot, it's in the middle of the canvas.
+- Only tested: measuring the panels and finding that pixel, that there is such a spot, that the nearest is taken, and that the page draws the marker and steers by it. In a window too small to have a spot, it's in the middle of whatever canvas there is.
 
 **The marker changes nothing about who flees or what counts as a sighting.**
 
@@ -119,7 +119,7 @@ It's a button that lies over the canvas, and a tap on it only steers. The dive i
 
 **In any window of 320 by 256 or more, the hint keeps off her ring, and the panels and their words keep off each other.** A toast keeps off her ring too. An animal still counts where another see-through panel dims the ring's edge.
 
-Under 600 pixels wide or high, the hint goes in a strip below the ocean. In the smallest windows, the depth, a toast and the logbook's button go in a bar above it, without the light bars. The gauge goes if the ocean is under 272 pixels high. Stet's own notice of a failed save lies over the controls until it's dismissed.
+Under 600 pixels wide or high, the hint goes in a strip below the ocean. In the smallest windows, the depth, a toast and the logbook's button go in a bar above it, without the light bars. Under 256 pixels high they lie over the ocean again, and under 216 so does the hint. The gauge goes if the ocean is under 272 pixels high. Stet's own notice of a failed save lies over the controls until it's dismissed.
 
 - Only tested: 210 sizes up to 3840 by 2160, with the longest hint, the longest toast and the title, in the test browser's fonts. A script tries 120 sizes beside a desktop's scrollbar.
 

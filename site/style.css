@@ -49,3 +49,8 @@ dialog { border: 1px solid var(--seam); background: var(--hull) }
   .toasts { --toasts-inset: 0.125rem auto auto 4.75rem; width: min(100% - 10.25rem, 20rem) }
   .toast { font-size: 0.7rem }
 }
+
+/* There's no room for the bar, so its panels lie over the ocean again. */
+@media (height < 256px) {
+  :root { --bar-height: 0rem }
+}

@@ -64,7 +64,7 @@ test "nothing is sighted in a window that has no room for the ocean" {
 test "she can still dive in a window that's under 256 pixels high" {
   tab = open_ocean()
   for (width, height) in [
-    (320, 202), (320, 210), (480, 235), (560, 150), (1280, 150), (1280, 210),
+    (320, 202), (320, 210), (320, 216), (480, 235), (560, 150), (1280, 150), (1280, 216),
   ] {
     tab.resize(width, height)
     expect tab.bounding_box(sea).height >= 80.0

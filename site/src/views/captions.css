@@ -54,6 +54,11 @@ hgroup p { margin: 0.3rem auto 0; max-width: none; color: white; font-size: clam
   .beckoning { min-height: 2rem; margin-block: 0.2rem; padding-inline: 1rem }
 }
 
+/* A strip would leave too little ocean to dive in. */
+@media (height < 216px) {
+  .hint { grid-area: ocean; position: relative; inset: 0; align-self: end }
+}
+
 @media (prefers-reduced-motion: no-preference) {
   .beckoning { animation: beckon 0.9s ease-in-out infinite alternate }
 }

@@ -10,6 +10,7 @@ fn whole(pixels: F64) -> Int { pixels.to_int_clamped() }
 
 fn measure_room() -> Room? {
   water = (try document.query_selector("canvas")).get_bounding_client_rect()
+  if min(water.width, water.height) < 1.0 { return none }
   panels = document.query_selector_all(".readout, .hint, nav, nav > *, .corner, .toast").map(it => {
     box = it.get_bounding_client_rect()
     Panel {

@@ -25,7 +25,7 @@ li { display: grid; grid-template-columns: 3.1em 1fr; align-items: center; margi
 }
 
 @media (height < 390px), (width < 560px) and (height < 550px) {
-  .readout { top: 0.125rem; left: 0.25rem; width: 4.5rem; padding: 0; background: none; font-size: 0.7rem; line-height: 1.1 }
+  .readout { top: 0.125rem; left: 0.25rem; width: 4.5rem; padding: 0; border-radius: 0.25rem; background: #0a1626b8; font-size: 0.7rem; line-height: 1.1 }
   .depth { font-size: 0.9rem }
   .zone { white-space: nowrap }
   .colors { display: none }
