@@ -91,7 +91,7 @@ A hint about the lamp keeps to its animal until the lamp is right, she meets it,
 
 - Proved: the advice tells an animal's story only if it's on her chart. (advice.stet)
 - Proved: no hint has the last word of any other species' name, such as "whale". The two squids share theirs. (wording.stet)
-- Proved: after an update, the same goes for a hint that's being held on the screen. So this rule wins over the two seconds below. (hint.stet)
+- Proved: an update never keeps a story on the screen whose animal isn't on her chart. So this rule wins over the two seconds below. (hint.stet)
 - The toast that greets a new animal isn't a hint, and runs out its four seconds even if she erases the chart.
 
 **A hint stays up for at least two seconds.**

@@ -49,7 +49,12 @@ input::-moz-range-thumb { width: 1rem; height: 1rem; border: 3px solid var(--hul
   .time { font-size: 1rem }
 }
 
-@media (width < 600px) and (height < 390px) {
+/* A scrollbar would otherwise make them wrap, and take the ocean's room. */
+@media (width >= 560px) and (height < 390px) {
+  .controls { flex-wrap: nowrap }
+}
+
+@media (width < 560px) and (height < 390px) {
   .lamps button, .clock button { height: 1.75rem; min-height: 0 }
   .lamps button { flex-direction: row; font-size: 0.75rem }
   .lamps :global(svg) { width: 1rem; height: 1rem }
