@@ -41,7 +41,7 @@ dialog { border: 1px solid var(--seam); background: var(--hull) }
 }
 
 @media (width < 560px) and (height >= 550px) {
-  :root:has(.readout) .toasts { --toasts-inset: 3.1rem 0.25rem auto auto }
+  .underwater .toasts { --toasts-inset: 3.1rem 0.25rem auto auto }
 }
 
 @media (height < 390px), (width < 560px) and (height < 550px) {

@@ -40,7 +40,12 @@ claim never uses Dive.play_frame except [voyage.advance]
 claim never uses Ocean.advance except [Dive.play_frame]
 
 view Page() {
-  <div class="dark" role="presentation" on.keydown={keys.press(event)}>
+  <div
+    class="dark"
+    class.underwater={voyage.depth > 0}
+    role="presentation"
+    on.keydown={keys.press(event)}
+  >
     <main>
       <section class="window" aria-label="The ocean">
         <div class="ocean">
