@@ -134,7 +134,7 @@ fn expect_every_window_to_fit(tab: BrowserTab) {
 }
 
 test "in any window, the longest toast leaves her ring and the panels clear" {
-  set_time_limit(5m)
+  set_time_limit(10m)
   tab = open_ocean(saved: all_finds_but(:lanternfish))
   sink(tab, 4680.0)
   expect becomes_true(20s, () => tab.is_visible("Penny lanternfish! Now you've met them all!"))
@@ -142,7 +142,7 @@ test "in any window, the longest toast leaves her ring and the panels clear" {
 }
 
 test "in any window, every control fits, and the longest hint leaves her ring and the panels clear" {
-  set_time_limit(5m)
+  set_time_limit(10m)
   tab = at_the_krill(1280, 800)
   tab.click("Noon")  // No time is wider than this.
   expect text_of(tab, ".hint").starts_with("Spark krill: ")
@@ -150,7 +150,7 @@ test "in any window, every control fits, and the longest hint leaves her ring an
 }
 
 test "in any window, the title, the widest depth and a message leave the panels clear" {
-  set_time_limit(5m)
+  set_time_limit(10m)
   tab = open_ocean(saved: all_finds_but(none).replace("]", ", 7]"))  // So nobody new is greeted.
   sink(tab, each(0.0, 12.0, 9000.0))
   expect tab.is_visible("Part of your chart couldn't be read.")

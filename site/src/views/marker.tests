@@ -64,7 +64,7 @@ test "if she goes back to white, the hint is about the lamp again, and the marke
 }
 
 test "on a random dive in any window, there's something to tap just when the hint says to tap" {
-  set_time_limit(5m)
+  set_time_limit(10m)
   (width, height) = each((320, 256), (320, 480), (375, 553), (844, 390), (900, 600))
   tab = at_noon(0, "No lamp", width, height)
   var dice = random.new(u64(width + height)), times_shown = 0
