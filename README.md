@@ -16,6 +16,7 @@ It's written in Stet, whose pages are experimental. It has been tried only in Ch
 - **Switch the lamp** (W, R, N). White scares shy animals, and most of them can't see red. Blue animals stay black in red light, and glass ones show only by their glow, with the lamp off.
 - **Change the hour.** A day takes four minutes, and you can stop the clock (C) or drag it. Follow a layer up at dusk, and your sightings draw its climb.
 - **Open the logbook** (L) for a large chart, a list of where and when you saw each animal, and a clue to each that you haven't met. The dive waits while it's open.
+- **Follow an animal** that you've met, from its page in the logbook. See it at dawn, by day, at dusk and at night, and you earn its star and its secret.
 
 The browser keeps the chart between visits, even if it crashes. A species gets one mark for each hour in each of twenty bands of depth. The shallows are drawn larger than the deep, in the ocean and on the chart.
 
@@ -64,9 +65,34 @@ The other marks are dropped, and never repaired. As the page opens, she's told "
 - Proved: at every depth and minute, the sky's light has no more red than green, and no more green than blue. Each color runs out deeper than the one before, and going deeper never brightens it. (light.stet)
 - Only tested: the colors that are painted for it.
 
+## Stamps and stars
+
+**She has a stamp just when her chart has that species in that part of the day, and its depth is one that she saw.**
+
+The parts are Dawn (4:00 to 7:59 am), Day (8:00 am to 3:59 pm), Dusk (4:00 to 7:59 pm) and Night. A stamp shows the depth of her newest mark in its part. Stamps are worked out from the chart, so nothing more is saved.
+
+Four stamps earn a star, and the sighting that earns it brings a toast. Only then is she told the animal's secret. It "climbs" if its layer is at least 50 m shallower at midnight than at noon, wherever her own marks are.
+
+## Following
+
+The submarine travels to the species, and keeps one of them in her ring. It stays a little behind and above it, or below it near the surface, so that neither hides the other. When that one is out of her reach, or about to be, it takes the nearest other. If there's none, it waits in their layer. Meanwhile, the chart beside the ocean fades the other species.
+
+- It also waits in the layer while her lamp would scare them, since a chase would drive them far from where they live.
+- When she sets the clock, the layer dashes to its new depth, and the submarine takes up to two seconds to catch up.
+
+**Following only steers. It changes nothing about who flees, or what counts as a sighting.**
+
+It leaves the lamp and the clock to her.
+
+**She can always take over. Once she steers or scrolls, nothing pulls her back.**
+
+It ends when she scrolls, steers, uses the gauge, follows another, erases the chart or reloads, and she carries on from where the submarine is. The lamp, the clock, the logbook and resizing don't end it.
+
 ## The hints
 
-A hint starts with the nearest animal that she hasn't met, unless it's further to the side than she can take her ring, or may be within the 2.4 seconds that a hint can be held. If none is near, it's about an animal in her ring, or the place and the hour.
+While she follows, the hint is about that species alone, and there's no marker. If her lamp wouldn't let her chart it, she gets the hints about the lamp that are described below, however far off it is. Otherwise she's asked where it will be in the first part of the day whose stamp is blank, starting with the present part. With none blank, she's told its secret.
+
+At other times, a hint starts with the nearest animal that she hasn't met, unless it's further to the side than she can take her ring, or may be within the 2.4 seconds that a hint can be held. If none is near, it's about an animal in her ring, or the place and the hour. On the floor, with all met but a star missing, it tells her to follow one.
 
 **She's told to tap an animal only if her lamp would let her chart it. Otherwise the hint is about the lamp.**
 
@@ -96,7 +122,7 @@ A hint about the lamp keeps to its animal until the lamp is right, she meets it,
 
 **A hint stays up for at least two seconds.**
 
-It changes sooner only when she switches the lamp, sets the clock, meets a new animal, erases the chart, or leaves or reaches the surface. So while she travels, or the clock runs, it can be a couple of seconds behind, and while she drags the clock it can change fast.
+It changes sooner only when she switches the lamp, sets the clock, meets a new animal, erases the chart, leaves or reaches the surface, starts or stops following, or earns a stamp of the species that she follows. So while she travels, or the clock runs, it can be a couple of seconds behind, and while she drags the clock it can change fast.
 
 - Proved: an update keeps the hint unless two seconds have passed or one of those has happened, and then it gives the latest advice. After an update, the hint never asks for the lamp that's on. (hint.stet)
 - Only tested: the page updates the hint as she switches the lamp, sets the clock, meets a new animal or erases the chart, and every 0.4 seconds besides.
@@ -105,7 +131,7 @@ It changes sooner only when she switches the lamp, sets the clock, meets a new a
 
 **Whenever she's told to tap an animal, there's something on the screen to tap that takes her to it.**
 
-While the hint says to tap, and only then, four white corners follow its animal. If the animal is off the screen or under a panel, or there's no room around it, they become an arrow that points to it. Either is 44 pixels square for every animal. A tap steers her to where the animal is, as far as she can steer.
+While the hint says to tap, and only then, four white corners follow its animal. If the animal is off the screen or under a panel, or there's no room around it, they become an arrow that points to it. Either is 44 pixels square for every animal. Neither goes among the gauge's names, and an arrow keeps out of their column from top to bottom. A tap steers her to where the animal is, as far as she can steer.
 
 - Proved: a hint has an animal to mark just while it says to tap. That animal changes only when the words may, and each new one starts the two seconds over. (hint.stet)
 - Proved: given the canvas's size and the panels' places, the marker is wholly on the canvas and under no panel, if there's any such spot. It's centered on the animal's pixel if it fits there, and is an arrow just when it isn't around that pixel. (paint/marker.stet)
