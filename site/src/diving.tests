@@ -17,6 +17,15 @@ pub const damaged_finds = `{"sightings": [`
   + `{"species": "angler", "depth": 9000, "minute": 360},`
   + `{"species": "krill", "depth": 280, "minute": 720}]}`
 
+// A saved chart that has these species, depths and minutes.
+pub fn finds(marks: [(Species, Int, Int)]) -> Text {
+  rows = marks.map(
+    ((species, depth, minute)) =>
+      json.fill(`{"species": ?, "depth": ?, "minute": ?}`, species.name, depth, minute)
+  )
+  `{"sightings": [` + rows.join(",") + "]}"
+}
+
 pub fn all_finds_but(missing: Species?) -> Text {
   others = Species.all
     .filter(species => missing != species)

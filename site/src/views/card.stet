@@ -6,6 +6,7 @@ import ../rules/migration { food_web, layer_depth }
 import ../rules/species { Species }
 import ../voyage
 import ./portrait { Portrait }
+import ./stamps { Stamps }
 
 pub view Card(species: Species) {
   live sightings = logbook.entries.sightings_of(species).sorted_by(it => (it.minute, it.depth))
@@ -18,6 +19,7 @@ pub view Card(species: Species) {
     </div>
     <h3>{logbook.known_name(species)}</h3>
     if logbook.entries.depth_range(species) is some((top, bottom)) {
+      <Stamps species={species}/>
       <p>{story(species)}</p>
       <p class="tally">
         {@sightings.size.with_noun("sighting", "sightings")}

@@ -1,0 +1,21 @@
+import ./chart { chart_of, seen }
+
+test part_at {
+  0    => :night
+  239  => :night
+  240  => :dawn
+  479  => :dawn
+  480  => :day
+  959  => :day
+  960  => :dusk
+  1199 => :dusk
+  1200 => :night
+  1439 => :night
+}
+
+test "a stamp has the newest depth, though an older mark is later in the day" {
+  chart = chart_of([
+    seen(:squid, 660, 900), seen(:squid, 670, 500), seen(:prawn, 890, 720), seen(:prawn, 390, 0),
+  ])
+  expect DayPart.all.map(part => stamp(chart, :squid, part)) == [none, 670, none, none]
+}
