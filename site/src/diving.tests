@@ -26,6 +26,14 @@ pub fn finds(marks: [(Species, Int, Int)]) -> Text {
   `{"sightings": [` + rows.join(",") + "]}"
 }
 
+// She has met everyone, and has every stamp but this species' three by daylight.
+pub fn all_stars_but(missing: Species?) -> Text {
+  finds(Species.all.flat_map(species => {
+    minutes: List<Int> = if missing == species { [0] } else { [0, 300, 720, 1020] }
+    minutes.map(minute => (species, 5, minute))
+  }))
+}
+
 pub fn all_finds_but(missing: Species?) -> Text {
   others = Species.all
     .filter(species => missing != species)

@@ -1,6 +1,6 @@
 // What small windows cut off or cover.
 import test_tabs { BoundingBox, BrowserTab, becomes_true, css, wait }
-import ./diving { all_finds_but, open_ocean, sea, sink, text_of }
+import ./diving { all_finds_but, finds, open_ocean, sea, sink, text_of }
 import ./paint/frame { Frame }
 import ./rules/column { floor_y }
 import ./rules/point { Point }
@@ -138,6 +138,16 @@ test "in any window, the longest toast leaves her ring and the panels clear" {
   tab = open_ocean(saved: all_finds_but(:lanternfish))
   sink(tab, 4680.0)
   expect becomes_true(20s, () => tab.is_visible("Penny lanternfish! Now you've met them all!"))
+  expect_every_window_to_fit(tab)
+}
+
+test "in any window, so does the longest toast for a star" {
+  set_time_limit(10m)
+  tab = open_ocean(saved: finds([
+    (:lanternfish, 90, 0), (:lanternfish, 205, 300), (:lanternfish, 455, 1020),
+  ]))
+  tab.scroll_by(sea, 0.0, 4680.0)
+  expect becomes_true(20s, () => tab.is_visible("You've charted the Penny lanternfish's day!"))
   expect_every_window_to_fit(tab)
 }
 

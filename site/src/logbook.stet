@@ -6,6 +6,7 @@ import widgets/toasts
 import ./rules/chart { Chart, is_damaged, read_chart }
 import ./rules/sighting { Sighting }
 import ./rules/species { Species }
+import ./rules/stamps { has_star }
 
 // A killed browser can lose a minute of saves in any area but :unsent. A chart that an earlier
 // version of the page left in :local stands in until the first save.
@@ -26,12 +27,17 @@ pub var chosen: Species? = none
 
 pub live entries = @saved.value
 pub live progress = "{@entries.met_count()} of {Species.all.size}"
+pub live starred = Species.all.filter(species => has_star(@entries, species))
+pub live days_charted = "{@starred.size} of {Species.all.size} days charted"
 
 pub fn record(sighting: Sighting) {
   is_first = not @entries.has_met(sighting.species)
+  had_star = @starred.has(sighting.species)
   save_sighting(sighting)
   if is_first {
     toasts.show(greeting(sighting.species), kind: :success, duration: 4s)
+  } else if not had_star and @starred.has(sighting.species) {
+    toasts.show("You've charted the {sighting.species.label}'s day!", kind: :success, duration: 4s)
   }
 }
 

@@ -2,6 +2,7 @@
 import ./chart { Chart }
 import ./clock { Minute, dawn_start, dusk_end, twilight_length }
 import ./column { Depth }
+import ./migration { layer_depth }
 import ./species { Species }
 
 pub table DayPart | label: Str {
@@ -42,4 +43,21 @@ pub fn stamp(chart: Chart, species: Species, part: DayPart) -> Depth? {
   }
 
   chart.sightings.last_where(it => it.species == species and part_at(it.minute) == part)?.depth
+}
+
+pub fn has_star(chart: Chart, species: Species) -> Bool {
+  claim result == every part: DayPart {
+    any mark in chart.sightings { mark.species == species and part_at(mark.minute) == part }
+  }
+
+  DayPart.all.all(part => stamp(chart, species, part) is not none)
+}
+
+// This goes by the layer, since her own marks may be of strays.
+pub fn secret(species: Species) -> Str {
+  if layer_depth(species, 12 * 60) - layer_depth(species, 0) >= 50 {
+    "It climbs at dusk and sinks at dawn."
+  } else {
+    "It stays at about the same depth all day."
+  }
 }

@@ -19,3 +19,10 @@ test "a stamp has the newest depth, though an older mark is later in the day" {
   ])
   expect DayPart.all.map(part => stamp(chart, :squid, part)) == [none, 670, none, none]
 }
+
+test "just eleven species climb" {
+  expect Species.all.filter(it => secret(it) == "It climbs at dusk and sinks at dawn.") == [
+    :sailjack, :ray, :krill, :comb, :lanternfish, :squid, :hatchet, :prawn, :whale, :dragon, :cloak,
+  ]
+  expect secret(:wrasse) == "It stays at about the same depth all day."
+}

@@ -1,15 +1,17 @@
 .book { width: min(76rem, 100vw - 1rem); max-width: none; max-height: calc(100dvh - 1rem); padding: 1rem 1.1rem }
 header { display: flex; align-items: center; gap: 0.9rem; margin: 0 0 0.6rem }
 header button { background: var(--seam) }
-h2 { margin: 0; font-size: 1.5rem }
+h2 { margin: 0; font-size: min(1.5rem, 5vw); white-space: nowrap }
 p { margin: 0 }
-.progress { color: var(--brass) }
+.score { display: flex; gap: 0 1.25rem; margin-left: auto; color: var(--brass); white-space: nowrap }
 .pages { display: grid; grid-template-columns: minmax(0, 1fr) 22rem; gap: 1.25rem }
 .finds { display: flex; flex-direction: column; height: clamp(20rem, 100dvh - 9rem, 52rem) }
 .guide { display: flex; flex-direction: column; gap: 0.75rem }
 .erase { margin: auto 0 0 auto; color: var(--faint) }
 
 @media (width < 760px) {
+  header { flex-wrap: nowrap; gap: 0.4rem }
+  .score { flex-direction: column; font-size: min(0.85rem, 3.4vw); line-height: 1.25; text-align: right }
   .pages { grid-template-columns: minmax(0, 1fr); gap: 0.5rem }
   .finds { height: clamp(16rem, 100dvh - 31rem, 26rem) }
 }

@@ -12,7 +12,10 @@ pub view Book() {
   <dialog.Dialog class="book" aria-label="Your logbook" on.close={logbook.close()}>
     <header>
       <h2>"Your logbook"</h2>
-      <p class="progress">"{logbook.progress} met"</p>
+      <div class="score">
+        <p class="progress">"{logbook.progress} met"</p>
+        <p class="days">{logbook.days_charted}</p>
+      </div>
       <button class="icon" aria-label="Close the logbook" on.click={logbook.close()}>
         <Icon name={icons.x}/>
       </button>

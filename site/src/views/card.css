@@ -3,7 +3,8 @@
 .picture :global(svg) { display: block; height: 11rem; margin: 0.4rem auto }
 h3 { margin: 0.2rem 0 0; font-size: 1.4rem }
 p { margin: 0 }
-.tally { color: var(--brass) }
+.habit { font-weight: 700 }
+.habit, .tally { color: var(--brass) }
 ul { columns: 8rem; margin: 0.3rem 0 0; padding: 0; list-style: none; font-size: 0.85em; clear: both }
 li { margin: 0 }
 .clue, .predators { color: var(--faint) }

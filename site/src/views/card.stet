@@ -4,22 +4,25 @@ import ../rules/column { depth_text, zone_at }
 import ../rules/guide { lamp_clue, story }
 import ../rules/migration { food_web, layer_depth }
 import ../rules/species { Species }
+import ../rules/stamps as rules { secret }
 import ../voyage
 import ./portrait { Portrait }
 import ./stamps { Stamps }
 
 pub view Card(species: Species) {
   live sightings = logbook.entries.sightings_of(species).sorted_by(it => (it.minute, it.depth))
+  live has_star = logbook.starred.has(species)
   live predators =
     food_web.filter(hunt => hunt.prey == species).map(hunt => logbook.known_name(hunt.predator))
 
   <article class="species">
     <div class="picture">
-      <Portrait species={species} is_secret={not logbook.entries.has_met(species)}/>
+      <Portrait species={species} is_secret={not logbook.entries.has_met(species)} has_star={@has_star}/>
     </div>
     <h3>{logbook.known_name(species)}</h3>
     if logbook.entries.depth_range(species) is some((top, bottom)) {
       <Stamps species={species}/>
+      if @has_star { <p class="habit">{secret(species)}</p> }
       <p>{story(species)}</p>
       <p class="tally">
         {@sightings.size.with_noun("sighting", "sightings")}

@@ -8,15 +8,17 @@ pub view Collection() {
     for species in Species.all {
       is_met = logbook.entries.has_met(species)
       is_chosen = logbook.chosen == species
+      has_star = logbook.starred.has(species)
       <button
         class="plain"
         class.met={is_met}
         aria-label={logbook.known_name(species)}
+        aria-description={if has_star { "It has a star." } else { none }}
         aria-pressed={is_chosen}
         data-tip={logbook.known_name(species)}
         on.click={logbook.open(if is_chosen { none } else { species })}
       >
-        <Portrait species={species} is_secret={not is_met}/>
+        <Portrait species={species} is_secret={not is_met} has_star={has_star}/>
       </button>
     }
   </div>

@@ -10,6 +10,7 @@ pub view Sidebar() {
     <header>
       <h2>"Animals met"</h2>
       <p class="progress">{logbook.progress}</p>
+      <p class="days">{logbook.days_charted}</p>
     </header>
     <Collection/>
   </aside>
