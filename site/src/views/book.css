@@ -7,11 +7,15 @@ p { margin: 0 }
 .pages { display: grid; grid-template-columns: minmax(0, 1fr) 22rem; gap: 1.25rem }
 .finds { display: flex; flex-direction: column; height: clamp(20rem, 100dvh - 9rem, 52rem) }
 .guide { display: flex; flex-direction: column; gap: 0.75rem }
-.erase { margin: auto 0 0 auto; color: var(--faint) }
+
+/* Its size doesn't depend on what it holds, so that picking an animal moves nothing around it. */
+.leaf { flex: 1 0 16rem; display: flex; flex-direction: column; gap: 0.75rem; padding: 0.2rem; margin: -0.2rem; contain: size; overflow-y: auto }
+.erase { flex: none; margin: auto 0 0 auto; color: var(--faint) }
 
 @media (width < 760px) {
   header { flex-wrap: nowrap; gap: 0.4rem }
   .score { flex-direction: column; font-size: min(0.85rem, 3.4vw); line-height: 1.25; text-align: right }
   .pages { grid-template-columns: minmax(0, 1fr); gap: 0.5rem }
-  .finds { height: clamp(16rem, 100dvh - 31rem, 26rem) }
+  .finds { height: clamp(16rem, 100dvh - 34rem, 26rem) }
+  .leaf { flex-basis: 18rem }
 }

@@ -26,21 +26,27 @@ pub view Book() {
       </div>
       <div class="guide">
         <Collection/>
-        if logbook.chosen is some(species) {
-          <Card species={species}/>
-        } else {
-          <p class="muted">
-            "Pick an animal to see where you met it, or pick a shadow to get a clue."
-          </p>
-          <shortcuts.Sheet class="wide-only" aria-label="Keys for diving" commands={keys.commands}/>
-        }
-        <button
-          class="ghost small erase"
-          disabled={logbook.entries.sightings.is_empty()}
-          on.click={logbook.erase()}
-        >
-          "Start a new chart"
-        </button>
+        <section class="leaf" aria-label="Field guide" tabindex="0" key={logbook.chosen}>
+          if logbook.chosen is some(species) {
+            <Card species={species}/>
+          } else {
+            <p class="muted">
+              "Pick an animal to see where you met it, or pick a shadow to get a clue."
+            </p>
+            <shortcuts.Sheet
+              class="wide-only"
+              aria-label="Keys for diving"
+              commands={keys.commands}
+            />
+          }
+          <button
+            class="ghost small erase"
+            disabled={logbook.entries.sightings.is_empty()}
+            on.click={logbook.erase()}
+          >
+            "Start a new chart"
+          </button>
+        </section>
       </div>
     </div>
   </dialog.Dialog>

@@ -1,7 +1,6 @@
-import json
 import random
 import test_tabs { BrowserTab, becomes_true, css, wait }
-import ../diving { earlier_finds, open_ocean, sink, text_of }
+import ../diving { earlier_finds, finds, open_ocean, sink, text_of }
 import ../rules/species { Species }
 
 with test_tabs
@@ -40,19 +39,11 @@ test "with only a keyboard, she can find out when and where she saw a squid" {
 test "on a random chart, a keyboard can read all that each mark's tooltip says" {
   set_time_limit(3m)
   var dice = random.new(1)
-  finds = [(Species.sprat, 0, 0), (:sprat, 0, 0), (:sea_pig, 7000, 1439)]
+  marks = [(Species.sprat, 0, 0), (:sprat, 0, 0), (:sea_pig, 7000, 1439)]
     + List.filled_by(100, _ => (Species.all[dice.below(21)], dice.below(7001), dice.below(1440)))
-  rows = finds.map(
-    ((species, depth, minute)) => json.fill(
-      `{"species": ?, "depth": ?, "minute": ?}`,
-      species.name,
-      depth,
-      minute,
-    )
-  )
-  tab = open_ocean(saved: `{"sightings": [` + rows.join(",") + "]}")
+  tab = open_ocean(saved: finds(marks))
   var pages = Map<Text, Text>()
-  for number in 1..=finds.size {
+  for number in 1..=marks.size {
     tip = tab.attribute(css("aside .mark:nth-child({number})"), "data-tip") else panic("it has one")
     (name, some(details)) = tip.cut(',') else panic("it begins with a name")
     if not pages.has(name) { pages[name] = page_of(tab, name) }
@@ -100,4 +91,23 @@ test "starting a new chart asks first" {
   expect tab.count(css(".mark")) == 0 and tab.is_disabled("Start a new chart")
   tab.reload()
   expect text_of(tab, "aside .progress") == "0 of 21"
+}
+
+test "picking an animal leaves every picture where it was, however long its page is" {
+  set_time_limit(3m)
+  (width, height) = each((1280, 800), (390, 800), (390, 1000), (844, 390), (320, 256))
+  tab = open_ocean(
+    width,
+    height,
+    saved: finds(List.filled_by(48, i => (Species.squid, 6660, i * 30))),
+  )
+  tab.click("Logbook")
+
+  for name in ["Arrow squid", "Mystery animal 10", "Arrow squid", "Arrow squid"] {
+    tab.hover(tile(name))  // In a short window, this scrolls to it.
+    places = tab.bounding_boxes(css("dialog .collection button"))
+    tab.click(tile(name))
+    expect tab.bounding_boxes(css("dialog .collection button")) == places
+    expect not tab.overflows_horizontally(css("dialog, dialog header, .leaf, .stamp"))
+  }
 }

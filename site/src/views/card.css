@@ -1,6 +1,6 @@
 .species { display: grid; gap: 0.4rem; font-size: 1rem }
-.picture { border-radius: var(--radius); background: radial-gradient(closest-side, #1d4270, var(--well) 150%) }
-.picture :global(svg) { display: block; height: 11rem; margin: 0.4rem auto }
+.picture { position: relative; border-radius: var(--radius); background: radial-gradient(closest-side, #1d4270, var(--well) 150%) }
+.picture :global(svg:not(.star)) { display: block; height: 7.5rem; margin: 0.4rem auto }
 h3 { margin: 0.2rem 0 0; font-size: 1.4rem }
 p { margin: 0 }
 .habit { font-weight: 700 }
@@ -11,7 +11,8 @@ li { margin: 0 }
 
 @media (width < 760px) {
   .species { display: flow-root; font-size: 0.9rem }
-  .picture { float: right; margin-left: 0.6rem }
-  .picture :global(svg) { height: 5.5rem; margin: 0.3rem }
+  .picture { float: right; margin: 0 0 0.4rem 0.6rem }
+  h3 { font-size: min(1.4rem, 5.5vw) }
+  .picture :global(svg:not(.star)) { height: 4.25rem; margin: 0.3rem }
   p { margin-top: 0.3rem }
 }

@@ -6,7 +6,7 @@ import ../rules/migration { food_web, layer_depth }
 import ../rules/species { Species }
 import ../rules/stamps as rules { secret }
 import ../voyage
-import ./portrait { Portrait }
+import ./portrait { Portrait, Star }
 import ./stamps { Stamps }
 
 pub view Card(species: Species) {
@@ -17,7 +17,8 @@ pub view Card(species: Species) {
 
   <article class="species">
     <div class="picture">
-      <Portrait species={species} is_secret={not logbook.entries.has_met(species)} has_star={@has_star}/>
+      <Portrait species={species} is_secret={not logbook.entries.has_met(species)}/>
+      if @has_star { <Star/> }
     </div>
     <h3>{logbook.known_name(species)}</h3>
     if logbook.entries.depth_range(species) is some((top, bottom)) {

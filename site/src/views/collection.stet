@@ -1,7 +1,7 @@
 // A button for each species, which opens its page in the logbook.
 import ../logbook
 import ../rules/species { Species }
-import ./portrait { Portrait }
+import ./portrait { Portrait, Star }
 
 pub view Collection() {
   <div class="collection" role="group" aria-label="Animals">
@@ -18,7 +18,8 @@ pub view Collection() {
         data-tip={logbook.known_name(species)}
         on.click={logbook.open(if is_chosen { none } else { species })}
       >
-        <Portrait species={species} is_secret={not is_met} has_star={has_star}/>
+        <Portrait species={species} is_secret={not is_met}/>
+        if has_star { <Star/> }
       </button>
     }
   </div>

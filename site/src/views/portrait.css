@@ -1,3 +1,2 @@
 .secret { filter: brightness(0) invert(1); opacity: 0.22 }
-svg { overflow: visible }
-.star { fill: var(--brass); stroke: var(--well); stroke-width: 6; stroke-linejoin: round; paint-order: stroke }
+.star { position: absolute; top: 0; right: 0; width: clamp(1rem, 20%, 2.75rem); fill: var(--brass); stroke: var(--well); stroke-width: 7; stroke-linejoin: round; paint-order: stroke }

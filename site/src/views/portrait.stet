@@ -2,12 +2,16 @@ import ../art/gallery { drawing_of }
 import ../paint/colors { rgb }
 import ../rules/species { Species }
 
-pub view Portrait(species: Species, is_secret: Bool = false, has_star: Bool = false) {
+pub view Portrait(species: Species, is_secret: Bool = false) {
   <svg viewBox="-52 -42 104 84" aria-hidden="true" class.secret={is_secret}>
     <Figure species={species}/>
-    if has_star {
-      <path class="star" d="M33-43l6 13 14 2-10 10 2 14-12-7-12 7 2-14-10-10 14-2z"/>
-    }
+  </svg>
+}
+
+// It goes in the corner of whatever holds a portrait.
+pub view Star() {
+  <svg class="star" viewBox="-24 -24 48 48" aria-hidden="true">
+    <path d="M0-20l6 13 14 2-10 10 2 14-12-7-12 7 2-14-10-10 14-2z"/>
   </svg>
 }
 

@@ -9,10 +9,10 @@ aside {
   overflow-y: auto;
 }
 
-header { display: flex; flex-wrap: wrap; align-items: baseline; gap: 0 0.6rem }
+header { display: flex; flex-wrap: wrap; align-items: baseline; justify-content: space-between; gap: 0 0.6rem }
 h2 { margin: 0; font-size: 1.25rem }
 p { margin: 0; color: var(--brass) }
-.days { margin-left: auto }
+.score { display: flex; gap: 1rem }
 
 @media (width < 900px), (height < 500px) {
   aside { display: none }

@@ -9,8 +9,10 @@ pub view Sidebar() {
     <Plot sightings={logbook.entries.sightings}/>
     <header>
       <h2>"Animals met"</h2>
-      <p class="progress">{logbook.progress}</p>
-      <p class="days">{logbook.days_charted}</p>
+      <div class="score">
+        <p class="progress">{logbook.progress}</p>
+        <p class="days">{logbook.days_charted}</p>
+      </div>
     </header>
     <Collection/>
   </aside>
