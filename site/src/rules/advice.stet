@@ -255,7 +255,7 @@ fn is_stranger_within(reach: Size, animal: Animal, scene: Scene, chart: Chart) -
 
 // Animals swim further to each side than she can follow, so one that's about to do so is left
 // alone.
-fn is_reachable(animal: Animal) -> Bool {
+pub fn is_reachable(animal: Animal) -> Bool {
   claim if result { can_steer_to(animal) }
   claim if animal.position.x.abs() <= 580.0
       and animal.furthest_across(2.4) <= 580.0
