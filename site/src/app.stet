@@ -7,6 +7,7 @@ import ./logbook
 import ./rules/chart { Chart }
 import ./rules/column { floor_y }
 import ./rules/dive { Dive }
+import ./rules/helm { Helm }
 import ./rules/ocean { Ocean }
 import ./views/book { Book }
 import ./views/captions { Hint, Title }
@@ -38,6 +39,9 @@ claim never uses Dive.play_frame except [voyage.advance]
 
 // The animals swim only in a frame, where a study would notice one leaving her ring.
 claim never uses Ocean.advance except [Dive.play_frame]
+
+// Only her asking starts the submarine following.
+claim never uses Helm.follow except [voyage.follow, Helm.course]
 
 view Page() {
   <div

@@ -68,3 +68,14 @@ pub fn color_beside(tab: BrowserTab, right: F64, down: F64) -> TestColor {
   box = tab.bounding_box(sea)
   tab.color_at(sea, box.width / 2.0 + right, box.height * 0.46 + down)
 }
+
+pub fn depth_of(tab: BrowserTab) -> Int {
+  words = tab.name_of(sea).replace("The ocean at ", "").replace(",", "").replace(" m", "")
+  words.to_int() else panic("it's a depth")
+}
+
+pub fn follow(tab: BrowserTab, species: Species) {
+  for button in ["Logbook", css("dialog button[aria-label='{species.label}']"), "Follow it"] {
+    tab.click(button)
+  }
+}

@@ -1,7 +1,9 @@
 .species { display: grid; gap: 0.4rem; font-size: 1rem }
 .picture { position: relative; border-radius: var(--radius); background: radial-gradient(closest-side, #1d4270, var(--well) 150%) }
 .picture :global(svg:not(.star)) { display: block; height: 7.5rem; margin: 0.4rem auto }
-h3 { margin: 0.2rem 0 0; font-size: 1.4rem }
+.heading { display: flex; align-items: center; justify-content: space-between; gap: 0.3rem }
+h3 { margin: 0; font-size: 1.4rem }
+.follow { border: 0; background: var(--brass); color: var(--well); font-weight: 700 }
 p { margin: 0 }
 .habit { font-weight: 700 }
 .habit, .tally { color: var(--brass) }
@@ -12,6 +14,7 @@ li { margin: 0 }
 @media (width < 760px) {
   .species { display: flow-root; font-size: 0.9rem }
   .picture { float: right; margin: 0 0 0.4rem 0.6rem }
+  .heading { flex-direction: column; align-items: start; margin-bottom: 0.4rem }
   h3 { font-size: min(1.4rem, 5.5vw) }
   .picture :global(svg:not(.star)) { height: 4.25rem; margin: 0.3rem }
   p { margin-top: 0.3rem }

@@ -20,7 +20,12 @@ pub view Card(species: Species) {
       <Portrait species={species} is_secret={not logbook.entries.has_met(species)}/>
       if @has_star { <Star/> }
     </div>
-    <h3>{logbook.known_name(species)}</h3>
+    <div class="heading">
+      <h3>{logbook.known_name(species)}</h3>
+      if logbook.entries.has_met(species) {
+        <button class="follow" on.click={voyage.follow(species)}>"Follow it"</button>
+      }
+    </div>
     if logbook.entries.depth_range(species) is some((top, bottom)) {
       <Stamps species={species}/>
       if @has_star { <p class="habit">{secret(species)}</p> }

@@ -1,12 +1,13 @@
 // What has been found so far, beside the ocean.
 import ../logbook
+import ../voyage
 import ./collection { Collection }
 import ./plot { Plot }
 
 pub view Sidebar() {
   <aside aria-label="Your finds">
     <h2>"Who lives where, hour by hour"</h2>
-    <Plot sightings={logbook.entries.sightings}/>
+    <Plot sightings={logbook.entries.sightings} chosen={voyage.followed}/>
     <header>
       <h2>"Animals met"</h2>
       <div class="score">

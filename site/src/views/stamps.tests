@@ -1,5 +1,5 @@
 import test_tabs { becomes_true, css, wait }
-import ../diving { finds, open_ocean, sink, text_of }
+import ../diving { all_stars_but, finds, open_ocean, sink, text_of }
 
 with test_tabs
 
@@ -16,10 +16,11 @@ test "a saved chart earns stamps, each with her newest depth, and the others are
   expect text_of(tab, ".days") == "0 of 21 days charted | 0 of 21 days charted"
 }
 
-test "an animal that she hasn't met has no stamps" {
+test "an animal that she hasn't met has no stamps, and can't be followed" {
   tab = open_ocean(saved: finds(half_a_day))
   tab.click("Mystery animal 1")
   expect tab.count(css(".species")) == 1 and tab.count(css(".stamp")) == 0
+  expect not tab.is_visible("Follow it")
 }
 
 test "a saved chart with four stamps has a star and a secret, and brings no toast" {
@@ -54,4 +55,17 @@ test "the fourth stamp brings a toast, and a later sighting doesn't" {
   tab.type("Time of day", "780")
   expect becomes_true(20s, () => tab.count(css(".mark")) > marks)
   expect tab.count(css(".toast")) == 0
+}
+
+test "on a phone and on a laptop, every page's stamps and button show without scrolling" {
+  set_time_limit(3m)
+  tab = open_ocean(each(390, 1280), 800, saved: all_stars_but(none))
+  tab.click("Logbook")
+  for species in Species.all {
+    tab.click(css("dialog button[aria-label='{species.label}']"))
+    leaf = tab.bounding_box(css(".leaf"))
+    boxes = tab.bounding_boxes(css(".stamp")) + [tab.bounding_box("Follow it")]
+    expect boxes.size == 5 and boxes.all(it => it.y + it.height <= min(leaf.y + leaf.height, 800.0))
+    expect tab.bounding_box(css("dialog header")).y > 0.0
+  }
 }

@@ -1,0 +1,135 @@
+// Following an animal on the page, and taking over again.
+import test_tabs { BrowserTab, becomes_true, css, wait }
+import ./diving { depth_of, finds, follow, open_ocean, sea, text_of }
+
+with test_tabs
+
+// She has just set off from the surface at noon. The angler's mark fades while she follows.
+fn after_a_squid(lamp: Str = "Red lamp", width: Int = 1280) -> BrowserTab {
+  tab = open_ocean(width, 800, saved: finds([(:squid, 660, 720), (:angler, 1800, 0)]))
+  for button in ["Stop the clock", "Noon", lamp] { tab.click(button) }
+  follow(tab, :squid)
+  tab
+}
+
+fn with_a_squid() -> BrowserTab {
+  tab = after_a_squid()
+  wait(3s)
+  expect is_following(tab) and 600 <= depth_of(tab) <= 740
+  tab
+}
+
+fn is_following(tab: BrowserTab) -> Bool { tab.count(css("aside .mark.faded")) > 0 }
+
+test "following closes the logbook, fades the others, and takes her to the squid" {
+  set_time_limit(3m)
+  tab = with_a_squid()
+  expect tab.count(css("dialog")) == 0
+  expect tab.name_of(css(".mark.faded")) == "Candle angler, 1,800 m, 12:00 am"
+  expect text_of(tab, ".time, .lamps [aria-pressed=true]") == "Red lamp | 12:00 pm"
+}
+
+test "the lamp, the clock, the logbook and resizing don't end it, by pointer or by keyboard" {
+  set_time_limit(3m)
+  tab = with_a_squid()
+  tab.click("Logbook")
+  tab.scroll_by(css("dialog .plot"), 0.0, 200.0)
+  for key in ["pagedown", "down", "escape", "w", "r", "c", "c"] { tab.press(key) }
+  for (width, height) in [(390, 800), (1280, 100), (1920, 1200), (1280, 800)] {
+    tab.resize(width, height)
+    wait(400ms)
+  }
+
+  tab.press_in("Red lamp", "space")
+  for key in ["right", "pageup", "home"] { tab.press_in("Time of day", key) }
+  wait(3s)
+  expect text_of(tab, ".time") == "12:00 am" and is_following(tab) and 140 <= depth_of(tab) <= 200
+}
+
+test "scrolling 60 pixels takes her 10 m deeper, and she stays there while the squid leave" {
+  set_time_limit(3m)
+  tab = with_a_squid()
+  depth = depth_of(tab)
+  tab.scroll_by(sea, 0.0, 60.0)
+  expect not is_following(tab)
+  wait(2s)
+  expect 9 <= depth_of(tab) - depth <= 11
+  tab.click("Night")
+  wait(3s)
+  expect 9 <= depth_of(tab) - depth <= 11
+}
+
+test "a tap on the water, an arrow key or the gauge ends it, even while she's on her way" {
+  set_time_limit(3m)
+  tab = after_a_squid()
+  wait(each(0s, 200ms, 3s))
+  (start, way) = (depth_of(tab), each("tap", "down", "up", "left", "Twilight"))
+  match way {
+    "tap" => tab.click(sea)
+    "Twilight" => tab.click(way)
+    else => tab.press(way)
+  }
+
+  expect not is_following(tab)
+  tab.click("Night")
+  wait(2s)
+  expect (depth_of(tab) - if way == "Twilight" { 200 } else { start }).abs() <= 11
+}
+
+test "scrolling up ends it even at the surface, where the page can't move" {
+  tab = after_a_squid()
+  tab.scroll_by(sea, 0.0, -60.0)
+  wait(1s)
+  expect not is_following(tab) and depth_of(tab) == 0
+}
+
+test "a swipe ends it, and so does a key that scrolls" {
+  set_time_limit(3m)
+  tab = with_a_squid()
+  if each(true, false) {
+    tab.finger_down(sea, 100.0, 400.0)
+    tab.finger_move(sea, 100.0, 200.0)
+    tab.finger_up()
+  } else {
+    tab.press("pagedown")
+  }
+
+  expect not is_following(tab)
+}
+
+test "with only a keyboard, she can follow another" {
+  set_time_limit(3m)
+  tab = with_a_squid()
+  tab.press("l")
+  tab.press_in(css("dialog button[aria-label='Candle angler']"), "enter")
+  tab.press_in("Follow it", each("enter", "space"))
+  wait(3s)
+  expect 1500 <= depth_of(tab) <= 2000
+  expect tab.name_of(css(".mark.faded:first-child")) == "Arrow squid, 660 m, 12:00 pm"
+  tab.press("left")
+  expect not is_following(tab)
+}
+
+test "erasing the chart ends it, here or in another tab" {
+  set_time_limit(3m)
+  tab = with_a_squid()
+  (depth, eraser) = (depth_of(tab), if each(true, false) { tab } else { open_ocean() })
+  for button in ["Logbook", "Start a new chart", "Erase it"] { eraser.click(button) }
+  expect text_of(tab, "aside .days") == "0 of 21 days charted"
+  eraser.press("escape")
+  wait(2s)  // She meets that squid again.
+  tab.click("Night")
+  wait(2s)
+  expect (depth_of(tab) - depth).abs() <= 2
+}
+
+test "reloading ends it, and keeps her stamps" {
+  set_time_limit(3m)
+  tab = with_a_squid()
+  tab.click("Night")
+  wait(4s)
+  tab.reload()
+  expect not is_following(tab)
+  tab.click("Arrow squid")
+  expect text_of(tab, ".stamp:not(.blank) dt") == "Day | Night"
+}
