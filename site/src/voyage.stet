@@ -61,8 +61,8 @@ fn take_over() {
   @helm.take_over(@current.scene.submarine)
 }
 
-// Scrolling the page in each frame can cancel her own scroll before it has moved, so following ends
-// as soon as she begins one.
+// Her scroll may not move the page, if that's at its end or is being scrolled along with the
+// submarine. So following ends as soon as she begins one.
 task yield_to_scrolling {
   run while @followed is not none and not logbook.is_open
 
