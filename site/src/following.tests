@@ -4,6 +4,10 @@ import ./diving { depth_of, finds, follow, open_ocean, sea, text_of }
 
 with test_tabs
 
+const at_dusk = "Following the Arrow squid. Where will it be at dusk?"
+
+fn hint(tab: BrowserTab) -> Text { text_of(tab, ".hint") }
+
 // She has just set off from the surface at noon. The angler's mark fades while she follows.
 fn after_a_squid(lamp: Str = "Red lamp", width: Int = 1280) -> BrowserTab {
   tab = open_ocean(width, 800, saved: finds([(:squid, 660, 720), (:angler, 1800, 0)]))
@@ -15,7 +19,7 @@ fn after_a_squid(lamp: Str = "Red lamp", width: Int = 1280) -> BrowserTab {
 fn with_a_squid() -> BrowserTab {
   tab = after_a_squid()
   wait(3s)
-  expect is_following(tab) and 600 <= depth_of(tab) <= 740
+  expect is_following(tab) and 600 <= depth_of(tab) <= 740 and hint(tab) == at_dusk
   tab
 }
 
@@ -51,7 +55,7 @@ test "scrolling 60 pixels takes her 10 m deeper, and she stays there while the s
   tab = with_a_squid()
   depth = depth_of(tab)
   tab.scroll_by(sea, 0.0, 60.0)
-  expect not is_following(tab)
+  expect not is_following(tab) and not hint(tab).contains("Following")
   wait(2s)
   expect 9 <= depth_of(tab) - depth <= 11
   tab.click("Night")
@@ -70,7 +74,7 @@ test "a tap on the water, an arrow key or the gauge ends it, even while she's on
     else => tab.press(way)
   }
 
-  expect not is_following(tab)
+  expect not is_following(tab) and not hint(tab).contains("Following")
   tab.click("Night")
   wait(2s)
   expect (depth_of(tab) - if way == "Twilight" { 200 } else { start }).abs() <= 11
@@ -103,6 +107,7 @@ test "with only a keyboard, she can follow another" {
   tab.press("l")
   tab.press_in(css("dialog button[aria-label='Candle angler']"), "enter")
   tab.press_in("Follow it", each("enter", "space"))
+  expect hint(tab) == "Following the Candle angler. Where will it be by day?"
   wait(3s)
   expect 1500 <= depth_of(tab) <= 2000
   expect tab.name_of(css(".mark.faded:first-child")) == "Arrow squid, 660 m, 12:00 pm"
@@ -115,7 +120,7 @@ test "erasing the chart ends it, here or in another tab" {
   tab = with_a_squid()
   (depth, eraser) = (depth_of(tab), if each(true, false) { tab } else { open_ocean() })
   for button in ["Logbook", "Start a new chart", "Erase it"] { eraser.click(button) }
-  expect text_of(tab, "aside .days") == "0 of 21 days charted"
+  expect text_of(tab, "aside .days") == "0 of 21 days charted" and not hint(tab).contains("squid")
   eraser.press("escape")
   wait(2s)  // She meets that squid again.
   tab.click("Night")
@@ -132,4 +137,45 @@ test "reloading ends it, and keeps her stamps" {
   expect not is_following(tab)
   tab.click("Arrow squid")
   expect text_of(tab, ".stamp:not(.blank) dt") == "Day | Night"
+}
+
+fn stamped_depth(tab: BrowserTab, part: Str) -> Int {
+  text_of(tab, ".stamp-{part} dd").replace(" m", "").to_int() else panic("it isn't blank")
+}
+
+test "the hints lead her to the red lamp, and then through the squid's day to its star" {
+  set_time_limit(5m)
+  tab = open_ocean(each(390, 1280), 800, saved: finds([(:squid, 660, 720)]))
+  for button in ["Stop the clock", "Noon"] { tab.click(button) }
+  follow(tab, :squid)
+  always(
+    () => tab.count(css(".marker")) == 0,
+    () => {
+      wait(5s)
+      expect 600 <= depth_of(tab) <= 740
+        and hint(tab) == "Something here is hard to see. Try a lamp."
+      tab.click("White lamp")
+      expect hint(tab).ends_with("Try the red one.")
+      wait(each(0s, 4s))
+      expect hint(tab).ends_with("Try the red one.")
+      tab.click("Red lamp")
+      expect hint(tab) == at_dusk
+
+      for (button, next) in [("Dusk", "at night?"), ("Night", "at dawn?")] {
+        tab.click(button)
+        wait(5s)
+        expect hint(tab) == "Following the Arrow squid. Where will it be {next}"
+      }
+
+      tab.click("Dawn")
+      expect becomes_true(5s, () => tab.is_visible("You've charted the Arrow squid's day!"))
+      expect hint(tab) == "Arrow squid: It climbs at dusk and sinks at dawn."
+    },
+  )
+
+  tab.click("Logbook")
+  tab.click(css("dialog button[aria-label='Arrow squid']:has(.star)"))
+  for (part, depth) in [("dusk", 545), ("night", 170), ("dawn", 295)] {
+    expect (stamped_depth(tab, part) - depth).abs() <= 60
+  }
 }

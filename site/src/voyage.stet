@@ -93,7 +93,7 @@ task forget_erased_species {
 
 pub fn update_hint(was_clock_set: Bool = false) {
   animals = @current.ocean.animals
-  @shown_hint.update(animals, @current.scene, logbook.entries, Clock.monotonic(), was_clock_set)
+  @shown_hint.update(animals, @current.scene, logbook.entries, Clock.monotonic(), was_clock_set, @helm.followed.map(index => animals[index]))
 }
 
 pub fn set_time(time: Minute) {

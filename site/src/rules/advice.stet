@@ -10,6 +10,7 @@ import ./scene { Scene, steering_limit }
 import ./senses { Lighting, is_startled, is_visible }
 import ./sighting { is_in_plain_sight, ring_radius, sight }
 import ./species { Species }
+import ./stamps { DayPart, has_star, next_blank, secret }
 
 const noticing_distance = 310
 
@@ -33,6 +34,8 @@ pub type Advice =
   | met_them_all
   | explore
   | admire(Species)
+  | following(Species, DayPart)
+  | tell_secret(Species)
 
 pub fn Advice.words(self) -> Text {
   match self {
@@ -49,6 +52,16 @@ pub fn Advice.words(self) -> Text {
     :met_them_all => "You've reached the trench floor, and you've met them all!"
     :explore => "Go deeper, or change the hour and see who comes."
     :admire(species) => "{species.label}: {story(species)}"
+    :following(species, part) => "Following the {species.label}. Where will it be {part.when}?"
+    :tell_secret(species) => "{species.label}: {secret(species)}"
+  }
+}
+
+// The species whose name is in those words.
+pub fn Advice.named(self) -> Species? {
+  match self {
+    :admire(species) | :following(species, _) | :tell_secret(species) => species
+    else => none
   }
 }
 
@@ -87,13 +100,20 @@ spec fn is_true_of(advice: Advice, species: Species) -> Bool {
     :needs_white => species.skin == :blue
     :needs_dark => species.skin == :glass
     :needs_light | :get_closer => true
-    :dive | :dawn | :dusk | :floor | :met_them_all | :explore | :admire(_) => false
+    :dive | :dawn | :dusk | :floor | :met_them_all | :explore => false
+    :admire(_) | :following(_, _) | :tell_secret(_) => false
   }
 }
 
 // If the advice is about a stranger, `subject` is that animal's place in the ocean's list.
 // `follows_lamp_advice` says that an earlier tip about that animal was to switch the lamp.
-pub data Tip { advice: Advice = :dive, subject: Size? = none, follows_lamp_advice: Bool = false }
+// If it's about the species that she follows, that's `followed`.
+pub data Tip {
+  advice: Advice = :dive,
+  subject: Size? = none,
+  follows_lamp_advice: Bool = false,
+  followed: Species? = none,
+}
 
 // The subject, if she's told to tap it.
 pub fn Tip.marked(self) -> Size? {
@@ -104,7 +124,8 @@ pub fn Tip.marked(self) -> Size? {
 
 // An animal that she hasn't met comes first, so no name is given away before it's on the chart.
 pub fn advise(animals: [Animal], scene: Scene, chart: Chart, last: Tip = Tip {}) -> Tip {
-  claim if result.advice is :admire(species) { chart.has_met(species) }
+  claim if result.advice.named() is some(species) { chart.has_met(species) }
+  claim result.followed is none and result.advice is not :following(_, _) | :tell_secret(_)
   claim if result.advice == :floor {
     any species: Species { not chart.has_met(species) }
   }
@@ -187,6 +208,54 @@ pub fn advise(animals: [Animal], scene: Scene, chart: Chart, last: Tip = Tip {})
     else return Tip { advice: about_the_place(animals, scene, chart) }
   follows_lamp_advice = last.follows_lamp_advice and last.subject == nearest
   Tip { advice: about_a_stranger(animals[nearest], scene), subject: nearest, follows_lamp_advice }
+}
+
+// While she follows an animal, the advice is about it alone, however far off it is.
+pub fn advise_follower(animal: Animal, scene: Scene, chart: Chart, last: Tip = Tip {}) -> Tip {
+  spec species = animal.species
+  spec is_about_the_lamp = Lamp.all.any(lamp => asks_for(result.advice, lamp))
+  claim result.followed == species and result.subject is none and result.advice != :get_closer
+
+  // It asks for another lamp, or else hers will do, or else none would.
+  claim not asks_for(result.advice, scene.lamp)
+  claim is_about_the_lamp or can_chart(animal, scene.minute, scene.lamp) or every other: Scene {
+    if other.minute == scene.minute { sight(animal, other) is none }
+  }
+
+  // The lamps are named under the same rules as for a stranger.
+  claim if result.advice != :needs_light {
+    every lamp: Lamp {
+      if asks_for(result.advice, lamp) { can_chart(animal, scene.minute, lamp) }
+    }
+  }
+
+  claim if result.advice == :needs_light {
+    scene.lamp == :off
+      and (last.followed != species
+        or last.advice is not :try_red | :red_is_seen | :needs_white | :needs_dark)
+  }
+
+  claim if is_about_the_lamp and (last.followed != species or is_true_of(last.advice, species)) {
+    is_true_of(result.advice, species)
+  }
+
+  // Otherwise it asks about the next blank stamp, and keeps the secret until there's none.
+  claim is_about_the_lamp or match result.advice {
+    :following(named, part) => named == species and next_blank(chart, species, scene.minute) == part
+    :tell_secret(named) => named == species and has_star(chart, species)
+    else => false
+  }
+
+  followed = animal.species
+  if can_be_met(animal, scene.minute) and not lamp_suits(animal, scene.minute, scene.lamp) {
+    was_lamp_named =
+      last.followed == followed and last.advice != :needs_light and last.advice.named() is none
+    return Tip { advice: about_a_stranger(animal, scene, was_lamp_named), followed }
+  }
+
+  blank = next_blank(chart, followed, scene.minute)
+    else return Tip { advice: :tell_secret(followed), followed }
+  Tip { advice: :following(followed, blank), followed }
 }
 
 // Advice about the lamp keeps to one animal until the lamp is right, or two neighbors that need

@@ -311,3 +311,48 @@ test "a snailfish that bolted stays marked for a slow child, and white brings ba
   pupil.read_hint(start + 1m)
   expect pupil.hint.tip.advice == :try_red
 }
+
+// The advice after each of these lamps, a millisecond apart, while she follows a far-off animal.
+fn while_following(animal: Animal, lamps: [Lamp], minute: Minute = 0) -> List<Advice> {
+  (start, chart) = (Clock.monotonic(), chart_of([seen(animal.species, 2000, 0)]))
+  var hint = Hint(start), heard = List<Advice>()
+  for i, lamp in lamps {
+    scene = Scene { minute, lamp, submarine: Point { y: y_at(5000) } }
+    hint.update([animal_at(:eel, 5000)], scene, chart, start + 1ms * i, followed: animal)
+    heard.push(hint.tip.advice)
+  }
+
+  heard
+}
+
+test "while she follows, the lamp hints are about that animal, and never go back to a failed lamp" {
+  expect while_following(animal_at(:squid, 170), [:off, :white, :off, :red, :off])
+    == [:needs_light, :try_red, :try_red, :following(:squid, :dawn), :needs_light]
+  expect while_following(animal_at(:jelly, 4800), [:red, :off, :white])
+    == [:needs_white, :needs_white, :following(:jelly, :dawn)]
+  expect while_following(animal_at(:dragon, 500), [:red, :off])
+    == [:red_is_seen, :following(:dragon, :dawn)]
+}
+
+test "no lamp is asked for while daylight drowns the glow of the comb that she follows" {
+  expect while_following(animal_at(:comb, 130), [:white], minute: 720) == [:following(:comb, :day)]
+  expect while_following(animal_at(:comb, 430), [:white], minute: 720) == [:needs_dark]
+}
+
+test "starting, a stamp and ending each cut a hint short, and another's stamp doesn't" {
+  (start, prawn) = (Clock.monotonic(), animal_at(:prawn, 2000))
+  var chart = chart_of([seen(:prawn, 2000, 720), seen(:eel, 2000, 720)]), hint = Hint(start)
+  hint.update([], deep, chart, start)
+  hint.update([], deep, chart, start + 1ms, followed: prawn)
+  expect hint.tip.advice.words() == "Following the Scarlet prawn. Where will it be at night?"
+
+  at_dusk = Scene { ..deep, minute: 17 * 60 }
+  chart.add(seen(:eel, 2000, 0))
+  hint.update([], at_dusk, chart, start + 2ms, followed: prawn)
+  expect hint.tip.advice == :following(:prawn, :night)
+  chart.add(seen(:prawn, 2000, 0))
+  hint.update([], at_dusk, chart, start + 3ms, followed: prawn)
+  expect hint.tip.advice == :following(:prawn, :dusk)
+  hint.update([], at_dusk, chart, start + 4ms)
+  expect hint.tip.advice == :explore
+}

@@ -5,11 +5,11 @@ import ./column { Depth }
 import ./migration { layer_depth }
 import ./species { Species }
 
-pub table DayPart | label: Str {
-  dawn            | "Dawn"
-  day             | "Day"
-  dusk            | "Dusk"
-  night           | "Night"
+pub table DayPart | label: Str | when: Str {
+  dawn            | "Dawn"     | "at dawn"
+  day             | "Day"      | "by day"
+  dusk            | "Dusk"     | "at dusk"
+  night           | "Night"    | "at night"
 }
 
 pub fn part_at(minute: Minute) -> DayPart {
@@ -51,6 +51,30 @@ pub fn has_star(chart: Chart, species: Species) -> Bool {
   }
 
   DayPart.all.all(part => stamp(chart, species, part) is not none)
+}
+
+pub fn stamp_count(chart: Chart, species: Species) -> Size {
+  DayPart.all.count(part => stamp(chart, species, part) is not none)
+}
+
+// The first blank stamp, counting on from the part of the day that it is now.
+pub fn next_blank(chart: Chart, species: Species, minute: Minute) -> DayPart? {
+  claim (result is none) == has_star(chart, species)
+  claim if result is some(blank) {
+    stamp(chart, species, blank) is none and every other: DayPart {
+      parts_until(other, minute) >= parts_until(blank, minute)
+        or stamp(chart, species, other) is not none
+    }
+  }
+
+  now = Int(part_at(minute))
+  [0, 1, 2, 3]
+    .map(later => DayPart.all[(now + later) % DayPart.all.size])
+    .first_where(part => stamp(chart, species, part) is none)
+}
+
+spec fn parts_until(part: DayPart, minute: Minute) -> Int {
+  (Int(part) - Int(part_at(minute))).floor_mod(4)
 }
 
 // This goes by the layer, since her own marks may be of strays.

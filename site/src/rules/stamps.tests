@@ -26,3 +26,9 @@ test "just eleven species climb" {
   ]
   expect secret(:wrasse) == "It stays at about the same depth all day."
 }
+
+test "the next blank stamp may be the present part's, and may be tomorrow's" {
+  chart = chart_of([seen(:squid, 660, 720), seen(:squid, 170, 0)])
+  expect [5, 12, 17, 23, 1].map(hour => next_blank(chart, :squid, hour * 60))
+    == [:dawn, :dusk, :dusk, :dawn, :dawn]
+}

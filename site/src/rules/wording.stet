@@ -2,12 +2,15 @@
 import ./advice { Advice, asks_for }
 import ./light { Lamp }
 import ./species { Species }
+import ./stamps { DayPart }
 
 // If any is left out of this, the claims below are false.
 const all_advice: List<Advice> = [
   :dive, :try_red, :red_is_seen, :get_closer, :needs_light, :needs_white, :needs_dark, :dawn, :dusk,
   :floor, :met_them_all, :explore,
 ] + Species.all.map(species => Advice.admire(species))
+  + Species.all.map(species => Advice.tell_secret(species))
+  + Species.all.flat_map(species => DayPart.all.map(part => Advice.following(species, part)))
 
 fn says_to_use(words: Str, lamp: Lamp) -> Bool {
   match lamp {
@@ -31,7 +34,7 @@ expect mentions("Whales were there first.", :whale) and mentions("Look, a sunspr
 expect not mentions("It has long feelers.", :eel)
 
 fn gives_away(advice: Advice, species: Species) -> Bool {
-  if advice is :admire(met) and kind_of(met) == kind_of(species) { return false }
+  if advice.named() is some(met) and kind_of(met) == kind_of(species) { return false }
   mentions(advice.words(), species)
 }
 

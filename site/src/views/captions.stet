@@ -1,5 +1,6 @@
 // The words that lie over the ocean.
 import ../logbook
+import ../rules/stamps { stamp_count }
 import ../voyage
 
 pub view Title() {
@@ -10,8 +11,11 @@ pub view Title() {
 }
 
 pub view Hint() {
+  live met_count = logbook.entries.met_count()
+  live stamps = voyage.followed.map(species => stamp_count(logbook.entries, species))
+
   task look_around {
-    restart on logbook.entries.met_count()
+    restart on @met_count, voyage.followed, @stamps
 
     loop {
       voyage.update_hint()
