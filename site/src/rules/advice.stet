@@ -31,6 +31,7 @@ pub type Advice =
   | dawn
   | dusk
   | floor
+  | follow_one
   | met_them_all
   | explore
   | admire(Species)
@@ -49,6 +50,7 @@ pub fn Advice.words(self) -> Text {
     :dawn => "It's dawn. Whole layers of animals are sinking away from the light."
     :dusk => "It's dusk. Whole layers of animals are rising. Can you follow one?"
     :floor => "You've reached the trench floor! Who did you miss on the way?"
+    :follow_one => "You've met them all! Open your logbook and follow one."
     :met_them_all => "You've reached the trench floor, and you've met them all!"
     :explore => "Go deeper, or change the hour and see who comes."
     :admire(species) => "{species.label}: {story(species)}"
@@ -100,7 +102,7 @@ spec fn is_true_of(advice: Advice, species: Species) -> Bool {
     :needs_white => species.skin == :blue
     :needs_dark => species.skin == :glass
     :needs_light | :get_closer => true
-    :dive | :dawn | :dusk | :floor | :met_them_all | :explore => false
+    :dive | :dawn | :dusk | :floor | :follow_one | :met_them_all | :explore => false
     :admire(_) | :following(_, _) | :tell_secret(_) => false
   }
 }
@@ -130,8 +132,12 @@ pub fn advise(animals: [Animal], scene: Scene, chart: Chart, last: Tip = Tip {})
     any species: Species { not chart.has_met(species) }
   }
 
-  claim if result.advice == :met_them_all {
+  claim if result.advice is :follow_one | :met_them_all {
     every species: Species { chart.has_met(species) }
+  }
+
+  claim if result.advice is :follow_one | :met_them_all {
+    (result.advice == :met_them_all) == every species: Species { has_star(chart, species) }
   }
 
   // Advice about a stranger is to tap it or to switch the lamp, and no other advice says either.
@@ -405,7 +411,8 @@ pub proof fn the_advice_never_circles(
 
 fn about_the_place(animals: [Animal], scene: Scene, chart: Chart) -> Advice {
   if scene.depth() == floor_depth {
-    return if Species.all.all(species => chart.has_met(species)) { :met_them_all } else { :floor }
+    if not Species.all.all(species => chart.has_met(species)) { return :floor }
+    return if Species.all.all(species => has_star(chart, species)) { :met_them_all } else { :follow_one }
   }
 
   known = animals.first_where(it => is_in_plain_sight(it, scene) and chart.has_met(it.species))

@@ -7,7 +7,7 @@ import ./stamps { DayPart }
 // If any is left out of this, the claims below are false.
 const all_advice: List<Advice> = [
   :dive, :try_red, :red_is_seen, :get_closer, :needs_light, :needs_white, :needs_dark, :dawn, :dusk,
-  :floor, :met_them_all, :explore,
+  :floor, :follow_one, :met_them_all, :explore,
 ] + Species.all.map(species => Advice.admire(species))
   + Species.all.map(species => Advice.tell_secret(species))
   + Species.all.flat_map(species => DayPart.all.map(part => Advice.following(species, part)))

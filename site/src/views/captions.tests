@@ -1,5 +1,5 @@
 import test_tabs { BrowserTab, becomes_true, wait }
-import ../diving { all_finds_but, open_ocean, sea, sink, text_of }
+import ../diving { all_finds_but, all_stars_but, open_ocean, sea, sink, text_of }
 import ../rules/column { Depth, y_at }
 
 with test_tabs
@@ -93,11 +93,13 @@ test "a wrasse in bright blue water is hard to see, and isn't in the dark" {
   expect hint(tab) == "Something here is hard to see. Try a lamp."
 }
 
-test "on the floor, she's asked who she missed only if she missed someone" {
+test "on the floor, she's asked who she missed only if she missed someone, and told to follow only for a star" {
   set_time_limit(3m)
   for (saved, words) in [
     (all_finds_but(:sprat), "You've reached the trench floor! Who did you miss on the way?"),
-    (all_finds_but(none), "You've reached the trench floor, and you've met them all!"),
+    (all_finds_but(none), "You've met them all! Open your logbook and follow one."),
+    (all_stars_but(:sprat), "You've met them all! Open your logbook and follow one."),
+    (all_stars_but(none), "You've reached the trench floor, and you've met them all!"),
   ] {
     tab = open_ocean(saved: saved)
     sink(tab, y_at(7000))
