@@ -20,8 +20,12 @@ pub const damaged_finds = `{"sightings": [`
 // A saved chart that has these species, depths and minutes.
 pub fn finds(marks: [(Species, Int, Int)]) -> Text {
   rows = marks.map(
-    ((species, depth, minute)) =>
-      json.fill(`{"species": ?, "depth": ?, "minute": ?}`, species.name, depth, minute)
+    ((species, depth, minute)) => json.fill(
+      `{"species": ?, "depth": ?, "minute": ?}`,
+      species.name,
+      depth,
+      minute,
+    )
   )
   `{"sightings": [` + rows.join(",") + "]}"
 }

@@ -57,9 +57,7 @@ fn scroll_to_submarine() {
   @own_scroll_y = window.scroll_y
 }
 
-fn take_over() {
-  @helm.take_over(@current.scene.submarine)
-}
+fn take_over() { @helm.take_over(@current.scene.submarine) }
 
 // Her scroll may not move the page, if that's at its end or is being scrolled along with the
 // submarine. So following ends as soon as she begins one.
@@ -93,7 +91,14 @@ task forget_erased_species {
 
 pub fn update_hint(was_clock_set: Bool = false) {
   animals = @current.ocean.animals
-  @shown_hint.update(animals, @current.scene, logbook.entries, Clock.monotonic(), was_clock_set, @helm.followed.map(index => animals[index]))
+  @shown_hint.update(
+    animals,
+    @current.scene,
+    logbook.entries,
+    Clock.monotonic(),
+    was_clock_set,
+    @helm.followed.map(index => animals[index]),
+  )
 }
 
 pub fn set_time(time: Minute) {
@@ -114,9 +119,7 @@ pub fn steer_to(place: Point) {
   sink_to(place.y)
 }
 
-pub fn steer_by(shift: F64) {
-  @helm.steer_by(shift, @current.scene.submarine)
-}
+pub fn steer_by(shift: F64) { @helm.steer_by(shift, @current.scene.submarine) }
 
 pub fn sink_to(y: F64) {
   take_over()

@@ -254,8 +254,8 @@ pub fn advise_follower(animal: Animal, scene: Scene, chart: Chart, last: Tip = T
 
   followed = animal.species
   if can_be_met(animal, scene.minute) and not lamp_suits(animal, scene.minute, scene.lamp) {
-    was_lamp_named =
-      last.followed == followed and last.advice != :needs_light and last.advice.named() is none
+    was_lamp_named = last.followed == followed
+      and last.advice is :try_red | :red_is_seen | :needs_white | :needs_dark
     return Tip { advice: about_a_stranger(animal, scene, was_lamp_named), followed }
   }
 
@@ -412,7 +412,11 @@ pub proof fn the_advice_never_circles(
 fn about_the_place(animals: [Animal], scene: Scene, chart: Chart) -> Advice {
   if scene.depth() == floor_depth {
     if not Species.all.all(species => chart.has_met(species)) { return :floor }
-    return if Species.all.all(species => has_star(chart, species)) { :met_them_all } else { :follow_one }
+    return if Species.all.all(species => has_star(chart, species)) {
+      :met_them_all
+    } else {
+      :follow_one
+    }
   }
 
   known = animals.first_where(it => is_in_plain_sight(it, scene) and chart.has_met(it.species))

@@ -115,6 +115,10 @@ fn nearest_of(species: Species, animals: [Animal], scene: Scene) -> Size? {
 
   var members = List<Size>()
   for index, animal in animals {
+    invariant every earlier in 0..index {
+      members.has(earlier) == (animals[earlier].species == species)
+    }
+
     if animal.species == species { members.push(index) }
   }
 

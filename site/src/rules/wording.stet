@@ -4,13 +4,14 @@ import ./light { Lamp }
 import ./species { Species }
 import ./stamps { DayPart }
 
-// If any is left out of this, the claims below are false.
+// If any but `following` is left out of this, the claims below are false. With that one's 84 forms,
+// the list would be too long for the prover to read.
 const all_advice: List<Advice> = [
   :dive, :try_red, :red_is_seen, :get_closer, :needs_light, :needs_white, :needs_dark, :dawn, :dusk,
   :floor, :follow_one, :met_them_all, :explore,
-] + Species.all.map(species => Advice.admire(species))
+]
+  + Species.all.map(species => Advice.admire(species))
   + Species.all.map(species => Advice.tell_secret(species))
-  + Species.all.flat_map(species => DayPart.all.map(part => Advice.following(species, part)))
 
 fn says_to_use(words: Str, lamp: Lamp) -> Bool {
   match lamp {
@@ -38,13 +39,30 @@ fn gives_away(advice: Advice, species: Species) -> Bool {
   mentions(advice.words(), species)
 }
 
+fn is_plainly_worded(advice: Advice) -> Bool {
+  Lamp.all.all(lamp => says_to_use(advice.words(), lamp) == asks_for(advice, lamp))
+}
+
+fn is_discreet(advice: Advice) -> Bool { not Species.all.any(it => gives_away(advice, it)) }
+
+fn questions_about(species: Species) -> List<Advice> {
+  DayPart.all.map(part => Advice.following(species, part))
+}
+
 // The build reads every hint's words to make these lists.
-const plainly_worded = all_advice.filter(
-  advice => Lamp.all.all(lamp => says_to_use(advice.words(), lamp) == asks_for(advice, lamp))
-)
+const plainly_worded = all_advice.filter(is_plainly_worded)
+const plainly_followed = Species.all.filter(it => questions_about(it).all(is_plainly_worded))
+const discreet = all_advice.filter(is_discreet)
+const discreetly_followed = Species.all.filter(it => questions_about(it).all(is_discreet))
 
-const discreet = all_advice.filter(advice => not Species.all.any(it => gives_away(advice, it)))
+pub proof fn the_words_ask_for_just_those_lamps(advice: Advice) {
+  claim if advice is :following(it, _) {
+    plainly_followed.has(it)
+  } else {
+    plainly_worded.has(advice)
+  }
+}
 
-pub proof fn the_words_ask_for_just_those_lamps(advice: Advice) { claim plainly_worded.has(advice) }
-
-pub proof fn the_words_name_no_other_animal(advice: Advice) { claim discreet.has(advice) }
+pub proof fn the_words_name_no_other_animal(advice: Advice) {
+  claim if advice is :following(it, _) { discreetly_followed.has(it) } else { discreet.has(advice) }
+}
