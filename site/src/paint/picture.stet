@@ -27,8 +27,10 @@ pub fn paint(
   seabed.paint_seabed(pen, frame)
   water.paint_snow(pen, frame)
   sky.paint_sky(pen, frame)
-  submarine.paint_submarine(pen, frame, faces_left)
+  crowded = submarine.crowding(dive.scene.submarine, dive.ocean.animals)
+  submarine.paint_hull(pen, frame, faces_left, crowded)
   animals.paint_animals(pen, frame, stencils, dive.ocean.animals)
+  submarine.paint_cabin(pen, frame, faces_left, crowded)
   ring.paint_ring(pen, frame, dive)
 }
 

@@ -1,8 +1,10 @@
 // The submarine, and the pool of light from its lamp.
 import browser
+import ../art/gallery { drawing_of }
+import ../rules/animal { Animal }
 import ../rules/light { Lamp }
 import ../rules/point { Point }
-import ./colors { Rgb, rgb, shares }
+import ./colors { Rgb, ramp, rgb, shares }
 import ./frame { Frame, scatter }
 import ./water { fill_circle }
 
@@ -19,6 +21,9 @@ const hull = [
   ("M-17-19.2l5-1v40.4l-5-1z", 0x1060ff),
   ("M-1 0a15 15 0 1 0 30 0a15 15 0 1 0-30 0z", 0xb87420),
 ]
+
+const hull_edge =
+  "M-37-10l-6-7h-5v34h5l6-7q10 11 37 11q36 0 38-21q-2-19-27-20.6l-3-8.4h-18l-2 8.6q-18 2-25 10.4z"
 
 // The cabin has a night light of its own, so the diver shows at any depth.
 const diver = [
@@ -63,18 +68,55 @@ pub fn paint_lamplight(pen: CanvasRenderingContext2D, frame: Frame) {
   pen.restore()
 }
 
-pub fn paint_submarine(pen: CanvasRenderingContext2D, frame: Frame, faces_left: Bool) {
+// From 0, when every animal is clear of the submarine, to 1, when a large one is across it.
+pub fn crowding(submarine: Point, animals: [Animal]) -> F64 {
+  var most = 0.0
+  for animal in animals {
+    if (animal.position.y - submarine.y).abs() > 90.0 { continue }
+    length = drawing_of(animal.species).length
+    across = (animal.position.x - submarine.x).abs() - length * 0.5
+    down = (animal.position.y - submarine.y).abs() - min(length * 0.25, 50.0)
+    most =
+      max(most, min(ramp(across, 55.0, 25.0), ramp(down, 40.0, 15.0)) * ramp(length, 0.0, 70.0))
+  }
+
+  most
+}
+
+fn enter_submarine(pen: CanvasRenderingContext2D, frame: Frame, faces_left: Bool) {
   place = frame.scene.submarine
-  light = frame.scene.lighting_at(place).total()
   pen.save()
   pen.translate(place.x, place.y + (frame.seconds * 1.4).sin() * 2.0)
   pen.scale(if faces_left { -1.0 } else { 1.0 }, 1)
+}
+
+// This goes behind the animals.
+pub fn paint_hull(pen: CanvasRenderingContext2D, frame: Frame, faces_left: Bool, crowded: F64) {
+  light = frame.scene.lighting_at(frame.scene.submarine).total()
+
+  // In light that doesn't show it as yellow, it would make one blob with an animal, so it darkens.
+  shade = 0.8 * crowded * ramp(F64(min(light.red, light.green)), 700.0, 400.0)
+  enter_submarine(pen, frame, faces_left)
   if frame.scene.is_underwater() { paint_bubbles(pen, frame) }
   pen.fill_style = rgb(bulb_color(frame.scene.lamp)).css()
   fill_circle(pen, -1.0, -30.0, 7.0)
   for (outline, color) in hull {
-    pen.fill_style = (rgb(color).lit_by(light) * 0.88 + rgb(0x1c222c)).css()
+    pen.fill_style = (rgb(color).lit_by(light) * 0.88 * (1.0 - shade) + rgb(0x1c222c)).css()
     pen.fill(Path2D(outline))
+  }
+
+  pen.restore()
+}
+
+// This goes in front of them, so that she always shows, and so does the hull's shape.
+pub fn paint_cabin(pen: CanvasRenderingContext2D, frame: Frame, faces_left: Bool, crowded: F64) {
+  enter_submarine(pen, frame, faces_left)
+  if crowded > 0.0 {
+    for (width, color) in [(4.5, 0x050c18), (2.0, 0xcdeef5)] {
+      pen.line_width = width
+      pen.stroke_style = rgb(color).css(opacity: crowded)
+      pen.stroke(Path2D(hull_edge))
+    }
   }
 
   for (outline, color) in diver {
