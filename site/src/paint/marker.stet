@@ -35,6 +35,26 @@ pub fn Room.spot_for(self, animal: Pixel) -> Spot {
   Spot { corner, is_arrow: not is_around }
 }
 
+// The gauge and its names count as one panel. An arrow over or under them would look like the
+// gauge's pointer too, so it keeps out of their whole column.
+pub fn Room.spot_beside(self, gauge: Panel, animal: Pixel) -> Spot {
+  spec is_left_or_right = result.corner.x + 44 <= gauge.left or gauge.right <= result.corner.x
+  claim every x: Int {
+    every y: Int {
+      if has_space(self, x, y) and (x + 44 <= gauge.left or gauge.right <= x) {
+        has_space(self, result.corner.x, result.corner.y)
+          and (is_left_or_right
+            or not result.is_arrow
+              and (result.corner.y + 44 <= gauge.top or gauge.bottom <= result.corner.y))
+      }
+    }
+  }
+
+  spot = Room { ..self, panels: @panels + [gauge] }.spot_for(animal)
+  if not spot.is_arrow { return spot }
+  Room { ..self, panels: @panels + [Panel { ..gauge, top: 0, bottom: @height }] }.spot_for(animal)
+}
+
 spec fn has_space(room: Room, x: Int, y: Int) -> Bool {
   0 <= x <= room.width - 44 and 0 <= y <= room.height - 44 and every panel in room.panels {
     x + 44 <= panel.left or panel.right <= x or y + 44 <= panel.top or panel.bottom <= y

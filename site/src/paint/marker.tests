@@ -57,3 +57,18 @@ test "with no room for it anywhere, it's in the middle" {
   expect Room { width: 300, height: 40, panels: [] }.spot_for(Pixel { x: 0, y: 0 }).corner
     == Pixel { x: 128, y: -2 }
 }
+
+// On a phone, the gauge begins level with the submarine.
+fn beside_the_gauge(x: Int, y: Int) -> (Int, Int, Bool) {
+  gauge = Panel { left: 300, top: 270, right: 380, bottom: 560 }
+  spot = Room { width: 390, height: 610, panels: [] }.spot_beside(gauge, Pixel { x, y })
+  (spot.corner.x, spot.corner.y, spot.is_arrow)
+}
+
+test beside_the_gauge {
+  500, 400 => (256, 378, true)
+  340, 400 => (256, 378, true)
+  500, 280 => (256, 258, true)
+  500, 150 => (256, 128, true)
+  340, 150 => (318, 128, false)
+}

@@ -8,24 +8,39 @@ import ../voyage
 
 fn whole(pixels: F64) -> Int { pixels.to_int_clamped() }
 
-fn measure_room() -> Room? {
-  water = (try document.query_selector("canvas")).get_bounding_client_rect()
-  if min(water.width, water.height) < 1.0 { return none }
-  panels = document.query_selector_all(".readout, .hint, nav, nav > *, .corner, .toast").map(it => {
-    box = it.get_bounding_client_rect()
-    Panel {
+// Where those elements are on the canvas, if they're showing.
+fn panels_at(elements: [Element], water: DOMRect) -> List<Panel> {
+  elements
+    .map(it => it.get_bounding_client_rect())
+    .filter(box => box.width > 0.0)
+    .map(box => Panel {
       left: whole((box.left - water.left).floor()),
       top: whole((box.top - water.top).floor()),
       right: whole((box.right - water.left).ceil()),
       bottom: whole((box.bottom - water.top).ceil()),
-    }
-  })
+    })
+}
 
-  Room { width: whole(water.width.floor()), height: whole(water.height.floor()), panels }
+fn around(panels: [Panel]) -> Panel? {
+  Panel {
+    left: try panels.map(it => it.left).min(),
+    top: try panels.map(it => it.top).min(),
+    right: try panels.map(it => it.right).max(),
+    bottom: try panels.map(it => it.bottom).max(),
+  }
+}
+
+// The gauge comes second, if the window has room for one.
+fn measure_room() -> (Room, Panel?)? {
+  water = (try document.query_selector("canvas")).get_bounding_client_rect()
+  if min(water.width, water.height) < 1.0 { return none }
+  panels = panels_at(document.query_selector_all(".readout, .hint, .corner, .toast"), water)
+  room = Room { width: whole(water.width.floor()), height: whole(water.height.floor()), panels }
+  (room, around(panels_at(document.query_selector_all("nav, nav > *"), water)))
 }
 
 pub view Marker(animal: Point) {
-  var room: Room? = none
+  var room: (Room, Panel?)? = none
 
   // The panels come and go, and change with the window.
   task measure {
@@ -36,10 +51,15 @@ pub view Marker(animal: Point) {
     }
   }
 
-  space = @room else return
+  (space, gauge) = @room else return
   place = Frame(voyage.current.scene, 0.0, F64(space.width), F64(space.height)).pixel_of(animal)
   target = Pixel { x: whole(place.x.floor()), y: whole(place.y.floor()) }
-  spot = space.spot_for(target)
+  spot = if gauge is some(panel) {
+    space.spot_beside(panel, target)
+  } else {
+    space.spot_for(target)
+  }
+
   (across, down) =
     (target.x - spot.corner.x - marker_size / 2, target.y - spot.corner.y - marker_size / 2)
 

@@ -39,6 +39,12 @@ fn check_marker(tab: BrowserTab) {
   expect water.y <= box.y and box.y + box.height <= water.y + water.height
   panels = tab.bounding_boxes(css(".readout, .hint, nav, nav button, .corner, .toast"))
   expect not panels.any(panel => panel.overlaps(box))
+
+  if not tab.is_visible(css("nav")) { return }  // The smallest windows have no gauge.
+  names = tab.bounding_boxes(css("nav button"))
+  is_level =
+    names.any(it => it.y < box.y + box.height) and names.any(it => box.y < it.y + it.height)
+  if is_level or tab.count(css(".arrow")) == 1 { expect names.all(it => box.x + box.width <= it.x) }
 }
 
 test "in black water, tapping only the marker leads her to the snailfish" {

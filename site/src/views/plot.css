@@ -22,12 +22,14 @@
 .hour-tick span { top: calc(100% + 0.5rem); translate: -50% 0 }
 
 .mark, .you { position: absolute; translate: -50% -50% }
-.mark { width: max(1.5rem, 5%) }
+.marks { z-index: 1; pointer-events: none }
+.mark { width: max(1.5rem, 5%); pointer-events: auto }
 .mark :global(svg) { display: block; width: 100% }
 .mark:not(.faded) { z-index: 1 }
 .faded { opacity: 0.16 }
 
-/* This moves all the time, so it has its own layer, and the marks aren't painted again. */
-.you { z-index: 2; width: 0.9rem; height: 0.9rem; border: 2px solid var(--brass); border-radius: 50%; will-change: transform }
+/* It goes around and behind her newest mark. It moves all the time, so it has its own layer, and the
+   marks aren't painted again. */
+.you { width: calc(max(1.5rem, 5%) + 0.6rem); aspect-ratio: 1; border: 2px solid var(--brass); border-radius: 50%; will-change: transform }
 
 p { position: absolute; inset: 68% 12% auto; margin: 0; text-align: center; font-size: 0.9rem }

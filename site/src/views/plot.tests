@@ -1,5 +1,5 @@
-import test_tabs { BoundingBox, BrowserTab, css, role, wait }
-import ../diving { earlier_finds, open_ocean, sink, text_of }
+import test_tabs { BoundingBox, BrowserTab, becomes_true, css, role, wait }
+import ../diving { earlier_finds, finds, open_ocean, sink, text_of }
 
 with test_tabs
 
@@ -46,4 +46,16 @@ test "the shading goes down to 100 m for red, 334 m for green and 1,000 m for bl
   plot = tab.bounding_box(css(".plot"))
   heights = ["red", "green", "blue"].map(color => tab.bounding_box(css(".reach-{color}")).height)
   expect heights.map(height => (height / plot.height * 100.0).round()) == [10.0, 27.0, 60.0]
+}
+
+test "that ring goes around a mark that she has just made, and behind it" {
+  tab = open_ocean(saved: finds([(:angler, 3000, 720)]))
+  for button in ["Stop the clock", "Noon"] { tab.click(button) }
+  sink(tab, 9600.0)
+  (ring, mark) = (tab.bounding_box(css(".you")), tab.bounding_box(css(".mark:first-child")))
+  expect ring.x + 2.0 < mark.x and mark.x + mark.width < ring.x + ring.width - 2.0
+  expect ring.y + 2.0 < mark.y and mark.y + mark.height < ring.y + ring.height - 2.0
+  tab.hover(css(".mark:first-child"))
+  expect becomes_true(2s, () => tab.is_visible(role(:tooltip)))
+  expect tab.texts(role(:tooltip)) == ["Candle angler, 3,000 m, 12:00 pm"]
 }
