@@ -1,6 +1,7 @@
 // Following an animal on the page, and taking over again.
 import test_tabs { BrowserTab, becomes_true, css, wait }
 import ./diving { depth_of, finds, follow, open_ocean, sea, text_of }
+import ./rules/chart { read_chart }
 
 with test_tabs
 
@@ -178,4 +179,16 @@ test "the hints lead her to the red lamp, and then through the squid's day to it
   for (part, depth) in [("dusk", 545), ("night", 170), ("dawn", 295)] {
     expect (stamped_depth(tab, part) - depth).abs() <= 60
   }
+}
+
+test "with the clock running, a day of following marks the squid in at least 22 hours" {
+  set_time_limit(10m)
+  tab = open_ocean(390, 800, saved: finds([(:squid, 660, 720)]))
+  tab.click("Red lamp")
+  follow(tab, :squid)
+  wait(4m)
+  chart = read_chart(tab.stored(:unsent, "chart") else panic("it's saved"))
+  expect Set.of(chart.sightings_of(:squid).map(it => it.minute / 60)).size >= 22
+  expect text_of(tab, ".lamps [aria-pressed=true]") == "Red lamp"
+  expect hint(tab) == "Arrow squid: It climbs at dusk and sinks at dawn."
 }
