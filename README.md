@@ -8,6 +8,11 @@ It's written in Stet, whose pages are experimental. It has been tried only in Ch
     stet test --scripts # the page tests need Chromium, and the scripts need Python too
     stet prove
 
+## Questions for the owner
+
+- While her lamp scares the species that she follows, should the submarine chase it? For now it waits in their layer, since a chase would drive the animal far from where it lives, and she'd then chart it there.
+- When she sets the clock, the layer dashes to its new depth. Should the animal stay in her ring all the way? For now the submarine takes up to two seconds to catch up, so that she gets fewer marks at depths that it only passed through.
+
 ## How to play
 
 - **Scroll** to sink, and **tap** the water to steer. The arrow keys do both.
@@ -73,24 +78,38 @@ The parts are Dawn (4:00 to 7:59 am), Day (8:00 am to 3:59 pm), Dusk (4:00 to 7:
 
 Four stamps earn a star, and the sighting that earns it brings a toast. Only then is she told the animal's secret. It "climbs" if its layer is at least 50 m shallower at midnight than at noon, wherever her own marks are.
 
+- Proved: a chart has a stamp just when it has a mark of that species in those hours, and the stamp's depth is the newest such mark's. It has a star just when it has a mark in all four parts. (stamps.stet)
+- Only tested: which species climb, and that the page shows the stamps, stars, count, toast and secret.
+
 ## Following
 
 The submarine travels to the species, and keeps one of them in her ring. It stays a little behind and above it, or below it near the surface, so that neither hides the other. When that one is out of her reach, or about to be, it takes the nearest other. If there's none, it waits in their layer. Meanwhile, the chart beside the ocean fades the other species.
 
-- It also waits in the layer while her lamp would scare them, since a chase would drive them far from where they live.
-- When she sets the clock, the layer dashes to its new depth, and the submarine takes up to two seconds to catch up.
+It also waits in the layer while her lamp would scare them. After she sets the clock, it takes up to two seconds to catch up.
+
+- Proved: it keeps to its species, and to the same animal while that's within reach and the lamp doesn't scare it. Otherwise it takes the nearest that's within reach, if any is. (helm.stet)
+- Only tested: where it then steers, and that the animal stays in her ring. A day of following any species with the lamp that its clue gives marks at least 18 hours, and earns its star.
 
 **Following only steers. It changes nothing about who flees, or what counts as a sighting.**
 
-It leaves the lamp and the clock to her.
+The dive is given a place to head for, just as when she steers, and is never told why. So the rules above hold as they are.
+
+- Checked by the compiler: neither starting to follow nor any frame switches the lamp or sets the clock. (voyage.stet)
 
 **She can always take over. Once she steers or scrolls, nothing pulls her back.**
 
 It ends when she scrolls, steers, uses the gauge, follows another, erases the chart or reloads, and she carries on from where the submarine is. The lamp, the clock, the logbook and resizing don't end it.
 
+- Proved: steering or taking over ends following, and then only a new request to follow can start it. Until then the submarine heads just where she has steered and scrolled to, wherever the animals are. (helm.stet)
+- Only tested: that the page takes each of those things as her taking over, and no others, and that it keeps its scroll level with the submarine. A script tries the wheel, a key, the scrollbar and a swipe in a real browser.
+
 ## The hints
 
 While she follows, the hint is about that species alone, and there's no marker. If her lamp wouldn't let her chart it, she gets the hints about the lamp that are described below, however far off it is. Otherwise she's asked where it will be in the first part of the day whose stamp is blank, starting with the present part. With none blank, she's told its secret.
+
+- Proved: after an update, the hint is about the species that she follows just if she follows one that's on her chart, and then it has no animal to mark. (hint.stet)
+- Proved: such advice asks for another lamp unless hers would let her chart the animal, or none would. A lamp that it names works, and "try a lamp" never comes right after it has named one. Any other such advice asks about the first blank stamp, or tells the secret of a species that has its star. (advice.stet, stamps.stet)
+- Only tested: it doesn't ask for another lamp when hers would do.
 
 At other times, a hint starts with the nearest animal that she hasn't met, unless it's further to the side than she can take her ring, or may be within the 2.4 seconds that a hint can be held. If none is near, it's about an animal in her ring, or the place and the hour. On the floor, with all met but a star missing, it tells her to follow one.
 
@@ -102,7 +121,7 @@ With the lamp off it says to try a lamp, and with the wrong one on it names the 
 - Only tested: telling which ones are about to, apart from calm ones within 290 drawn units of the middle, which are proved not to be. It's also only tested that one that she's told to tap stays within her reach for as long as the hint is up.
 - Proved: when the advice turns to an animal, it's the nearest such one. What it says of that animal's shyness, eyes or skin is true. (advice.stet)
 - Proved: a hint has the words "Try white", "Try the red one", "Try a lamp" or "Turn your lamp off" just when the advice asks for those lamps. (wording.stet)
-- Proved: on the floor, she's asked who she missed only if she missed someone, and told that she has met them all only if she has. (advice.stet)
+- Proved: on the floor, she's asked who she missed only if she missed someone, and told that she has met them all only if she has. She's then told to follow one just if a star is missing. (advice.stet)
 - Only tested: the rest of the words, and that the page shows them.
 
 **The hints never send her back to a lamp that has just failed on that animal.**
@@ -117,7 +136,7 @@ A hint about the lamp keeps to its animal until the lamp is right, she meets it,
 
 - Proved: the advice tells an animal's story only if it's on her chart. (advice.stet)
 - Proved: no hint has the last word of any other species' name, such as "whale". The two squids share theirs. (wording.stet)
-- Proved: an update never keeps a story on the screen whose animal isn't on her chart. So this rule wins over the two seconds below. (hint.stet)
+- Proved: an update never leaves a hint that names an animal that isn't on her chart. So this rule wins over the two seconds below. (hint.stet)
 - The toast that greets a new animal isn't a hint, and runs out its four seconds even if she erases the chart.
 
 **A hint stays up for at least two seconds.**
@@ -125,7 +144,7 @@ A hint about the lamp keeps to its animal until the lamp is right, she meets it,
 It changes sooner only when she switches the lamp, sets the clock, meets a new animal, erases the chart, leaves or reaches the surface, starts or stops following, or earns a stamp of the species that she follows. So while she travels, or the clock runs, it can be a couple of seconds behind, and while she drags the clock it can change fast.
 
 - Proved: an update keeps the hint unless two seconds have passed or one of those has happened, and then it gives the latest advice. After an update, the hint never asks for the lamp that's on. (hint.stet)
-- Only tested: the page updates the hint as she switches the lamp, sets the clock, meets a new animal or erases the chart, and every 0.4 seconds besides.
+- Only tested: the page updates the hint as she switches the lamp, sets the clock, meets a new animal, erases the chart, starts or stops following or earns such a stamp, and every 0.4 seconds besides.
 
 ## The marker
 
@@ -134,7 +153,7 @@ It changes sooner only when she switches the lamp, sets the clock, meets a new a
 While the hint says to tap, and only then, four white corners follow its animal. If the animal is off the screen or under a panel, or there's no room around it, they become an arrow that points to it. Either is 44 pixels square for every animal. Neither goes among the gauge's names, and an arrow keeps out of their column from top to bottom. A tap steers her to where the animal is, as far as she can steer.
 
 - Proved: a hint has an animal to mark just while it says to tap. That animal changes only when the words may, and each new one starts the two seconds over. (hint.stet)
-- Proved: given the canvas's size and the panels' places, the marker is wholly on the canvas and under no panel, if there's any such spot. It's centered on the animal's pixel if it fits there, and is an arrow just when it isn't around that pixel. (paint/marker.stet)
+- Proved: given the canvas's size and the panels' places, the marker is wholly on the canvas and under no panel, and an arrow is out of the gauge's column, if there's any such spot outside that column. It's centered on the animal's pixel if it fits there, and is an arrow just when it isn't around that pixel. (paint/marker.stet)
 - Only tested: measuring the panels and finding that pixel, that there is such a spot, that the nearest is taken, and that the page draws the marker and steers by it. In a window too small to have a spot, it's in the middle of whatever canvas there is.
 
 **The marker changes nothing about who flees or what counts as a sighting.**
@@ -149,9 +168,13 @@ Under 600 pixels wide or high, the hint goes in a strip below the ocean. In the 
 
 - Only tested: 210 sizes up to 3840 by 2160, with the longest hint, the longest toast and the title, in the test browser's fonts. A script tries 120 sizes beside a desktop's scrollbar.
 
+The logbook's size doesn't depend on the animal that's picked, whose page scrolls by itself if it's long. At 390 by 800 and 1280 by 800, its stamps and "Follow it" show without scrolling. Both are only tested.
+
 ## The rest of the code
 
 In site/src, voyage.stet and logbook.stet hold the state. art/ has the animals' outlines, paint/ draws the canvas, and views/ has the markup.
+
+An animal that crosses the submarine is painted over its hull, but under her window and a pale outline of the hull. Unless the light shows the hull as yellow, it darkens then too.
 
 Swimming, looking and meeting each species are tested at 5, 60 and 144 frames a second. Painting is slow in a test, so the page's tests take 5, apart from those in voyage.tests, which take 60 and 144.
 

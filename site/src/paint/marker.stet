@@ -50,6 +50,19 @@ pub fn Room.spot_beside(self, gauge: Panel, animal: Pixel) -> Spot {
     }
   }
 
+  // As elsewhere, it's right on the animal if it fits there, and an arrow just if it isn't around
+  // it.
+  spec is_off_the_gauge = animal.x + 22 <= gauge.left
+    or gauge.right <= animal.x - 22
+    or animal.y + 22 <= gauge.top
+    or gauge.bottom <= animal.y - 22
+  claim if has_space(self, animal.x - 22, animal.y - 22) and is_off_the_gauge {
+    result.corner.x == animal.x - 22 and result.corner.y == animal.y - 22
+  }
+
+  claim result.is_arrow
+    == not (0 <= animal.x - result.corner.x < 44 and 0 <= animal.y - result.corner.y < 44)
+
   spot = Room { ..self, panels: @panels + [gauge] }.spot_for(animal)
   if not spot.is_arrow { return spot }
   Room { ..self, panels: @panels + [Panel { ..gauge, top: 0, bottom: @height }] }.spot_for(animal)
