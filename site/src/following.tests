@@ -192,3 +192,15 @@ test "with the clock running, a day of following marks the squid in at least 22 
   expect text_of(tab, ".lamps [aria-pressed=true]") == "Red lamp"
   expect hint(tab) == "Arrow squid: It climbs at dusk and sinks at dawn."
 }
+
+test "on a phone, dragging the clock with a finger doesn't end it" {
+  set_time_limit(3m)
+  tab = after_a_squid(width: 390)
+  wait(3s)
+  middle = tab.bounding_box("Time of day").width / 2.0
+  tab.finger_down("Time of day", middle, 12.0)
+  tab.finger_move("Time of day", 2.0, 16.0)
+  tab.finger_up()
+  wait(3s)
+  expect text_of(tab, ".time") == "12:00 am" and 140 <= depth_of(tab) <= 200
+}
