@@ -10,8 +10,7 @@ It's written in Stet, whose pages are experimental. It has been tried only in Ch
 
 ## Questions for the owner
 
-- While her lamp scares the species that she follows, should the submarine chase it? For now it waits in their layer, since a chase would drive the animal far from where it lives, and she'd then chart it there.
-- When she sets the clock, the layer dashes to its new depth. Should the animal stay in her ring all the way? For now the submarine takes up to two seconds to catch up, so that she gets fewer marks at depths that it only passed through.
+- Should a fright run on past the last of the lamp's light? For now it stops there, 500 drawn units from a white lamp, because SPEC.md says that an animal flees only from light that reaches it. So a krill or lanternfish that far off stays calm, even beside one that's bolting.
 
 ## How to play
 
@@ -69,6 +68,16 @@ The other marks are dropped, and never repaired. As the page opens, she's told "
 
 - Proved: at every depth and minute, the sky's light has no more red than green, and no more green than blue. Each color runs out deeper than the one before, and going deeper never brightens it. (light.stet)
 - Only tested: the colors that are painted for it.
+
+## A school bolts together
+
+Fright is catching among Spark krill and among Penny lanternfish, and in no other species. One that's bolting sets off its neighbors, which are those of its own species within 100 drawn units, and they set off theirs, all at once. The lamp may be too dim to scare them by itself, but some of its light has to reach them in a color that they see. White does for just under 500 drawn units, and red never does.
+
+One that has caught the fright heads away from the submarine like any other, and can't be charted until it's calm. Once she has met either species, its page in the logbook says "When one takes fright, its neighbors bolt too."
+
+**Fright passes only between neighbors of the same species.**
+
+**A school never keeps itself frightened. Once the lamp is scaring none of them, they're all calm within a second.**
 
 ## Stamps and stars
 
