@@ -3,11 +3,11 @@ import random
 import ./animal { Animal, gait, ocean_width }
 import ./clock { Minute }
 import ./column { y_at }
+import ./fright { who_bolts }
 import ./light { Color }
 import ./migration { layer_depth }
 import ./point { Point, distance }
 import ./scene { Scene }
-import ./senses { is_startled }
 import ./species { Species, sees }
 
 pub type Ocean { pub readonly animals: List<Animal> }
@@ -50,11 +50,15 @@ pub fn Ocean.advance(edit self, scene: Scene, seconds: F64) {
   // Each takes one step toward its own species' layer for this minute, and nothing else moves it.
   claim every i, before in old @animals {
     layer_y = y_at(layer_depth(before.species, scene.minute))
-    identical(@animals[i], moved(before, layer_y, scene, seconds))
+    is_bolting = who_bolts(old @animals, scene)[i]
+    identical(@animals[i], moved(before, layer_y, scene, seconds, is_bolting))
   }
 
   layers = Species.all.map(species => y_at(layer_depth(species, scene.minute)))
-  @animals = @animals.map(animal => moved(animal, layers[Int(animal.species)], scene, seconds))
+  bolts = who_bolts(@animals, scene)
+  for i, edit animal in @animals {
+    animal = moved(animal, layers[Int(animal.species)], scene, seconds, bolts[i])
+  }
 }
 
 spec fn can_see_lamp(animal: Animal, scene: Scene) -> Bool {
@@ -72,35 +76,32 @@ spec fn can_see_lamp(animal: Animal, scene: Scene) -> Bool {
   }
 }
 
-fn moved(animal: Animal, layer_y: F64, scene: Scene, seconds: F64) -> Animal {
-  claim result.species == animal.species
-  claim if result.is_fleeing { can_see_lamp(animal, scene) }
-  claim result.is_fleeing == is_startled(animal.species, scene.lighting_at(animal.position))
+fn moved(animal: Animal, layer_y: F64, scene: Scene, seconds: F64, is_bolting: Bool) -> Animal {
+  claim result.species == animal.species and result.is_fleeing == is_bolting
 
   var next = animal
   next.migrate(layer_y, seconds)
-  if is_startled(animal.species, scene.lighting_at(animal.position)) {
-    next.flee(scene.submarine, seconds)
-  } else {
-    next.wander(seconds)
-  }
-
+  if is_bolting { next.flee(scene.submarine, seconds) } else { next.wander(seconds) }
   next
 }
 
 // `is_fleeing` is only a label, so this says the same of the motion itself. An animal that can't
-// see the lamp moves exactly as it would if the lamp were off and the submarine somewhere else.
+// see the lamp moves exactly as it would if the lamp were off and the submarine somewhere else,
+// whatever its neighbors do.
 pub proof fn an_unseen_lamp_moves_nothing(
-  animal: Animal,
+  animals: [Animal],
+  index: Size,
   layer_y: F64,
   scene: Scene,
   elsewhere: Point,
   seconds: F64,
 ) {
-  require not can_see_lamp(animal, scene)
+  require index < animals.size and not can_see_lamp(animals[index], scene)
+
+  spec unlit = Scene { ..scene, lamp: :off, submarine: elsewhere }
   claim identical(
-    moved(animal, layer_y, scene, seconds),
-    moved(animal, layer_y, Scene { ..scene, lamp: :off, submarine: elsewhere }, seconds),
+    moved(animals[index], layer_y, scene, seconds, who_bolts(animals, scene)[index]),
+    moved(animals[index], layer_y, unlit, seconds, who_bolts(animals, unlit)[index]),
   )
 }
 

@@ -31,6 +31,9 @@ pub table Species | label: Str | head_count: Size | eyes: Eyes | is_shy: Bool | 
   sea_pig     | "Trench piglet"     | 11 | :blind      | false | :pale  | false
 }
 
+// Among these, fright is catching.
+pub fn bolts_together(species: Species) -> Bool { species is :krill | :lanternfish }
+
 pub table sees(eyes: Eyes, color: Color) -> Bool {
   :blind     | _    => false
   :red_blind | :red => false
