@@ -204,3 +204,17 @@ test "on a phone, dragging the clock with a finger doesn't end it" {
   wait(3s)
   expect text_of(tab, ".time") == "12:00 am" and 140 <= depth_of(tab) <= 200
 }
+
+test "a school of lanternfish gives no mark under the white lamp, and its Day stamp under red" {
+  set_time_limit(3m)
+  tab = open_ocean(saved: finds([(:lanternfish, 90, 0)]))
+  for button in ["Stop the clock", "Noon", "White lamp"] { tab.click(button) }
+  follow(tab, :lanternfish)
+  wait(5s)
+  chart = read_chart(tab.stored(:unsent, "chart") else panic("it's saved"))
+  expect chart.sightings_of(:lanternfish).size == 1
+  tab.click("Red lamp")
+  wait(5s)
+  tab.click("Penny lanternfish")
+  expect text_of(tab, ".stamp:not(.blank) dt") == "Day | Night"
+}

@@ -8,7 +8,7 @@ import ./light { Lamp, lamplight, skylight }
 import ./point { Point, distance }
 import ./scene { Scene, steering_limit }
 import ./senses { Lighting, is_startled, is_visible }
-import ./sighting { is_in_plain_sight, ring_radius, sight }
+import ./sighting { is_in_plain_sight, once_calm, ring_radius, sight }
 import ./species { Species }
 import ./stamps { DayPart, has_star, next_blank, secret }
 
@@ -76,12 +76,16 @@ pub table asks_for(advice: Advice, lamp: Lamp) -> Bool {
   _                           | _              => false
 }
 
-// With this lamp, the animal counts as seen wherever in her ring she has it.
+// With this lamp, the animal counts as seen wherever in her ring she has it. It may still be
+// bolting from her last lamp, but this one doesn't keep it so.
 spec fn can_chart(animal: Animal, minute: Minute, lamp: Lamp) -> Bool {
+  // Only white spreads a fright. No animal swims as high as depth 0, where the sun can outshine it.
+  may_catch_fright = lamp == :white and animal.species is :krill | :lanternfish
+  if may_catch_fright and depth_at(animal.position.y) > 0 { return false }
   every submarine: Point {
     scene = Scene { minute, lamp, submarine }
     if scene.is_underwater() and distance(submarine, animal.position) <= ring_radius {
-      sight(animal, scene) is not none
+      sight(once_calm(animal), scene) is not none
     }
   }
 }
@@ -225,7 +229,7 @@ pub fn advise_follower(animal: Animal, scene: Scene, chart: Chart, last: Tip = T
   // It asks for another lamp, or else hers will do, or else none would.
   claim not asks_for(result.advice, scene.lamp)
   claim is_about_the_lamp or can_chart(animal, scene.minute, scene.lamp) or every other: Scene {
-    if other.minute == scene.minute { sight(animal, other) is none }
+    if other.minute == scene.minute { sight(once_calm(animal), other) is none }
   }
 
   // The lamps are named under the same rules as for a stranger.
@@ -318,7 +322,7 @@ fn is_stranger_within(reach: Size, animal: Animal, scene: Scene, chart: Chart) -
   claim if result { is_near and not chart.has_met(animal.species) }
   claim if is_near and not chart.has_met(animal.species) and is_reachable(animal) {
     result or every other: Scene {
-      if other.minute == scene.minute { sight(animal, other) is none }
+      if other.minute == scene.minute { sight(once_calm(animal), other) is none }
     }
   }
 
@@ -362,7 +366,7 @@ fn lamp_suits(animal: Animal, minute: Minute, lamp: Lamp) -> Bool {
 // Setting the clock can strand a glass animal in daylight for a moment, where no lamp shows it.
 fn can_be_met(animal: Animal, minute: Minute) -> Bool {
   claim result or every scene: Scene {
-    if scene.minute == minute { sight(animal, scene) is none }
+    if scene.minute == minute { sight(once_calm(animal), scene) is none }
   }
 
   lamp_suits(animal, minute, best_lamp(animal.species))

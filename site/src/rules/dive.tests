@@ -1,5 +1,7 @@
 import ./column { Depth, y_at }
 import ./migration { layer_depth }
+import ./ocean { ocean_with }
+import ./sighting { is_in_plain_sight }
 import ./species { Species }
 
 const noon = 12 * 60
@@ -127,4 +129,27 @@ test "an animal counts up to the edge of the ring, and no further" {
   expect watch(edit dive, 1.0) is none
   dive.scene.submarine.y -= 1.0
   expect watch(edit dive, 1.0) is not none
+}
+
+// Setting the clock can strand krill in daylight like this, where the lamp scares only the nearest.
+test "a krill that has caught the fright can't be charted in her ring until it's calm" {
+  var dive = dive_at(50, noon)
+  dive.set_lamp(:white)
+  for (distances, can_be_charted) in [([10.0, 90.0], false), ([-400.0, 90.0], true)] {
+    dive.ocean = ocean_with(distances.map(x => (Species.krill, x)), 50)
+    dive.ocean.advance(dive.scene, 0.01)
+    expect is_in_plain_sight(dive.ocean.animals[1], dive.scene)
+    expect (watch(edit dive, 1.0) is not none) == can_be_charted
+  }
+}
+
+// The frames are short, since these krill are dashing down to their layer.
+test "a fright cuts a look short, and another begins once the school is calm" {
+  var dive = dive_at(50, noon)
+  dive.ocean = ocean_with([(:krill, 90.0), (:krill, 10.0)], 50)
+  dive.study = Study { index: 0, seconds: 0.799 }
+  dive.set_lamp(:white)
+  expect dive.play_frame(dive.scene.submarine, Chart(), 0.002) is none and dive.study is none
+  dive.set_lamp(:red)
+  expect dive.play_frame(dive.scene.submarine, Chart(), 0.002) is none and dive.study is not none
 }

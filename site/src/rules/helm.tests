@@ -129,3 +129,16 @@ test "when she steers, it's from where the submarine is" {
   expect she.helm.course(123.0, she.dive.ocean.animals, she.dive.scene)
     == Point { x: submarine.x - 60.0, y: 123.0 }
 }
+
+test "lanternfish aren't charted under her white lamp, and calm down and are with red" {
+  rate = each(frame_rates)
+  var she = follower(:lanternfish, :white)
+  she.dive.set_time(12 * 60)
+  she.play(5 * rate, rate, is_clock_running: false)
+  expect not she.chart.has_met(:lanternfish)
+  she.dive.set_lamp(:red)
+  she.play(rate, rate, is_clock_running: false)
+  expect not she.dive.ocean.animals.any(it => it.species == :lanternfish and it.is_fleeing)
+  she.play(4 * rate, rate, is_clock_running: false)
+  expect she.chart.sightings_of(:lanternfish).any(it => it.minute == 12 * 60)
+}

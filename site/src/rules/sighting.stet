@@ -7,7 +7,7 @@ import ./light { Lamp, sky_level }
 import ./point { distance }
 import ./scene { Scene }
 import ./senses { is_startled, is_visible }
-import ./species { Species }
+import ./species { Species, bolts_together }
 
 // The ring that's drawn around the submarine.
 pub const ring_radius = 140
@@ -23,9 +23,9 @@ pub Sighting is Json
 
 pub fn Sighting.where_and_when(self) -> Text { "{depth_text(@depth)}, {time_text(@minute)}" }
 
-// The diver sees nothing from the surface, and has no time to name an animal that's bolting.
+// The diver sees nothing from the surface, and has no time to name an animal that her lamp scares.
 pub fn is_in_plain_sight(animal: Animal, scene: Scene) -> Bool {
-  claim result == can_be_studied(animal, scene)
+  claim result == can_be_studied(once_calm(animal), scene)
 
   if not scene.is_underwater() or distance(scene.submarine, animal.position) > ring_radius {
     return false
@@ -44,7 +44,10 @@ pub spec fn can_be_studied(animal: Animal, scene: Scene) -> Bool {
     and gap <= 140
     and shows_in_the_ring(animal.species, scene.lamp, sky, depth)
     and not bolts_in_the_ring(animal.species, scene.lamp, sky, depth, gap)
+    and not (animal.is_fleeing and animal.species is :krill | :lanternfish)
 }
+
+pub spec fn once_calm(animal: Animal) -> Animal { Animal { ..animal, is_fleeing: false } }
 
 spec fn shows_in_the_ring(species: Species, lamp: Lamp, sky: Int, depth: Int) -> Bool {
   is_glowing = species.glows and lamp == :off and sky - depth < 650
@@ -70,9 +73,12 @@ pub spec fn is_true_sighting(sighting: Sighting, animal: Animal, scene: Scene) -
 }
 
 pub fn sight(animal: Animal, scene: Scene) -> Sighting? {
-  claim (result is not none) == is_in_plain_sight(animal, scene)
+  claim (result is not none) == can_be_studied(animal, scene)
   claim if result is some(sighting) { is_true_sighting(sighting, animal, scene) }
 
   if not is_in_plain_sight(animal, scene) { return none }
+
+  // The light where it is doesn't show whether it has caught a fright.
+  if animal.is_fleeing and bolts_together(animal.species) { return none }
   Sighting { species: animal.species, depth: depth_at(animal.position.y), minute: scene.minute }
 }
