@@ -1,6 +1,6 @@
 import random
 import test_tabs { BrowserTab, becomes_true, css, wait }
-import ../diving { earlier_finds, finds, open_ocean, sink, text_of }
+import ../diving { all_finds_but, earlier_finds, finds, open_ocean, sink, text_of }
 import ../rules/species { Species }
 
 with test_tabs
@@ -33,6 +33,21 @@ fn page_of(tab: BrowserTab, name: Str) -> Text {
 
 test "with only a keyboard, she can find out when and where she saw a squid" {
   expect page_of(open_ocean(saved: earlier_finds), "Arrow squid").contains("400 m, 6:00 pm")
+}
+
+const catching_fright = "When one takes fright, its neighbors bolt too."
+
+test "the lanternfish's page says that its fright is catching, and the unmet krill's doesn't" {
+  tab = open_ocean(saved: finds([(:lanternfish, 90, 0)]))
+  expect page_of(tab, "Penny lanternfish").contains(catching_fright)
+  expect not page_of(tab, "Mystery animal 6").contains(catching_fright)
+}
+
+test "once she has met them all, only the krill's page and the lanternfish's say so" {
+  set_time_limit(3m)
+  tab = open_ocean(saved: all_finds_but(none))
+  expect Species.all.filter(it => page_of(tab, it.label).contains(catching_fright))
+    == [:krill, :lanternfish]
 }
 
 // Opening a tab is slow, so this draws one large chart in place of many small ones.

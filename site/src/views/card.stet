@@ -3,7 +3,7 @@ import ../logbook
 import ../rules/column { depth_text, zone_at }
 import ../rules/guide { lamp_clue, story }
 import ../rules/migration { food_web, layer_depth }
-import ../rules/species { Species }
+import ../rules/species { Species, bolts_together }
 import ../rules/stamps as rules { secret }
 import ../voyage
 import ./portrait { Portrait, Star }
@@ -30,6 +30,7 @@ pub view Card(species: Species) {
       <Stamps species={species}/>
       if @has_star { <p class="habit">{secret(species)}</p> }
       <p>{story(species)}</p>
+      if bolts_together(species) { <p>"When one takes fright, its neighbors bolt too."</p> }
       <p class="tally">
         {@sightings.size.with_noun("sighting", "sightings")}
         if top == bottom {
