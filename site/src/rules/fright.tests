@@ -4,6 +4,7 @@ import ./column { y_at }
 import ./light { Lamp }
 import ./migration { layer_depth }
 import ./point { Point }
+import ./species { Species }
 import ./chart { animal_at }
 import ./ocean { Ocean }
 

@@ -3,12 +3,11 @@ import random
 import ./animal { Animal, gait, ocean_width }
 import ./clock { Minute }
 import ./column { y_at }
-import ./fright { who_bolts }
-import ./light { Color }
+import ./fright { can_see_lamp, lamp_scares, who_bolts }
 import ./migration { layer_depth }
-import ./point { Point, distance }
+import ./point { Point }
 import ./scene { Scene }
-import ./species { Species, sees }
+import ./species { Species }
 
 pub type Ocean { pub readonly animals: List<Animal> }
   // Migration moves animals without changing any species' head count, and so does all else.
@@ -47,6 +46,22 @@ pub fn Ocean.advance(edit self, scene: Scene, seconds: F64) {
     if @animals[i].is_fleeing { can_see_lamp(before, scene) }
   }
 
+  // Only the lamp itself scares the other species, and a school is calm once it scares none of
+  // them.
+  claim every i, before in old @animals {
+    if before.species is not :krill | :lanternfish {
+      @animals[i].is_fleeing == lamp_scares(before, scene)
+    }
+  }
+
+  claim every i, before in old @animals {
+    if @animals[i].is_fleeing {
+      any other in old @animals {
+        other.species == before.species and lamp_scares(other, scene)
+      }
+    }
+  }
+
   // Each takes one step toward its own species' layer for this minute, and nothing else moves it.
   claim every i, before in old @animals {
     layer_y = y_at(layer_depth(before.species, scene.minute))
@@ -58,21 +73,6 @@ pub fn Ocean.advance(edit self, scene: Scene, seconds: F64) {
   bolts = who_bolts(@animals, scene)
   for i, edit animal in @animals {
     animal = moved(animal, layers[Int(animal.species)], scene, seconds, bolts[i])
-  }
-}
-
-spec fn can_see_lamp(animal: Animal, scene: Scene) -> Bool {
-  // This is what that comes to, worded without the light's levels or `sees`.
-  spec gap = distance(scene.submarine, animal.position)
-  claim result == match scene.lamp {
-    :white => animal.species.eyes != :blind and gap < 500
-    :red => animal.species.eyes == :all_colors and gap < 250
-    :off => false
-  }
-
-  reaching = scene.lighting_at(animal.position).lamp
-  any color: Color {
-    reaching.level(color) > 0 and sees(animal.species.eyes, color)
   }
 }
 
