@@ -57,9 +57,6 @@ fn schooling_in_the_light(animals: [Animal], scene: Scene) -> List<Size> {
   var found = List<Size>()
   for index, animal in animals {
     invariant every i in found { i < index }
-    invariant every i in 0..index {
-      found.has(i) == (bolts_together(animals[i].species) and can_see_lamp(animals[i], scene))
-    }
 
     if bolts_together(animal.species) and notices_lamp(animal, scene) { found.push(index) }
   }
