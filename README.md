@@ -17,7 +17,7 @@ It's written in Stet, whose pages are experimental. It has been tried only in Ch
 - **Scroll** to sink, and **tap** the water to steer. The arrow keys do both.
 - **Tap the marker** when the hint says to, and the submarine goes to that animal. It's a button, so Tab and Enter work too.
 - **Keep an animal in your ring** for a moment, and it goes on your chart at that depth and time.
-- **Switch the lamp** (W, R, N). White scares shy animals, and most of them can't see red. Blue animals stay black in red light, and glass ones show only by their glow, with the lamp off.
+- **Switch the lamp** (W, R, N). White scares shy animals, and most of them can't see red. Scare one krill or lanternfish, and its neighbors bolt too. Blue animals stay black in red light, and glass ones show only by their glow, with the lamp off.
 - **Change the hour.** A day takes four minutes, and you can stop the clock (C) or drag it. Follow a layer up at dusk, and your sightings draw its climb.
 - **Open the logbook** (L) for a large chart, a list of where and when you saw each animal, and a clue to each that you haven't met. The dive waits while it's open.
 - **Follow an animal** that you've met, from its page in the logbook. See it at dawn, by day, at dusk and at night, and you earn its star and its secret.
@@ -30,7 +30,7 @@ They're in site/src/rules, which has no vars or views. The proofs take the table
 
 **An animal flees only from light that reaches it in a color it can see.**
 
-- Proved: an animal flees only if some of the lamp's light is left where it is, in a color that its eyes see. Any other animal moves exactly as it would with the lamp off and the submarine elsewhere. The lamp and the submarine that count are the dive's own. (ocean.stet, dive.stet)
+- Proved: an animal flees only if some of the lamp's light is left where it is, in a color that its eyes see. That goes for one that catches a fright too. Any other animal moves exactly as it would with the lamp off and the submarine elsewhere. The lamp and the submarine that count are the dive's own. (ocean.stet, dive.stet)
 - Proved: nothing is startled with the lamp off, by a red lamp that it can't see, or if it's blind. In dim water, a white lamp nearby startles every shy animal. (senses.stet)
 - Proved: the light at a place goes by its own depth and its own distance from the lamp. Inside the ocean, those are right to the nearest meter and drawn unit. (scene.stet, column.stet, point.stet)
 - Only tested: a startled animal then swims away, no animal leaves the ocean, and the buttons and keys switch to the right lamp.
@@ -77,7 +77,15 @@ One that has caught the fright heads away from the submarine like any other, and
 
 **Fright passes only between neighbors of the same species.**
 
+- Proved: an animal bolts just when the lamp scares it, or it's a krill or a lanternfish that the lamp's light reaches and one of its neighbors is bolting. Distances are to the nearest drawn unit. (fright.stet, ocean.stet)
+- Proved: a krill or a lanternfish gives no sighting while it's bolting. (sighting.stet, dive.stet)
+- Only tested: the direction and speed in which it bolts, and the sentence in the logbook.
+
 **A school never keeps itself frightened. Once the lamp is scaring none of them, they're all calm within a second.**
+
+Who bolts is worked out afresh in each frame, so that takes just one.
+
+- Proved: in a frame that begins with the lamp scaring none of a species, none of it bolts. The same goes for any group that the lamp doesn't scare and that has no neighbor outside it, while other schools bolt. (fright.stet, ocean.stet)
 
 ## Stamps and stars
 
@@ -126,7 +134,7 @@ At other times, a hint starts with the nearest animal that she hasn't met, unles
 
 With the lamp off it says to try a lamp, and with the wrong one on it names the one that the logbook gives. Whether the animal is bolting makes no difference. A glass animal gets no hint while daylight drowns its glow, as it can just after the clock is set.
 
-- Proved, for any animal at any place and minute: if the advice is to tap it, her lamp lets it count anywhere in her ring. Otherwise the advice asks for another lamp. Either way, she can steer her ring to where the animal is now. Under water, there's always such advice when an unmet animal that some lamp would let count is near, and neither out of her reach nor about to swim out of it. (advice.stet)
+- Proved, for any animal at any place and minute: if the advice is to tap it, her lamp lets it count anywhere in her ring, once it's calm. Nor can that lamp spread a fright to it, unless it's at 0 m, where no animal swims. Otherwise the advice asks for another lamp. Either way, she can steer her ring to where the animal is now. Under water, there's always such advice when an unmet animal that some lamp would let count is near, and neither out of her reach nor about to swim out of it. (advice.stet)
 - Only tested: telling which ones are about to, apart from calm ones within 290 drawn units of the middle, which are proved not to be. It's also only tested that one that she's told to tap stays within her reach for as long as the hint is up.
 - Proved: when the advice turns to an animal, it's the nearest such one. What it says of that animal's shyness, eyes or skin is true. (advice.stet)
 - Proved: a hint has the words "Try white", "Try the red one", "Try a lamp" or "Turn your lamp off" just when the advice asks for those lamps. (wording.stet)
