@@ -26,14 +26,20 @@ The browser keeps the chart between visits, even if it crashes. A species gets o
 
 ## The rules
 
-They're in site/src/rules, which has no vars or views. The proofs take the tables of species, habitats and predators as given.
+They're in site/src/rules, which has no vars or views. Distances are in drawn units, and her ring reaches 140 of those from the submarine.
+
+These limits apply to all the proofs below:
+
+- They take the tables of species, habitats and predators as given.
+- They're about the rules' own answers. Unless a line says otherwise, it's only tested that the page gives the rules the right facts, and shows what they answer.
+- They say who bolts, but not how anyone swims. "Calm" means no longer bolting. It's only tested that a bolting animal swims away from the submarine, and that a calm one then slows down.
 
 **An animal flees only from light that reaches it in a color it can see.**
 
-- Proved: an animal flees only if some of the lamp's light is left where it is, in a color that its eyes see. That goes for one that catches a fright too. Any other animal moves exactly as it would with the lamp off and the submarine elsewhere. The lamp and the submarine that count are the dive's own. (ocean.stet, dive.stet)
+- Proved: an animal flees only if some of her lamp's light reaches it in a color that it sees, even if it catches the fright from a neighbor. One that can't see the light moves exactly as it would with the lamp off and the submarine elsewhere. (ocean.stet, dive.stet)
 - Proved: nothing is startled with the lamp off, by a red lamp that it can't see, or if it's blind. In dim water, a white lamp nearby startles every shy animal. (senses.stet)
-- Proved: the light at a place goes by its own depth and its own distance from the lamp. Inside the ocean, those are right to the nearest meter and drawn unit. (scene.stet, column.stet, point.stet)
-- Only tested: a startled animal then swims away, no animal leaves the ocean, and the buttons and keys switch to the right lamp.
+- Proved: the light on an animal depends on its own depth and its own distance from the lamp, to the nearest meter and drawn unit. (scene.stet, column.stet, point.stet)
+- Only tested: no animal leaves the ocean, and the buttons and keys switch to the right lamp.
 
 **Migration moves animals without changing any species' head count.**
 
@@ -41,12 +47,13 @@ They're in site/src/rules, which has no vars or views. The proofs take the table
 
 **The chart holds only the depths and hours at which she really saw something.**
 
-- Proved: each sighting that a dive makes has the species and the depth of a real animal, and the minute on the clock. In every frame for 0.8 seconds of the dive, she has been under water, and that same animal has been in her ring, calm, and lit or glowing. Setting the clock starts a look over. (dive.stet, sighting.stet)
-- Proved: if such an animal would be news to the chart, a look begins, at it or another. One whose animal stays so for 0.8 seconds ends in a sighting. (dive.stet)
-- Proved: which light shows which animal. In the pitch dark, only a glowing one counts. The colors of one that counts are worked out from its full glow, or from at least 30% of the brightest light. (senses.stet, paint/looks.stet)
-- Proved: a chart starts empty. Given a sighting, it adds that very one unless it has one like it, and loses none. (chart.stet)
+- Proved: each sighting has the species and the depth of a real animal, and the minute on the clock. It takes a look of 0.8 seconds, in every frame of which she's under water, and that animal is in her ring, calm, and lit or glowing. Setting the clock starts a look over. (dive.stet, sighting.stet)
+- Proved: if any such animal would add a mark to the chart, she begins a look at one of them. If that stays true of it for 0.8 seconds, she gets the sighting. (dive.stet)
+- Proved: an animal counts only if it has enough light in a color of its skin, or a glow that isn't drowned out. Its colors are then worked out from at least 30% of the brightest light, or from its full glow. (senses.stet, paint/looks.stet)
+- Proved: a chart starts empty. It adds each sighting unchanged, unless it already has that species in that hour and band of depth, and loses no mark. (chart.stet)
 - Proved, of every handler on the page: a sighting is added or saved only if the dive made it, and an empty chart is saved only once she has agreed to erase it. Nothing else writes to the browser's storage. This relies on Stet's model of a page, which is experimental. (app.stet)
-- Only tested: those two saves do what their names say, and each sighting does get saved. So is the rest of the page's part: each mark and the ring are drawn in the right place, and an animal which counts is on the canvas and painted brightly enough to see. The dive's seconds are real ones, and nothing is sighted in a hidden tab, behind the logbook, or while the canvas is under 80 pixels high.
+- Only tested: each sighting does get saved, and a save writes the right chart.
+- Only tested: each mark and the ring are drawn in the right place, and an animal that counts is on the canvas and bright enough to see. The dive's seconds are real ones, and nothing is sighted in a hidden tab, behind the logbook, or while the canvas is under 80 pixels high.
 - Only tested: the chart outlasts a killed browser, and one from an earlier version of the page is carried on. Erasing it leaves no copy in the browser. If a save fails she's told, and the next save catches up. If two tabs save within a few milliseconds of each other, one of those two sightings can be lost.
 - Checked as the page loads it: each saved mark's species, depth and time are possible ones. A possible mark is trusted, so editing the browser's storage can forge a sighting.
 
@@ -54,13 +61,14 @@ They're in site/src/rules, which has no vars or views. The proofs take the table
 
 The other marks are dropped, and never repaired. As the page opens, she's told "Part of your chart couldn't be read", or "Your chart couldn't be read" if no mark is left. That comes at each visit until the chart is next saved.
 
-- Proved: a chart that isn't damaged is read just as it was saved. (chart.stet)
+- Proved: turning a chart into text and back gives the same chart. (chart.stet)
 - Only tested: a damaged one keeps its possible marks in order, even if its text is no longer JSON, and she's told.
+- A known bug: if the word "sightings" at the start of the saved text is damaged, she loses every mark. (REVIEWS.md)
 
 **Each species follows its preferred brightness and avoids its predators.**
 
-- Proved: the depth that a species wants has the nearest light in its habitat to its favorite. Its layer is at the nearest depth to that one which is in its habitat and out of range of all its predators' layers, and there always is such a depth. (migration.stet)
-- Proved: each animal's step is given its own species' layer for that minute. (ocean.stet)
+- Proved: a species wants the depth in its habitat where the light is closest to its favorite. Its layer takes the nearest depth to that which is in its habitat and out of range of all its predators' layers. There always is one. (migration.stet)
+- Proved: in each frame, an animal is given its own species' layer for that minute as the place to head for. (ocean.stet)
 - Only tested: the animals then get there.
 - It's the middles of the layers that keep apart. Single animals stray from those, and a layer may have to swim through a predator's to get to safety. The wrasse do, through the sailjacks, for about a second at 7:26 am and at 4:35 pm. Nothing is eaten.
 
@@ -77,15 +85,15 @@ One that has caught the fright heads away from the submarine like any other, and
 
 **Fright passes only between neighbors of the same species.**
 
-- Proved: an animal bolts just when the lamp scares it, or it's a krill or a lanternfish that the lamp's light reaches and one of its neighbors is bolting. Distances are to the nearest drawn unit. (fright.stet, ocean.stet)
+- Proved: an animal bolts just when the lamp scares it, or it's a krill or a lanternfish that can see the lamp's light and has a bolting neighbor. Distances are to the nearest drawn unit. (fright.stet, ocean.stet)
 - Proved: a krill or a lanternfish gives no sighting while it's bolting. (sighting.stet, dive.stet)
-- Only tested: the direction and speed in which it bolts, and the sentence in the logbook.
+- Only tested: it bolts at the same speed as one that the lamp scares, and the logbook has that sentence.
 
 **A school never keeps itself frightened. Once the lamp is scaring none of them, they're all calm within a second.**
 
 Who bolts is worked out afresh in each frame, so that takes just one.
 
-- Proved: in a frame that begins with the lamp scaring none of a species, none of it bolts. The same goes for any group that the lamp doesn't scare and that has no neighbor outside it, while other schools bolt. (fright.stet, ocean.stet)
+- Proved: if the lamp scares none of a species, none of it bolts in that frame. Nor does a school that the lamp doesn't scare and that has no neighbor outside it, even while other schools bolt. (fright.stet, ocean.stet)
 
 ## Stamps and stars
 
@@ -100,12 +108,12 @@ Four stamps earn a star, and the sighting that earns it brings a toast. Only the
 
 ## Following
 
-The submarine travels to the species, and keeps one of them in her ring. It stays a little behind and above it, or below it near the surface, so that neither hides the other. When that one is out of her reach, or about to be, it takes the nearest other. If there's none, it waits in their layer. Meanwhile, the chart beside the ocean fades the other species.
+The submarine travels to the species, and keeps one of them in her ring. It stays a little behind and above it, or below it near the surface, so that neither hides the other. She can take her ring only so far to each side, which is her reach. When the animal is out of reach, or about to be, the submarine takes the nearest other. If there's none, it waits in their layer. Meanwhile, the chart beside the ocean fades the other species.
 
 It also waits in the layer while her lamp would scare them. After she sets the clock, it takes up to two seconds to catch up.
 
-- Proved: it keeps to its species, and to the same animal while that's within reach and the lamp doesn't scare it. Otherwise it takes the nearest that's within reach, if any is. (helm.stet)
-- Only tested: where it then steers, and that the animal stays in her ring. A day of following any species with the lamp that its clue gives marks at least 18 hours, and earns its star.
+- Proved: it keeps to its species. It changes animals only if its own is out of reach or about to be, or the lamp would scare it, and then takes the nearest within reach, if there is one. (helm.stet)
+- Only tested: telling whether the lamp would scare it, where the submarine then steers, and that the animal stays in her ring. A day of following any species with the lamp that its clue gives marks at least 18 hours, and earns its star.
 
 **Following only steers. It changes nothing about who flees, or what counts as a sighting.**
 
@@ -115,53 +123,57 @@ The dive is given a place to head for, just as when she steers, and is never tol
 
 **She can always take over. Once she steers or scrolls, nothing pulls her back.**
 
-It ends when she scrolls, steers, uses the gauge, follows another, erases the chart or reloads, and she carries on from where the submarine is. The lamp, the clock, the logbook and resizing don't end it.
+It ends when she scrolls, steers, uses the gauge, follows another, erases the chart or reloads, and she carries on from where the submarine is. A pinch on a touch screen ends it too. The lamp, the clock, the logbook and resizing don't.
 
-- Proved: steering or taking over ends following, and then only a new request to follow can start it. Until then the submarine heads just where she has steered and scrolled to, wherever the animals are. (helm.stet)
-- Only tested: that the page takes each of those things as her taking over, and no others, and that it keeps its scroll level with the submarine. A script tries the wheel, a key, the scrollbar and a swipe in a real browser.
+- Proved: steering or taking over ends following, and then only a new request to follow can start it. Until then, no animal has any say in where the submarine is sent. (helm.stet)
+- Only tested: the submarine goes where she steers and scrolls. Following ends and carries on as described above, though no test has a pinch. The page keeps its scroll level with the submarine. A script tries the wheel, a key, the scrollbar and a swipe in a real browser.
 
 ## The hints
 
+The proofs here are about which hint is picked, and hold at the moment that it's picked. Of a hint's words, only the lamps and the animals' names are proved. The rest of the words are only tested.
+
 While she follows, the hint is about that species alone, and there's no marker. If her lamp wouldn't let her chart it, she gets the hints about the lamp that are described below, however far off it is. Otherwise she's asked where it will be in the first part of the day whose stamp is blank, starting with the present part. With none blank, she's told its secret.
 
-- Proved: after an update, the hint is about the species that she follows just if she follows one that's on her chart, and then it has no animal to mark. (hint.stet)
-- Proved: such advice asks for another lamp unless hers would let her chart the animal, or none would. A lamp that it names works, and "try a lamp" never comes right after it has named one. Any other such advice asks about the first blank stamp, or tells the secret of a species that has its star. (advice.stet, stamps.stet)
+- Proved: while she follows a species that's on her chart, the hint is about that species and marks no animal. (hint.stet)
+- Proved: if her lamp wouldn't let her chart it and another would, the hint asks for another. A lamp that it names works, and "try a lamp" never comes right after it has named one. (advice.stet)
+- Proved: any other hint while she follows asks about the first blank stamp, or tells the secret once the species has its star. (advice.stet, stamps.stet)
 - Only tested: it doesn't ask for another lamp when hers would do.
 
-At other times, a hint starts with the nearest animal that she hasn't met, unless it's further to the side than she can take her ring, or may be within the 2.4 seconds that a hint can be held. If none is near, it's about an animal in her ring, or the place and the hour. On the floor, with all met but a star missing, it tells her to follow one.
+When she isn't following, a hint starts with the nearest animal that she hasn't met. It passes over one that's out of her reach, or may be within the 2.4 seconds that a hint can be held. If none is near, it's about an animal in her ring, or the place and the hour. On the floor, with all met but a star missing, it tells her to follow one.
 
 **She's told to tap an animal only if her lamp would let her chart it. Otherwise the hint is about the lamp.**
 
 With the lamp off it says to try a lamp, and with the wrong one on it names the one that the logbook gives. Whether the animal is bolting makes no difference. A glass animal gets no hint while daylight drowns its glow, as it can just after the clock is set.
 
-- Proved, for any animal at any place and minute: if the advice is to tap it, her lamp lets it count anywhere in her ring, once it's calm. Nor can that lamp spread a fright to it, unless it's at 0 m, where no animal swims. Otherwise the advice asks for another lamp. Either way, she can steer her ring to where the animal is now. Under water, there's always such advice when an unmet animal that some lamp would let count is near, and neither out of her reach nor about to swim out of it. (advice.stet)
-- Only tested: telling which ones are about to, apart from calm ones within 290 drawn units of the middle, which are proved not to be. It's also only tested that one that she's told to tap stays within her reach for as long as the hint is up.
-- Proved: when the advice turns to an animal, it's the nearest such one. What it says of that animal's shyness, eyes or skin is true. (advice.stet)
-- Proved: a hint has the words "Try white", "Try the red one", "Try a lamp" or "Turn your lamp off" just when the advice asks for those lamps. (wording.stet)
-- Proved: on the floor, she's asked who she missed only if she missed someone, and told that she has met them all only if she has. She's then told to follow one just if a star is missing. (advice.stet)
-- Only tested: the rest of the words, and that the page shows them.
+- Proved: if she's told to tap an animal, her lamp lets it count anywhere in her ring, once it's calm. Nor can that lamp spread a fright to it, anywhere below the surface. Any other hint about an unmet animal asks for another lamp. Either way, she can steer her ring to where the animal is now. (advice.stet)
+- Proved: under water, the hint is about an unmet animal whenever one is near that some lamp would let count, and that isn't out of her reach or about to be. (advice.stet)
+- Only tested: telling which animals are about to leave her reach, and that one that she's told to tap stays within it for as long as the hint is up.
+- Proved: when the hint turns to another animal, it's the nearest such one. The hints about shyness, eyes and skin go only to animals that they fit. (advice.stet)
+- Proved: a hint has the words "Try white", "Try the red one", "Try a lamp" or "Turn your lamp off" just when it's meant to ask for those lamps. (wording.stet)
+- Proved: she's asked who she missed only if she missed someone, and told that she has met them all only if she has. That hint also tells her to follow one just if a star is missing. (advice.stet)
+- Only tested: the hints about who she missed, or having met them all, come on the floor and nowhere else.
 
 **The hints never send her back to a lamp that has just failed on that animal.**
 
 A hint about the lamp keeps to its animal until the lamp is right, she meets it, or it's out of range or reach. So it lets go of one that bolts out of her reach, or is about to. The range is longer if her lamp has scared it, or she has just done as she was told. If she turns off a lamp that failed, the hint still names the right one. Once she has been told to tap, the next hint is about whoever is nearest. If nobody is near, and she had to switch her lamp for that animal, it keeps to it at the longer range.
 
-- Proved: a lamp that the advice names always works for that animal. If she stays in range, with the clock and the animals held still, doing as it says ends in "tap it" for the same animal in two switches at most, whoever else is near. (advice.stet)
-- Proved: "try a lamp" comes only with the lamp off, and never right after advice that named a lamp for that animal. (advice.stet)
+- Proved: a lamp that a hint names always works for that animal. If she stays in range, with the clock and the animals held still, doing as the hints say ends in "tap it" for the same animal in two switches at most, whoever else is near. (advice.stet)
+- Proved: "try a lamp" comes only with the lamp off, and never right after a hint that named a lamp for that animal. (advice.stet)
 - Only tested: two switches are enough while the animals swim. With the clock running too, and any chart, the hints keep to their animal and never go back to a lamp. From its layer, they lead her to the one species that she lacks.
 
 **No hint gives away a name before she has met the animal.**
 
-- Proved: the advice tells an animal's story only if it's on her chart. (advice.stet)
+- Proved: a hint tells an animal's story only if it's on her chart. (advice.stet)
 - Proved: no hint has the last word of any other species' name, such as "whale". The two squids share theirs. (wording.stet)
-- Proved: an update never leaves a hint that names an animal that isn't on her chart. So this rule wins over the two seconds below. (hint.stet)
+- Proved: if a hint names an animal that's no longer on her chart, it goes at the next update. So this rule wins over the two seconds below. (hint.stet)
 - The toast that greets a new animal isn't a hint, and runs out its four seconds even if she erases the chart.
 
 **A hint stays up for at least two seconds.**
 
 It changes sooner only when she switches the lamp, sets the clock, meets a new animal, erases the chart, leaves or reaches the surface, starts or stops following, or earns a stamp of the species that she follows. So while she travels, or the clock runs, it can be a couple of seconds behind, and while she drags the clock it can change fast.
 
-- Proved: an update keeps the hint unless two seconds have passed or one of those has happened, and then it gives the latest advice. After an update, the hint never asks for the lamp that's on. (hint.stet)
-- Only tested: the page updates the hint as she switches the lamp, sets the clock, meets a new animal, erases the chart, starts or stops following or earns such a stamp, and every 0.4 seconds besides.
+- Proved: an update keeps the hint unless two seconds have passed or one of those has happened, and then it picks the hint afresh. After an update, the hint never asks for the lamp that's on. (hint.stet)
+- Only tested: noticing a new stamp, and that the page updates the hint as she switches the lamp, sets the clock, meets a new animal, erases the chart, starts or stops following or earns such a stamp, and every 0.4 seconds besides.
 
 ## The marker
 
@@ -170,8 +182,8 @@ It changes sooner only when she switches the lamp, sets the clock, meets a new a
 While the hint says to tap, and only then, four white corners follow its animal. If the animal is off the screen or under a panel, or there's no room around it, they become an arrow that points to it. Either is 44 pixels square for every animal. Neither goes among the gauge's names, and an arrow keeps out of their column from top to bottom. A tap steers her to where the animal is, as far as she can steer.
 
 - Proved: a hint has an animal to mark just while it says to tap. That animal changes only when the words may, and each new one starts the two seconds over. (hint.stet)
-- Proved: given the canvas's size and the panels' places, the marker is wholly on the canvas and under no panel, and an arrow is out of the gauge's column, if there's any such spot outside that column. It's centered on the animal's pixel if it fits there, and is an arrow just when it isn't around that pixel. (paint/marker.stet)
-- Only tested: measuring the panels and finding that pixel, that there is such a spot, that the nearest is taken, and that the page draws the marker and steers by it. In a window too small to have a spot, it's in the middle of whatever canvas there is.
+- Proved: if there's a clear spot outside the gauge's column, the marker is wholly on the canvas and under no panel, and an arrow keeps out of that column. The marker is centered on the animal if it fits there, and is an arrow just when it isn't around the animal. (paint/marker.stet)
+- Only tested: measuring the panels, finding the animal on the screen, that there is such a spot, that the nearest is taken, and that the page draws the marker and steers by it. In a window too small to have a spot, it's in the middle of whatever canvas there is.
 
 **The marker changes nothing about who flees or what counts as a sighting.**
 
