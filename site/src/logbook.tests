@@ -347,3 +347,68 @@ test "so does erasing in another tab" {
   expect text_of(diver, "aside .progress") == "0 of 21"
   expect not text_of(diver, ".hint").contains("wrasse")
 }
+
+fn at_noon(saved: Str? = none) -> BrowserTab {
+  tab = open_ocean(saved: saved)
+  for button in ["Stop the clock", "Noon"] { tab.click(button) }
+  tab
+}
+
+fn meet(tab: BrowserTab, species: Species, pixels_down: F64) {
+  tab.scroll_by(sea, 0.0, pixels_down)
+  expect becomes_true(20s, () => tab.is_visible("New animal: {species.label}!"))
+}
+
+fn erase_in(tab: BrowserTab) {
+  for button in ["Logbook", "Start a new chart", "Erase it"] { tab.click(button) }
+}
+
+fn warns(tab: BrowserTab) -> Bool { tab.screen().contains("couldn't be saved") }
+
+// The first tab meets the wrasse, unless it's in `saved`, and can't save the krill. There's room
+// again when `meanwhile` acts in a second tab, and then the first meets two more.
+fn after_a_failed_save(meanwhile: fn(BrowserTab), saved: Str? = none) -> BrowserTab {
+  tab = at_noon(saved)
+  if saved is none { meet(tab, :wrasse, 720.0) } else { tab.scroll_by(sea, 0.0, 720.0) }
+  tab.set_storage_full(true)
+  meet(tab, :krill, 2160.0)
+  expect warns(tab)
+  tab.set_storage_full(false)
+  tab.press("w")  // Or she would go on seeing the krill, and meet it again once it's erased.
+
+  other = at_noon()
+  meanwhile(other)
+  other.close()
+
+  tab.press("r")
+  meet(tab, :lanternfish, 1800.0)
+  meet(tab, :squid, 540.0)
+  tab
+}
+
+fn expect_to_keep(tab: BrowserTab, species: [Species]) {
+  shown = marks(tab)
+  expect Species.all.filter(it => shown.any(mark => mark.starts_with(it.label))) == species
+  expect not warns(tab)
+  tab.reload()
+  expect marks(tab) == shown
+}
+
+test "after a failed save, the next keeps this tab's marks and another's" {
+  set_time_limit(3m)
+  tab = after_a_failed_save(other => meet(other, :comb, 3780.0))
+  expect_to_keep(tab, [:wrasse, :krill, :comb, :lanternfish, :squid])
+}
+
+test "after a failed save, erasing in another tab takes the unsaved marks, and not later ones" {
+  set_time_limit(3m)
+  expect_to_keep(after_a_failed_save(erase_in), [:lanternfish, :squid])
+}
+
+test "after a failed save, the text of a damaged chart that's erased doesn't come back" {
+  set_time_limit(3m)
+  damaged = `{"sightings":[{"species":"wrasse","depth":60,"minute":720},{}]}`
+  tab = after_a_failed_save(erase_in, saved: damaged)
+  expect traces(tab) == [(:unsent, "chart")]
+  expect kept(tab).map(it => it.species) == [:lanternfish, :squid]
+}
