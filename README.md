@@ -54,8 +54,17 @@ These limits apply to all the proofs below:
 - Proved, of every handler on the page: a sighting is added or saved only if the dive made it, and an empty chart is saved only once she has agreed to erase it. Nothing else writes to the browser's storage. This relies on Stet's model of a page, which is experimental. (app.stet)
 - Only tested: each sighting does get saved, and a save writes the right chart.
 - Only tested: each mark and the ring are drawn in the right place, and an animal that counts is on the canvas and bright enough to see. The dive's seconds are real ones, and nothing is sighted in a hidden tab, behind the logbook, or while the canvas is under 80 pixels high.
-- Only tested: the chart outlasts a killed browser, and one from an earlier version of the page is carried on. Erasing it leaves no copy in the browser. If a save fails she's told, and the next save catches up. If two tabs save within a few milliseconds of each other, one of those two sightings can be lost.
+- Only tested: the chart outlasts a killed browser, and one from an earlier version of the page is carried on.
 - Checked as the page loads it: each saved mark's species, depth and time are possible ones. A possible mark is trusted, so editing the browser's storage can forge a sighting.
+
+**A mark that a tab shows is saved, or she's told that it isn't. An erased mark never comes back.**
+
+Each failed save brings a warning, which stays until she dismisses it or the tab has no unsaved marks. The tab shows those marks after the saved ones, and its next save includes them. If another tab has meanwhile saved that species in the same hour and band, that mark takes the place of the unsaved one. Erasing in any tab takes the unsaved marks too.
+
+There's one gap: if two tabs save within a few milliseconds of each other, one of those two sightings can be lost.
+
+- Proved: putting a tab's unsaved marks together with the saved chart keeps every saved mark in order, keeps each unsaved one or its like, and adds no other. If a saved mark has gone meanwhile, the result is just the saved chart. (chart.stet)
+- Only tested: that the page shows and saves that result, warns her, and hears of another tab's erasure, even in a full browser. Erasing leaves no copy in the browser.
 
 **Loading a chart loses no possible mark, and adds or alters none.**
 
@@ -193,7 +202,7 @@ It's a button that lies over the canvas, and a tap on it only steers. The dive i
 
 **In any window of 320 by 256 or more, the hint keeps off her ring, and the panels and their words keep off each other.** A toast keeps off her ring too. An animal still counts where another see-through panel dims the ring's edge.
 
-Under 600 pixels wide or high, the hint goes in a strip below the ocean. In the smallest windows, the depth, a toast and the logbook's button go in a bar above it, without the light bars. Under 256 pixels high they lie over the ocean again, and under 216 so does the hint. The gauge goes if the ocean is under 272 pixels high. Stet's own notice of a failed save lies over the controls until it's dismissed.
+Under 600 pixels wide or high, the hint goes in a strip below the ocean. In the smallest windows, the depth, a toast and the logbook's button go in a bar above it, without the light bars. Under 256 pixels high they lie over the ocean again, and under 216 so does the hint. The gauge goes if the ocean is under 272 pixels high. The warning of a failed save lies over the controls until it's dismissed.
 
 - Only tested: 210 sizes up to 3840 by 2160, with the longest hint, the longest toast and the title, in the test browser's fonts. A script tries 120 sizes beside a desktop's scrollbar.
 
@@ -207,4 +216,4 @@ An animal that crosses the submarine is painted over its hull, but under her win
 
 Swimming, looking and meeting each species are tested at 5, 60 and 144 frames a second. Painting is slow in a test, so the page's tests take 5, apart from those in voyage.tests, which take 60 and 144.
 
-The page uses Stet's look, icons, dialog, toasts, tooltips and shortcuts. It leaves out extra/gestures and extra/zoomable, since the browser's own scrolling does the diving. It leaves out extra/data_table and tabs, since the chart is one picture, a species' sightings are a short list, and there's no table, and extra/panes, since a child has no need to resize the sidebar.
+The page uses Stet's look, icons, dialog, toasts, tooltips and shortcuts. It leaves out extra/gestures and extra/zoomable, since the browser's own scrolling does the diving. It leaves out extra/data_table and tabs, since the chart is one picture, a species' sightings are a short list, and there's no table, and extra/panes, since a child has no need to resize the sidebar. It draws its own warning of a failed save, since Stet's notice doesn't come back once it's dismissed.

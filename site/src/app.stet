@@ -17,6 +17,7 @@ import ./views/marker { Marker }
 import ./views/readout { Readout }
 import ./views/sea { Sea }
 import ./views/sidebar { Sidebar }
+import ./views/warning { Warning }
 import ./voyage
 
 // Whatever a handler does, the chart and its saved copy change only by a dive's sighting, or by her
@@ -67,6 +68,7 @@ view Page() {
       <Controls/>
       <Sidebar/>
     </main>
+    if logbook.warns_of_unsaved { <Warning/> }
     if logbook.is_open { <Book/> }
     <dialog.ConfirmDialog/>
     <tooltips.Tooltips/>

@@ -1,9 +1,10 @@
 // The diver's chart, which the browser keeps between visits.
+import browser
 import json
 import storage
 import widgets/dialog
 import widgets/toasts
-import ./rules/chart { Chart, is_damaged, read_chart }
+import ./rules/chart { Chart, Draft, is_damaged, read_chart }
 import ./rules/sighting { Sighting }
 import ./rules/species { Species }
 import ./rules/stamps { has_star }
@@ -13,7 +14,31 @@ import ./rules/stamps { has_star }
 live inherited = storage.slot("chart", Chart(), from_text: from_text)
 live saved = storage.slot("chart", @inherited.value, from_text: from_text, area: :unsent)
 
+// After a failed save, a slot stops hearing other tabs. So this one writes, and `saved` only reads.
+live writer =
+  storage.slot("chart", Chart(), from_text: from_text, area: :unsent, shows_notice: false)
+
+var draft: Draft? = none
+var is_warning_dismissed = false
+
+// A full browser can't store the news of an erasure, so the tabs tell each other.
+var erasures = BroadcastChannel("chart erased")
+
 fn from_text(text: Str) -> Chart? { read_chart(text) }
+
+task hear_of_erasures {
+  loop {
+    _ = await @erasures.next_message()
+    @draft = none
+  }
+}
+
+// So that the draft goes for good, if what another tab has saved since is then erased.
+task keep_up_with_other_tabs {
+  restart on @saved.value
+
+  if @draft is not none { @draft = Draft(@entries, @saved.value) }
+}
 
 task report_damage {
   text = Storage.get(:unsent, "chart") else Storage.get(:local, "chart") else return
@@ -25,7 +50,8 @@ task report_damage {
 pub var is_open = false
 pub var chosen: Species? = none
 
-pub live entries = @saved.value
+pub live entries = @draft?.laid_over(@saved.value) else @saved.value
+pub live warns_of_unsaved = @entries != @saved.value and not @is_warning_dismissed
 pub live progress = "{@entries.met_count()} of {Species.all.size}"
 pub live starred = Species.all.filter(species => has_star(@entries, species))
 pub live days_charted = "{@starred.size} of {Species.all.size} days charted"
@@ -61,6 +87,8 @@ pub fn close() {
   @chosen = none
 }
 
+pub fn dismiss_warning() { @is_warning_dismissed = true }
+
 pub action erase() {
   skip if running
 
@@ -75,10 +103,20 @@ pub action erase() {
 }
 
 // The claims in app.stet let only these two write to the browser's storage, and say when they may.
-fn save_sighting(sighting: Sighting) { @saved.change(chart => chart.add(sighting)) }
+fn save_sighting(sighting: Sighting) {
+  read_again()
+  var chart = copy @entries
+  chart.add(sighting)
+  @writer.set(chart)
+  @draft = if @writer.has_failed { Draft(chart, @saved.value) } else { none }
+  @is_warning_dismissed = false
+  read_again()
+}
 
 fn save_empty_chart() {
-  @saved.set(Chart())
+  @draft = none
+  @erasures.post_message(none)
+  @writer.set(Chart())
 
   // That can fail, or leave text that reads as an empty chart, or set a copy of the old one aside.
   for name in ["chart", "chart.replaced", "chart.unread"] {
@@ -88,4 +126,11 @@ fn save_empty_chart() {
 
   // A crash could bring back the chart in :local, which mustn't stand in again.
   _ = Storage.set(:unsent, "chart", json.encode(Chart()))
+  read_again()
+}
+
+// A tab that was frozen may have missed another's saves.
+fn read_again() {
+  @inherited.read_again()
+  @saved.read_again()
 }

@@ -1,7 +1,9 @@
 import json
 import random
 import test_tabs { BrowserTab, TabStorageArea, becomes_true, css, wait }
-import ./diving { all_finds_but, damaged_finds, earlier_finds, open_ocean, sea, sink, text_of }
+import ./diving {
+  all_finds_but, damaged_finds, earlier_finds, finds, open_ocean, sea, sink, text_of,
+}
 
 with test_tabs
 
@@ -411,4 +413,18 @@ test "after a failed save, the text of a damaged chart that's erased doesn't com
   tab = after_a_failed_save(erase_in, saved: damaged)
   expect traces(tab) == [(:unsent, "chart")]
   expect kept(tab).map(it => it.species) == [:lanternfish, :squid]
+}
+
+test "a tab that was frozen while another saved or erased finds out before it saves" {
+  set_time_limit(3m)
+  tab = at_noon(finds([(:angler, 1800, 0)]))
+  tab.set_storage_full(true)
+  meet(tab, :wrasse, 720.0)
+  tab.set_storage_full(false)
+
+  was_erased = each(false, true)
+  others: List<Species> = if was_erased { [:eel] } else { [:angler, :eel] }
+  tab.store(:unsent, "chart", finds(others.map(it => (it, 1800, 0))), is_heard: false)
+  meet(tab, :krill, 2160.0)
+  expect_to_keep(tab, if was_erased { [:krill, :eel] } else { [:wrasse, :krill, :angler, :eel] })
 }

@@ -65,6 +65,40 @@ pub fn Chart.add(edit self, sighting: Sighting) {
   if not @has_one_like(sighting) { @sightings.push(sighting) }
 }
 
+// The marks that a tab couldn't save, and the chart that was saved at the time.
+pub type Draft { base: Chart, unsaved: List<Sighting> }
+
+pub fn Draft.new(shown: Chart, saved: Chart) -> Draft {
+  claim result.base == saved
+  claim every mark in shown.sightings { saved.sightings.has(mark) or result.unsaved.has(mark) }
+  claim every mark in result.unsaved { shown.sightings.has(mark) and not saved.sightings.has(mark) }
+
+  kept = Set.of(saved.sightings)
+  Draft { base: saved, unsaved: shown.sightings.filter(mark => not kept.has(mark)) }
+}
+
+// The chart that's saved now, followed by the draft's own marks. Only erasing takes a mark off a
+// saved chart, and then those go too.
+pub fn Draft.laid_over(self, saved: Chart) -> Chart {
+  spec was_erased = not @base.sightings.is_prefix_of(saved.sightings)
+  claim saved.sightings.is_prefix_of(result.sightings)
+  claim if was_erased {
+    result == saved
+  } else {
+    every mark in @unsaved { result.has_one_like(mark) }
+  }
+
+  claim every mark in result.sightings { saved.sightings.has(mark) or @unsaved.has(mark) }
+
+  var merged = copy saved
+  if not saved.sightings.starts_with(@base.sightings) { return merged }
+  for mark in @unsaved {
+    if not merged.has_one_like(mark) { merged.sightings.push(mark) }
+  }
+
+  merged
+}
+
 pub fn Chart.has_met(self, species: Species) -> Bool {
   claim result == any sighting in @sightings { sighting.species == species }
 

@@ -66,3 +66,10 @@ test "a damaged chart gains no mark from a field that isn't its sightings" {
   expect read_chart(`{"sightings": [7], "wishes": [` + mark + "]}").sightings == []
   expect read_chart(`{"wishes": [` + mark + "]}").sightings == []
 }
+
+test "a draft's marks go after another tab's, apart from one that's like one of those" {
+  (first, mine, theirs) = (seen(:prawn, 890, 0), seen(:eel, 2000, 0), seen(:squid, 660, 720))
+  draft = Draft(chart_of([first, seen(:squid, 661, 721), mine]), chart_of([first]))
+  expect draft.laid_over(chart_of([first, theirs])).sightings == [first, theirs, mine]
+  expect draft.laid_over(chart_of([theirs])).sightings == [theirs]
+}
