@@ -428,3 +428,15 @@ test "a tab that was frozen while another saved or erased finds out before it sa
   meet(tab, :krill, 2160.0)
   expect_to_keep(tab, if was_erased { [:krill, :eel] } else { [:wrasse, :krill, :angler, :eel] })
 }
+
+test "damage at the start of a chart costs her only the marks that it touches" {
+  set_time_limit(3m)
+  text = `{"sightinXs":[{"species":"squid","depth":660,"minute":720},`
+    + `{"species":"krill","depth":280,"minute":720}]}`
+  both: List<Text> = ["Arrow squid, 660 m, 12:00 pm", "Spark krill, 280 m, 12:00 pm"]
+  for (cut, lost) in [(0, 0), (4, 0), (14, 0), (15, 1)] {
+    tab = open_ocean(saved: text[cut..])
+    expect marks(tab) == both[lost..] and report(tab) == ["{2 - lost} of 21", partly_read]
+    tab.close()
+  }
+}
