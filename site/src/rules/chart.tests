@@ -73,3 +73,49 @@ test "a draft's marks go after another tab's, apart from one that's like one of 
   expect draft.laid_over(chart_of([first, theirs])).sightings == [first, theirs, mine]
   expect draft.laid_over(chart_of([theirs])).sightings == [theirs]
 }
+
+type FewMarks = List<Sighting> where it.size <= 3
+
+// Whatever a mark that's touched turns into, those before and after it have to be as they were.
+fn expect_to_survive(saved: FewMarks, start: Size, end: Size, junk: Str) {
+  var text = `{"sightings":[`, before = List<Sighting>(), after = List<Sighting>()
+  for i, mark in saved {
+    if i > 0 { text.add(",") }
+    if text.size >= end { after.push(mark) }
+    text.add(json.encode(mark))
+    if text.size <= start { before.push(mark) }
+  }
+
+  text.add("]}")
+  expect text == json.encode(Chart { sightings: saved })
+  read = read_chart(text[..start] + junk + text[end..]).sightings
+  expect read.starts_with(before) and read.ends_with(after)
+  expect before.size + after.size <= read.size <= saved.size
+}
+
+test "wherever a stretch of a chart is lost or overwritten, each intact mark is kept" (
+  saved: FewMarks,
+  length: u8,
+) {
+  size = json.encode(Chart { sightings: saved }).size
+  for start in 0..=size {
+    for junk in ["", "X", "7", "\{", "}", "[", "]", ",", ":", `"`, `"sightings"`, "\0"] {
+      for end in [start, start + 1, start + length] {
+        expect_to_survive(saved, start, min(end, size), junk)
+      }
+    }
+  }
+}
+
+test "nor is an intact mark lost if the text around it is still JSON" (saved: FewMarks) {
+  list = json.encode(saved)
+  for (before, after) in [
+    ("", ""),
+    (`{"":`, "}"),
+    (`[{"sightings":`, "}]"),
+    (`{"sightings":[`, "]}"),
+    (`{"sightings":{"X":`, "}}"),
+  ] {
+    expect read_chart(before + list + after).sightings == saved
+  }
+}
