@@ -71,8 +71,7 @@ There's one gap: if two tabs save within a few milliseconds of each other, one o
 The other marks are dropped, and never repaired. As the page opens, she's told "Part of your chart couldn't be read", or "Your chart couldn't be read" if no mark is left. That comes at each visit until the chart is next saved.
 
 - Proved: turning a chart into text and back gives the same chart. (chart.stet)
-- Only tested: a damaged one keeps its possible marks in order, even if its text is no longer JSON, and she's told.
-- A known bug: if the word "sightings" at the start of the saved text is damaged, she loses every mark. (REVIEWS.md)
+- Only tested: a damaged one keeps, in order, every possible mark whose own text is intact, wherever the damage is, and she's told. Damage that turns a mark into another possible one can't be noticed.
 
 **Each species follows its preferred brightness and avoids its predators.**
 

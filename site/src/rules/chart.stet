@@ -20,8 +20,7 @@ pub fn Chart.new() -> Chart {
 
 // All the possible marks in a saved chart, however damaged the rest of it is.
 pub fn read_chart(text: Str) -> Chart {
-  json.try_decode<Chart>(text)
-    else Chart { sightings: marks_in(text).filter_map(mark => json.try_decode<Sighting>(mark)) }
+  json.try_decode<Chart>(text) else Chart { sightings: items_in(text).flat_map(marks_in) }
 }
 
 pub fn is_damaged(text: Str) -> Bool { json.try_decode<Chart>(text) is none }
@@ -32,13 +31,17 @@ pub proof fn a_saved_chart_reads_back(chart: Chart) {
 
 data Unchecked is Json { sightings: List<json.RawJson> }
 
-// The text of each mark, whether it's possible or not.
-fn marks_in(text: Str) -> List<Text> {
-  if json.try_decode<Unchecked>(text) is some(chart) { return chart.sightings.map(it => it.json()) }
+// The items in the chart's list, or the whole text if there's no telling where that is.
+fn items_in(text: Str) -> List<Text> {
+  chart = json.try_decode<Unchecked>(text) else return [text]
+  chart.sightings.map(it => it.json())
+}
 
-  // Even in a list that isn't JSON any more, a mark that's intact is between a pair of braces.
-  (_, some(list)) = text.cut_text(`"sightings"`) else return []
-  list.split('{').list()[1..].filter_map(piece => "\{" + piece[..=try piece.find('}')])
+// Whatever is around it, a mark that's intact is between a pair of braces.
+fn marks_in(text: Str) -> List<Sighting> {
+  if json.try_decode<Sighting>(text) is some(mark) { return [mark] }
+  pieces = text.split('{').list()[1..]
+  pieces.filter_map(piece => json.try_decode<Sighting>("\{" + piece[..=try piece.find('}')]))
 }
 
 // So that marks don't pile up, a species gets just one for each hour in each band of depth.
