@@ -8,10 +8,6 @@ It's written in Stet, whose pages are experimental. It has been tried only in Ch
     stet test --scripts # the page tests need Chromium, and the scripts need Python too
     stet prove
 
-## Questions for the owner
-
-- Should a fright run on past the last of the lamp's light? For now it stops there, 500 drawn units from a white lamp, because SPEC.md says that an animal flees only from light that reaches it. So a krill or lanternfish that far off stays calm, even beside one that's bolting.
-
 ## How to play
 
 - **Scroll** to sink, and **tap** the water to steer. The arrow keys do both.
@@ -87,7 +83,7 @@ The other marks are dropped, and never repaired. As the page opens, she's told "
 
 ## A school bolts together
 
-Fright is catching among Spark krill and among Penny lanternfish, and in no other species. One that's bolting sets off its neighbors, which are those of its own species within 100 drawn units, and they set off theirs, all at once. The lamp may be too dim to scare them by itself, but some of its light has to reach them in a color that they see. White does for just under 500 drawn units, and red never does.
+Fright is catching among Spark krill and among Penny lanternfish, and in no other species. One that's bolting sets off its neighbors, which are those of its own species within 100 drawn units, and they set off theirs, all at once. The lamp may be too dim to scare them by itself, but some of its light has to reach them in a color that they see. White does for just under 500 drawn units, and red never does. So a fright stops where the lamp's light runs out.
 
 One that has caught the fright heads away from the submarine like any other, and can't be charted until it's calm. Once she has met either species, its page in the logbook says "When one takes fright, its neighbors bolt too."
 
