@@ -63,6 +63,10 @@ class Tab:
         assert becomes_true(lambda: self.run(f"!!{button}")), f"no {label} came"
         self.run(f"{button}.click()")
 
+    def resize(self, width, height):
+        size = dict(width=width, height=height, deviceScaleFactor=1, mobile=False)
+        self.call("Emulation.setDeviceMetricsOverride", **size)
+
 
 @contextlib.contextmanager
 def tab_that_is_killed(profile, url):

@@ -1,5 +1,8 @@
 #!/usr/bin/env python3
-"""The panels keep apart beside a desktop's scrollbar, which the page tests' browser hides."""
+"""The panels keep apart beside a desktop's scrollbar, and in the browser's larger fonts.
+
+The page tests' browser hides its scrollbar, and has only the usual font.
+"""
 import itertools
 import json
 import tempfile
@@ -27,9 +30,29 @@ FAULTS = """(() => {
   const faults = panels.flatMap((panel, i) => panels.slice(0, i)
     .filter(other => overlap(panel.getBoundingClientRect(), other.getBoundingClientRect()))
     .map(other => `${panel.innerText} is on ${other.innerText}`));
-  if (document.querySelector("canvas").clientHeight < 80) faults.push("no room to dive");
+  const sea = document.querySelector("canvas").getBoundingClientRect();
+  if (sea.height < 80) faults.push("no room to dive");
+
+  // All that her ring sweeps as she steers from side to side, as paint/frame.stet places it.
+  const comfortable = Math.min(sea.width / 560, sea.height / 700);
+  const zoom = Math.min(Math.max(comfortable, sea.width / 1700), sea.height / 400);
+  const [middle, side] = [sea.top + sea.height * 0.46, Math.max(110 * zoom, sea.width / 2 - 580 * zoom)];
+  const ring = {left: side, right: sea.width - side, top: middle - 140 * zoom, bottom: middle + 140 * zoom};
+  for (const panel of document.querySelectorAll(".hint, .toast")) {
+    const box = panel.getBoundingClientRect();
+    if (overlap(box, ring)) faults.push(`${panel.innerText} is on her ring`);
+    if (box.top < 0 || box.left < 0 || box.right > innerWidth || panel.scrollWidth > panel.clientWidth) {
+      faults.push(`${panel.innerText} is cut off`);
+    }
+  }
   return faults;
 })()"""
+
+
+def windows():
+    """Each is a font's size, a width and a height."""
+    yield from itertools.product([16], WIDTHS, HEIGHTS)
+    yield from itertools.product([20, 24], [683, 950, 1024], [650])
 
 
 def main():
@@ -44,10 +67,11 @@ def main():
             tab.run("scrollTo(0, 4680)")
             assert becomes_true(lambda: tab.run(FREEZE_AT_THE_LONGEST_TOAST)), "no lanternfish came"
             found = []
-            for width, height in itertools.product(WIDTHS, HEIGHTS):
-                size = dict(width=width, height=height, deviceScaleFactor=1, mobile=False)
-                tab.call("Emulation.setDeviceMetricsOverride", **size)
-                found += [(width, height, fault) for fault in tab.run(FAULTS)]
+            for font, width, height in windows():
+                tab.call("Page.setFontSizes", fontSizes={"standard": font})
+                tab.resize(width, height)
+                assert tab.run("getComputedStyle(document.documentElement).fontSize") == f"{font}px"
+                found += [(font, width, height, fault) for fault in tab.run(FAULTS)]
             assert found == [], found
 
 

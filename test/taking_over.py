@@ -58,8 +58,7 @@ def main():
     chart = json.dumps({"sightings": MARKS})
     with tempfile.TemporaryDirectory(ignore_cleanup_errors=True) as profile:
         with tab_that_is_killed(profile, serve_site()) as tab:
-            size = dict(width=1000, height=600, deviceScaleFactor=1, mobile=False)
-            tab.call("Emulation.setDeviceMetricsOverride", **size)
+            tab.resize(1000, 600)
             tab.run(f"localStorage['stet-account/:unsent/chart'] = {json.dumps(chart)}")
             tab.call("Page.reload")
             assert becomes_true(lambda: tab.run("document.querySelectorAll('.mark').length"))

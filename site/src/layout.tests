@@ -166,3 +166,39 @@ test "in any window, the title, the widest depth and a message leave the panels 
   expect tab.is_visible("Part of your chart couldn't be read.")
   expect_every_window_to_fit(tab)
 }
+
+// She opens the logbook just as she meets the wrasse.
+fn with_a_toast_and_the_logbook(width: Int, height: Int) -> BrowserTab {
+  tab = open_ocean(width, height)
+  for button in ["Stop the clock", "Noon"] { tab.click(button) }
+  tab.scroll_by(sea, 0.0, 720.0)
+  expect becomes_true(20s, () => tab.is_visible("New animal: Ember wrasse!"))
+  tab.click("Logbook")
+  tab
+}
+
+fn is_header_covered(tab: BrowserTab) -> Bool {
+  tab.is_visible(css(".toast"))
+    and tab.bounding_boxes(css("dialog header > *"))
+      .any(part => part.overlaps(tab.bounding_box(css(".toast"))))
+}
+
+test "on a phone, she can read and close a logbook that she opens just after meeting an animal" {
+  set_time_limit(3m)
+  (width, height) = each((390, 800), (375, 667))
+  tab = with_a_toast_and_the_logbook(width, height)
+  expect text_of(tab, "dialog h2, dialog .score p")
+    == "Your logbook | 1 of 21 met | 0 of 21 days charted"
+  expect not is_header_covered(tab)
+
+  // These fail if anything else is at that point.
+  button = tab.bounding_box("Close the logbook")
+  for across in [0.15, 0.5, 0.85] {
+    for down in [0.15, 0.5, 0.85] {
+      tab.point_at("Close the logbook", button.width * across, button.height * down)
+    }
+  }
+
+  tab.tap("Close the logbook")
+  expect tab.count(css("dialog")) == 0
+}
