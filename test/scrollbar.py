@@ -5,6 +5,7 @@ The page tests' browser hides its scrollbar, and has only the usual font.
 """
 import itertools
 import json
+import math
 import tempfile
 
 from chromium import becomes_true, serve_site, tab_that_is_killed
@@ -50,8 +51,10 @@ FAULTS = """(() => {
 
 
 def windows():
-    """Each is a font's size, a width and a height."""
-    yield from itertools.product([16], WIDTHS, HEIGHTS)
+    """Each is a font's size, a width and a height. The smallest window grows with the font."""
+    for font, width, height in itertools.product([16, 18, 20, 24], WIDTHS, HEIGHTS):
+        yield font, math.ceil(width * font / 16), math.ceil(height * font / 16)
+    yield from itertools.product([18, 20, 24], [w for w in WIDTHS if w >= 480], HEIGHTS[1:])
     yield from itertools.product([20, 24], [683, 950, 1024], [650])
 
 

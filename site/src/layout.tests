@@ -202,3 +202,15 @@ test "on a phone, she can read and close a logbook that she opens just after mee
   tab.tap("Close the logbook")
   expect tab.count(css("dialog")) == 0
 }
+
+test "in any window, a toast keeps off the open logbook's title, counts and close button" {
+  set_time_limit(10m)
+  tab = with_a_toast_and_the_logbook(1280, 800)
+  var covered = List<(Int, Int)>()
+  for (width, height) in window_sizes() {
+    tab.resize(width, height)
+    if is_header_covered(tab) { covered.push((width, height)) }
+  }
+
+  expect covered == []
+}
