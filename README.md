@@ -195,11 +195,13 @@ It's a button that lies over the canvas, and a tap on it only steers. The dive i
 
 ## Small windows
 
-**In any window of 320 by 256 or more, the hint keeps off her ring, and the panels and their words keep off each other.** A toast keeps off her ring too. An animal still counts where another see-through panel dims the ring's edge.
+**In any window of 320 by 256 or more, the hint keeps off her ring, and the panels and their words keep off each other.** A toast keeps off her ring too. An animal still counts where another see-through panel dims the ring's edge. No toast shows while the logbook is open.
+
+The sizes here are for the browser's usual font of 16 pixels, and grow in step with it. So the smallest window that works is 400 by 320 with a font of 20 pixels, and 480 by 384 with one of 24.
 
 Under 600 pixels wide or high, the hint goes in a strip below the ocean. In the smallest windows, the depth, a toast and the logbook's button go in a bar above it, without the light bars. Under 256 pixels high they lie over the ocean again, and under 216 so does the hint. The gauge goes if the ocean is under 272 pixels high. The warning of a failed save lies over the controls until it's dismissed.
 
-- Only tested: 210 sizes up to 3840 by 2160, with the longest hint, the longest toast and the title, in the test browser's fonts. A script tries 120 sizes beside a desktop's scrollbar.
+- Only tested: 210 sizes up to 3840 by 2160, with the longest hint, the longest toast and the title, in the test browser's fonts, and with the logbook open. A script tries the longest toast in over 100 sizes beside a desktop's scrollbar, with each font of 16, 18, 20 and 24 pixels.
 
 The logbook's size doesn't depend on the animal that's picked, whose page scrolls by itself if it's long. At 390 by 800 and 1280 by 800, its stamps and "Follow it" show without scrolling. Both are only tested.
 

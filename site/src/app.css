@@ -23,7 +23,7 @@ main {
 .corner button { border: 1px solid var(--seam); background: #050c18b8; color: var(--brass) }
 .corner button:hover { background: var(--seam) }
 
-@media (height < 390px), (width < 560px) and (height < 550px) {
+@media (height < 24.375rem), (width < 35rem) and (height < 34.375rem) {
   .corner { top: 0.125rem; right: 0.25rem }
   .corner button { gap: 0.2rem; height: 1.75rem; min-height: 0; padding: 0 0.3rem; font-size: 0.75rem }
 }

@@ -48,6 +48,7 @@ view Page() {
   <div
     class="dark"
     class.underwater={voyage.depth > 0}
+    class.reading={logbook.is_open}
     role="presentation"
     on.keydown={keys.press(event)}
   >

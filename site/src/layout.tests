@@ -199,6 +199,7 @@ test "on a phone, she can read and close a logbook that she opens just after mee
     }
   }
 
+  wait(600ms)  // It's where the Logbook button was, so a quicker tap counts as a double one.
   tab.tap("Close the logbook")
   expect tab.count(css("dialog")) == 0
 }

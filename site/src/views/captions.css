@@ -11,12 +11,12 @@ hgroup.gone { opacity: 0; translate: 0 -4rem }
 h1 { margin: 0; color: white; font-size: max(1rem, 8cqmin); line-height: 1.1 }
 hgroup p { margin: 0.3rem auto 0; max-width: none; color: white; font-size: clamp(0.9rem, 2.6cqmin, 1.5rem); text-wrap: balance }
 
-@container (height < 420px) {
+@container (height < 26.25rem) {
   hgroup { top: var(--headroom) }
 }
 
 /* The gauge reaches up beside the title. */
-@container (272px <= height < 480px) {
+@container (17rem <= height < 30rem) {
   hgroup { inset-inline: clamp(0.5rem, 100cqw - 26rem, 6rem) 6rem }
 }
 
@@ -39,7 +39,7 @@ hgroup p { margin: 0.3rem auto 0; max-width: none; color: white; font-size: clam
 
 /* There's no room under her ring, so it goes below the ocean. The strip has room for two lines, so
    that the ocean's size doesn't change with the words. */
-@media (width < 600px), (height < 600px) {
+@media (width < 37.5rem), (height < 37.5rem) {
   .hint {
     grid-area: strip;
     position: static;
@@ -55,7 +55,7 @@ hgroup p { margin: 0.3rem auto 0; max-width: none; color: white; font-size: clam
 }
 
 /* A strip would leave too little ocean to dive in. */
-@media (height < 216px) {
+@media (height < 13.5rem) {
   .hint { grid-area: ocean; position: relative; inset: 0; align-self: end }
 }
 

@@ -14,6 +14,6 @@ h2 { margin: 0; font-size: 1.25rem }
 p { margin: 0; color: var(--brass) }
 .score { display: flex; gap: 1rem }
 
-@media (width < 900px), (height < 500px) {
+@media (width < 56.25rem), (height < 31.25rem) {
   aside { display: none }
 }
