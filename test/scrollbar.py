@@ -12,8 +12,8 @@ from chromium import becomes_true, serve_site, tab_that_is_killed
 
 OTHERS = """sprat turtle wrasse sailjack ray krill comb squid hatchet prawn whale dragon cloak angler
     eel chain octopus jelly snailfish sea_pig""".split()
-WIDTHS = [320, 360, 480, 559, 560, 580, 599, 600, 899, 900, 1000, 1280]
-HEIGHTS = [256, 389, 390, 499, 500, 549, 550, 599, 600, 700]
+WIDTHS = [320, 360, 480, 530, 559, 560, 580, 599, 600, 899, 900, 1000, 1280]
+HEIGHTS = [256, 389, 390, 499, 500, 549, 550, 599, 600, 667, 700]
 
 # A copy of the page keeps its toast and its hint for as long as the test takes.
 FREEZE_AT_THE_LONGEST_TOAST = """(() => {
