@@ -24,9 +24,12 @@ button {
 button:hover { background: var(--brass); color: var(--well) }
 .needle { position: absolute; left: 50%; width: 0.85rem; height: 0.85rem; border: 2px solid var(--well); border-radius: 50%; translate: -50% -50%; background: var(--brass) }
 
+@container (height < 33rem) {
+  button { padding-block: 0 }
+}
+
 @container (height < 30rem) {
   nav { top: calc(var(--headroom) + 0.75rem); bottom: 0.75rem }
-  button { padding-block: 0 }
 
   /* A toast goes under the logbook's button. */
   @media (width < 35rem) and (height >= 34.375rem) {
