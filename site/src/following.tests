@@ -218,3 +218,14 @@ test "a school of lanternfish gives no mark under the white lamp, and its Day st
   tab.click("Penny lanternfish")
   expect text_of(tab, ".stamp:not(.blank) dt") == "Day | Night"
 }
+
+test "while the whales are out of her reach, the hint says that she's waiting for them" {
+  set_time_limit(10m)
+  tab = open_ocean(390, 800, saved: finds([(:whale, 1000, 720)]))
+  for button in ["Stop the clock", "Noon", "White lamp"] { tab.click(button) }
+  follow(tab, :whale)
+  asking = "Following the Boxhead whale. Where will it be at dusk?"
+  expect hint(tab) == asking
+  expect becomes_true(2m, () => hint(tab) == "Waiting for the Boxhead whale to swim back.")
+  expect becomes_true(30s, () => hint(tab) == asking)
+}

@@ -1,4 +1,4 @@
-import ./advice { Advice }
+import ./advice { Advice, is_reachable }
 import ./clock { Minute }
 import ./column { Depth, y_at }
 import ./migration { layer_depth }
@@ -7,6 +7,7 @@ import ./scene { steering_limit }
 import ./species { Species }
 import ./chart { animal_at, chart_of, seen }
 import ./dive { Dive, dive_at }
+import ./helm { follower }
 
 const deep = Scene { minute: 0, lamp: :red, submarine: Point { y: y_at(2000) } }
 
@@ -355,4 +356,50 @@ test "starting, a stamp and ending each cut a hint short, and another's stamp do
   expect hint.tip.advice == :following(:prawn, :dusk)
   hint.update([], at_dusk, chart, start + 4ms)
   expect hint.tip.advice == :explore
+}
+
+// What she reads in one frame of following, and where any of that species is.
+data Glance { words: Text, is_in_ring: Bool, is_in_reach: Bool }
+
+// There are five frames a second, and the page updates the hint in every other one.
+fn days_of_following(species: Species, lamp: Lamp, days: Int) -> List<Glance> {
+  start = Clock.monotonic()
+  var she = follower(species, lamp), hint = Hint(start), glances = List<Glance>()
+  she.chart.add(seen(species, 2000, 0))
+  for frame in 0..days * 240 * 5 {
+    she.play(1, 5)
+    (animals, scene) = (she.dive.ocean.animals, she.dive.scene)
+    if frame % 2 == 0 {
+      hint.update(animals, scene, she.chart, start + 200ms * frame, followed: she.animal())
+    }
+
+    kin = animals.filter(it => it.species == species)
+    glances.push(Glance {
+      words: hint.tip.advice.words(),
+      is_in_ring: kin.any(it => distance(scene.submarine, it.position) <= 140),
+      is_in_reach: kin.any(is_reachable),
+    })
+  }
+
+  glances
+}
+
+test "for three days of following the whale, she's told to wait just while there's none for her" {
+  set_time_limit(3m)
+  waiting = "Waiting for the Boxhead whale to swim back."
+  glances = days_of_following(:whale, :white, 3)
+  expect glances.any(it => it.words == waiting)
+  for now in 15..glances.size {
+    (three_seconds, words) = (glances[now - 15..=now], glances[now].words)
+    if three_seconds.all(it => not it.is_in_ring and not it.is_in_reach) { expect words == waiting }
+    if three_seconds.all(it => it.is_in_ring) {
+      expect words.starts_with("Following the Boxhead whale.")
+        or words.starts_with("Boxhead whale: ")
+    }
+  }
+}
+
+test "for a day of following the squid with white, she's told to try red, and never to wait" {
+  set_time_limit(3m)
+  expect days_of_following(:squid, :white, 1).all(it => it.words.ends_with("Try the red one."))
 }
