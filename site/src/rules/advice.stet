@@ -37,6 +37,7 @@ pub type Advice =
   | admire(Species)
   | following(Species, DayPart)
   | tell_secret(Species)
+  | waiting(Species)
 
 pub fn Advice.words(self) -> Text {
   match self {
@@ -56,13 +57,14 @@ pub fn Advice.words(self) -> Text {
     :admire(species) => "{species.label}: {story(species)}"
     :following(species, part) => "Following the {species.label}. Where will it be {part.when}?"
     :tell_secret(species) => "{species.label}: {secret(species)}"
+    :waiting(species) => "Waiting for the {species.label} to swim back."
   }
 }
 
 // The species whose name is in those words.
 pub fn Advice.named(self) -> Species? {
   match self {
-    :admire(species) | :following(species, _) | :tell_secret(species) => species
+    :admire(species) | :following(species, _) | :tell_secret(species) | :waiting(species) => species
     else => none
   }
 }
@@ -107,7 +109,7 @@ spec fn is_true_of(advice: Advice, species: Species) -> Bool {
     :needs_dark => species.skin == :glass
     :needs_light | :get_closer => true
     :dive | :dawn | :dusk | :floor | :follow_one | :met_them_all | :explore => false
-    :admire(_) | :following(_, _) | :tell_secret(_) => false
+    :admire(_) | :following(_, _) | :tell_secret(_) | :waiting(_) => false
   }
 }
 
@@ -131,7 +133,8 @@ pub fn Tip.marked(self) -> Size? {
 // An animal that she hasn't met comes first, so no name is given away before it's on the chart.
 pub fn advise(animals: [Animal], scene: Scene, chart: Chart, last: Tip = Tip {}) -> Tip {
   claim if result.advice.named() is some(species) { chart.has_met(species) }
-  claim result.followed is none and result.advice is not :following(_, _) | :tell_secret(_)
+  claim result.followed is none
+    and result.advice is not :following(_, _) | :tell_secret(_) | :waiting(_)
   claim if result.advice == :floor {
     any species: Species { not chart.has_met(species) }
   }
@@ -220,8 +223,14 @@ pub fn advise(animals: [Animal], scene: Scene, chart: Chart, last: Tip = Tip {})
   Tip { advice: about_a_stranger(animals[nearest], scene), subject: nearest, follows_lamp_advice }
 }
 
-// While she follows an animal, the advice is about it alone, however far off it is.
-pub fn advise_follower(animal: Animal, scene: Scene, chart: Chart, last: Tip = Tip {}) -> Tip {
+// While she follows an animal, the advice is about its species alone, however far off it is.
+pub fn advise_follower(
+  animal: Animal,
+  animals: [Animal],
+  scene: Scene,
+  chart: Chart,
+  last: Tip = Tip {},
+) -> Tip {
   spec species = animal.species
   spec is_about_the_lamp = Lamp.all.any(lamp => asks_for(result.advice, lamp))
   claim result.followed == species and result.subject is none and result.advice != :get_closer
@@ -249,10 +258,26 @@ pub fn advise_follower(animal: Animal, scene: Scene, chart: Chart, last: Tip = T
     is_true_of(result.advice, species)
   }
 
+  // She's told to wait only with a lamp that would do, and never for one that's in her ring.
+  claim if result.advice is :waiting(_) {
+    can_chart(animal, scene.minute, scene.lamp) and every other in animals {
+      other.species != species or distance(scene.submarine, other.position) > 140
+    }
+  }
+
+  // Unless the trouble is the light, she's told to wait just when none is in her ring or her reach.
+  spec is_any_at_hand = is_at_hand(animal, scene)
+    or any other in animals { other.species == species and is_at_hand(other, scene) }
+
+  claim if not is_about_the_lamp and can_be_met(animal, scene.minute) {
+    (result.advice is :waiting(_)) == not is_any_at_hand
+  }
+
   // Otherwise it asks about the next blank stamp, and keeps the secret until there's none.
   claim is_about_the_lamp or match result.advice {
     :following(named, part) => named == species and next_blank(chart, species, scene.minute) == part
     :tell_secret(named) => named == species and has_star(chart, species)
+    :waiting(named) => named == species
     else => false
   }
 
@@ -266,6 +291,13 @@ pub fn advise_follower(animal: Animal, scene: Scene, chart: Chart, last: Tip = T
   blank = next_blank(chart, followed, scene.minute)
     else return Tip { advice: :tell_secret(followed), followed }
   Tip { advice: :following(followed, blank), followed }
+}
+
+// It's in her ring, or the submarine would go after it.
+fn is_at_hand(animal: Animal, scene: Scene) -> Bool {
+  claim result == (distance(scene.submarine, animal.position) <= 140 or is_reachable(animal))
+
+  distance(scene.submarine, animal.position) <= ring_radius or is_reachable(animal)
 }
 
 // Advice about the lamp keeps to one animal until the lamp is right, or two neighbors that need

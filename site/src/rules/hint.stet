@@ -51,7 +51,7 @@ pub fn Hint.update(
     == if not may_change {
       old @tip
     } else if is_following and followed is some(animal) {
-      advise_follower(animal, scene, chart, old @tip)
+      advise_follower(animal, animals, scene, chart, old @tip)
     } else {
       advise(animals, scene, chart, old @tip)
     }
@@ -85,7 +85,7 @@ pub fn Hint.update(
     or scene.is_underwater() != @is_underwater
   if is_outdated or now - @shown_at >= reading_time {
     latest = match known {
-      some(animal) => advise_follower(animal, scene, chart, @tip)
+      some(animal) => advise_follower(animal, animals, scene, chart, @tip)
       none => advise(animals, scene, chart, @tip)
     }
 

@@ -12,6 +12,7 @@ const all_advice: List<Advice> = [
 ]
   + Species.all.map(species => Advice.admire(species))
   + Species.all.map(species => Advice.tell_secret(species))
+  + Species.all.map(species => Advice.waiting(species))
 
 fn says_to_use(words: Str, lamp: Lamp) -> Bool {
   match lamp {
