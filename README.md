@@ -136,12 +136,13 @@ It ends when she scrolls, steers, uses the gauge, follows another, erases the ch
 
 The proofs here are about which hint is picked, and hold at the moment that it's picked. Of a hint's words, only the lamps and the animals' names are proved. The rest of the words are only tested.
 
-While she follows, the hint is about that species alone, and there's no marker. If her lamp wouldn't let her chart it, she gets the hints about the lamp that are described below, however far off it is. Otherwise she's asked where it will be in the first part of the day whose stamp is blank, starting with the present part. With none blank, she's told its secret.
+While she follows, the hint is about that species alone, and there's no marker. If her lamp wouldn't let her chart it, she gets the hints about the lamp that are described below, however far off it is. If her lamp would do, but none of the species is in her ring or within her reach, it says "Waiting for the Boxhead whale to swim back." One that's about to leave her reach counts as out of it, as it does for the submarine. Otherwise she's asked where it will be in the first part of the day whose stamp is blank, starting with the present part. With none blank, she's told its secret.
 
 - Proved: while she follows a species that's on her chart, the hint is about that species and marks no animal. (hint.stet)
 - Proved: if her lamp wouldn't let her chart it and another would, the hint asks for another. A lamp that it names works, and "try a lamp" never comes right after it has named one. (advice.stet)
+- Proved: she's told to wait only while she follows with a lamp that would do, and none of that species is in her ring. Unless the hint is about the lamp or no lamp would do, she's told to wait just when none is in her ring or within her reach. (advice.stet)
 - Proved: any other hint while she follows asks about the first blank stamp, or tells the secret once the species has its star. (advice.stet, stamps.stet)
-- Only tested: it doesn't ask for another lamp when hers would do.
+- Only tested: it doesn't ask for another lamp when hers would do, and telling which animals are about to leave her reach.
 
 When she isn't following, a hint starts with the nearest animal that she hasn't met. It passes over one that's out of her reach, or may be within the 2.4 seconds that a hint can be held. If none is near, it's about an animal in her ring, or the place and the hour. On the floor, with all met but a star missing, it tells her to follow one.
 

@@ -282,11 +282,16 @@ pub fn advise_follower(
   }
 
   followed = animal.species
-  if can_be_met(animal, scene.minute) and not lamp_suits(animal, scene.minute, scene.lamp) {
+  will_lamp_do = lamp_suits(animal, scene.minute, scene.lamp)
+  if can_be_met(animal, scene.minute) and not will_lamp_do {
     was_lamp_named = last.followed == followed
       and last.advice is :try_red | :red_is_seen | :needs_white | :needs_dark
     return Tip { advice: about_a_stranger(animal, scene, was_lamp_named), followed }
   }
+
+  has_company =
+    is_at_hand(animal, scene) or animals.any(it => it.species == followed and is_at_hand(it, scene))
+  if will_lamp_do and not has_company { return Tip { advice: :waiting(followed), followed } }
 
   blank = next_blank(chart, followed, scene.minute)
     else return Tip { advice: :tell_secret(followed), followed }

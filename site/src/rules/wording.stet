@@ -4,15 +4,16 @@ import ./light { Lamp }
 import ./species { Species }
 import ./stamps { DayPart }
 
-// If any but `following` is left out of this, the claims below are false. With that one's 84 forms,
-// the list would be too long for the prover to read.
+// If any but `following` is left out of these two lists, the claims below are false. With that
+// one's 84 forms, or as one list, they would be too long for the prover to read.
 const all_advice: List<Advice> = [
   :dive, :try_red, :red_is_seen, :get_closer, :needs_light, :needs_white, :needs_dark, :dawn, :dusk,
   :floor, :follow_one, :met_them_all, :explore,
 ]
   + Species.all.map(species => Advice.admire(species))
   + Species.all.map(species => Advice.tell_secret(species))
-  + Species.all.map(species => Advice.waiting(species))
+
+const all_waiting = Species.all.map(species => Advice.waiting(species))
 
 fn says_to_use(words: Str, lamp: Lamp) -> Bool {
   match lamp {
@@ -52,18 +53,24 @@ fn questions_about(species: Species) -> List<Advice> {
 
 // The build reads every hint's words to make these lists.
 const plainly_worded = all_advice.filter(is_plainly_worded)
+const plainly_awaited = all_waiting.filter(is_plainly_worded)
 const plainly_followed = Species.all.filter(it => questions_about(it).all(is_plainly_worded))
 const discreet = all_advice.filter(is_discreet)
+const discreetly_awaited = all_waiting.filter(is_discreet)
 const discreetly_followed = Species.all.filter(it => questions_about(it).all(is_discreet))
 
 pub proof fn the_words_ask_for_just_those_lamps(advice: Advice) {
-  claim if advice is :following(it, _) {
-    plainly_followed.has(it)
-  } else {
-    plainly_worded.has(advice)
+  claim match advice {
+    :following(it, _) => plainly_followed.has(it)
+    :waiting(_) => plainly_awaited.has(advice)
+    else => plainly_worded.has(advice)
   }
 }
 
 pub proof fn the_words_name_no_other_animal(advice: Advice) {
-  claim if advice is :following(it, _) { discreetly_followed.has(it) } else { discreet.has(advice) }
+  claim match advice {
+    :following(it, _) => discreetly_followed.has(it)
+    :waiting(_) => discreetly_awaited.has(advice)
+    else => discreet.has(advice)
+  }
 }
