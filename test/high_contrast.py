@@ -22,6 +22,23 @@ PIXELS = """(async (png, selector) => {
   });
 })"""
 
+# A theme recolors words and icons to suit its own background, but no other picture. So this gives
+# what's behind each of those, and the colors of everything that's painted but has no words or icon.
+PAINT = """(() => {
+  const fill = element => {
+    const {backgroundImage, backgroundColor} = getComputedStyle(element);
+    if (backgroundImage != "none") return backgroundImage;
+    return /^rgba.*, 0\\)$/.test(backgroundColor) ? null : backgroundColor;
+  };
+  const backdrop = element => fill(element) ?? backdrop(element.parentElement);
+  return [...document.querySelectorAll("body *:not(svg *, .glyph, .marker *)")].map(element => {
+    const name = `${element.parentElement.className} > ${element.localName}.${element.classList}`;
+    if (element.localName == "svg") return [name, backdrop(element)];
+    const isWordless = !element.textContent.trim() && !element.querySelector(".glyph");
+    return [name, isWordless && element.checkVisibility() ? fill(element) : null];
+  });
+})()"""
+
 SETTLE = "Promise.allSettled(document.getAnimations().map(it => it.finished)).then(() => true)"
 
 
@@ -71,6 +88,16 @@ def faults_in_bars(tab):
     return [] if strongest == [0, 1, 2] else [f"the bars are {colors}"]
 
 
+def faults_in_paint(tab, theme):
+    set_theme(tab, None)
+    usual = tab.run(PAINT)
+    set_theme(tab, theme)
+    themed = tab.run(PAINT)
+    painted = [(before, after) for before, after in zip(usual, themed, strict=True) if before[1]]
+    assert len(painted) > 21, painted
+    return sorted({f"{before[0]} has lost its colors" for before, after in painted if before != after})
+
+
 def stop_at_30_m_with_an_empty_chart(tab):
     tab.run("scrollTo(0, 360)")
     assert becomes_true(lambda: tab.run("document.querySelector('.depth')?.innerText") == "30 m")
@@ -102,6 +129,8 @@ def main():
                 tab.click("Logbook")
                 tab.run(SETTLE)
                 faults += faults_in_shadows(tab, "dialog")
+                tab.run("document.querySelector('dialog .collection button').click()")
+                faults += faults_in_paint(tab, theme)
                 close_the_logbook(tab)
                 found += [(theme, fault) for fault in faults]
             assert found == [], found
