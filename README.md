@@ -206,6 +206,12 @@ Under 600 pixels wide or high, the hint goes in a strip below the ocean. In the 
 
 The logbook's size doesn't depend on the animal that's picked, whose page scrolls by itself if it's long. At 390 by 800 and 1280 by 800, its stamps and "Follow it" show without scrolling. Both are only tested.
 
+## High contrast
+
+In a high-contrast theme, light or dark, the pictures keep the page's own colors: the animals and their shadows, the chart, the gauge, the clock's track and the light bars with their names. Other words and buttons take the theme's, apart from the lamp that's on.
+
+- Only tested, by a script in a real browser.
+
 ## The rest of the code
 
 In site/src, voyage.stet and logbook.stet hold the state. art/ has the animals' outlines, paint/ draws the canvas, and views/ has the markup.

@@ -19,3 +19,6 @@ li { margin: 0 }
   .picture :global(svg:not(.star)) { height: 4.25rem; margin: 0.3rem }
   p { margin-top: 0.3rem }
 }
+
+/* A high-contrast theme would take away its dark backdrop. */
+.picture { forced-color-adjust: none }

@@ -3,3 +3,6 @@ button { position: relative; padding: 0.3rem 0.15rem; border-radius: 0.55rem; ba
 button.met { background: #173456 }
 button:hover, button[aria-pressed="true"] { box-shadow: inset 0 0 0 2px var(--brass) }
 button :global(svg:not(.star)) { display: block; width: 100%; height: auto }
+
+/* The pictures need their own dark backdrop, even in a high-contrast theme. */
+button { forced-color-adjust: none }

@@ -32,6 +32,7 @@ input {
   border: 0;
   border-radius: 0.4rem / 0.8rem;
   background: linear-gradient(90deg, #1d2a5c 16%, #f08a5d 25%, #8fdcff 34% 66%, #f08a5d 75%, #1d2a5c 84%) content-box;
+  forced-color-adjust: none; /* A high-contrast theme would take away that track. */
   overflow: visible;
   cursor: pointer;
 }

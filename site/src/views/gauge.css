@@ -41,3 +41,7 @@ button:hover { background: var(--brass); color: var(--well) }
 @container (height < 17rem) {
   nav { display: none }
 }
+
+/* A high-contrast theme recolors only the names. */
+nav { forced-color-adjust: none }
+button { forced-color-adjust: auto }

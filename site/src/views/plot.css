@@ -33,3 +33,7 @@
 .you { width: calc(max(1.5rem, 5%) + 0.6rem); aspect-ratio: 1; border: 2px solid var(--brass); border-radius: 50%; will-change: transform }
 
 p { position: absolute; inset: 68% 12% auto; margin: 0; text-align: center; font-size: 0.9rem }
+
+/* A high-contrast theme recolors only the words. */
+.plot { forced-color-adjust: none }
+span, p { forced-color-adjust: auto }

@@ -30,3 +30,8 @@ li { display: grid; grid-template-columns: 3.1em 1fr; align-items: center; margi
   .zone { white-space: nowrap }
   .colors { display: none }
 }
+
+/* The bars keep their colors in a high-contrast theme, so they need a dark backdrop of their own. */
+@media (forced-colors: active) {
+  .colors { forced-color-adjust: none; border-radius: 0.2em; background: var(--well); box-shadow: 0 0 0 0.25em var(--well) }
+}
