@@ -1,5 +1,5 @@
 import test_tabs { BrowserTab, becomes_true, css, wait }
-import ./diving { color_beside, earlier_finds, open_ocean, sea, sink, text_of }
+import ./diving { color_beside, earlier_finds, hint, open_at, open_ocean, sea, sink, text_of }
 
 with test_tabs
 
@@ -42,7 +42,7 @@ test "a click sends the submarine to that spot" {
 test "a child who does what the hints say meets a shy animal" {
   set_time_limit(3m)
   tab = open_ocean()
-  expect text_of(tab, ".hint") == "Scroll down to dive."
+  expect hint(tab) == "Scroll down to dive."
   sink(tab, 10110.0)
   expect becomes_true(9s, () => tab.is_visible("Something here is hard to see. Try a lamp."))
   tab.click("White lamp")
@@ -99,9 +99,7 @@ fn count_red_points(tab: BrowserTab) -> Int {
 
 test "the canvas shows the prawns at 890 m by day, and empty water there at night" {
   set_time_limit(3m)
-  tab = open_ocean()
-  tab.click("Stop the clock")
-  tab.click("Red lamp")
+  tab = open_at("Noon", "Red lamp")
   sink(tab, 6540.0)
   expect becomes_true(10s, () => count_red_points(tab) > 0)
   tab.click("Night")

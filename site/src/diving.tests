@@ -1,6 +1,8 @@
 // Steps that the page tests share.
 import json
 import test_tabs { BrowserTab, TestColor, css, open_blank_tab, wait }
+import ./rules/chart { Chart }
+import ./rules/sighting { Sighting }
 import ./rules/species { Species }
 
 pub const sea = css("canvas")
@@ -18,8 +20,8 @@ pub const damaged_finds = `{"sightings": [`
   + `{"species": "krill", "depth": 280, "minute": 720}]}`
 
 // A saved chart that has these species, depths and minutes.
-pub fn finds(marks: [(Species, Int, Int)]) -> Text {
-  rows = marks.map(
+pub fn finds(sightings: [(Species, Int, Int)]) -> Text {
+  rows = sightings.map(
     ((species, depth, minute)) => json.fill(
       `{"species": ?, "depth": ?, "minute": ?}`,
       species.name,
@@ -39,10 +41,7 @@ pub fn all_stars_but(missing: Species?) -> Text {
 }
 
 pub fn all_finds_but(missing: Species?) -> Text {
-  others = Species.all
-    .filter(species => missing != species)
-    .map(species => json.fill(`{"species": ?, "depth": 5, "minute": 0}`, species.name))
-  `{"sightings": [` + others.join(",") + "]}"
+  finds(Species.all.filter(species => missing != species).map(species => (species, 5, 0)))
 }
 
 // Painting is most of what these tests cost, so they take as few frames as the page allows.
@@ -60,12 +59,39 @@ pub fn open_ocean(width: Int = 1280, height: Int = 800, saved: Str? = none) -> B
   tab
 }
 
+// She has stopped the clock and pressed the button for that time, and any for a lamp.
+pub fn open_at(
+  time: Str,
+  lamp: Str? = none,
+  width: Int = 1280,
+  height: Int = 800,
+  saved: Str? = none,
+) -> BrowserTab {
+  tab = open_ocean(width, height, saved)
+  for button in ["Stop the clock", time] { tab.click(button) }
+  if lamp is some(button) { tab.click(button) }
+  tab
+}
+
 pub fn sink(tab: BrowserTab, pixels: F64) {
   tab.scroll_by(sea, 0.0, pixels)
   wait(3s)
 }
 
 pub fn text_of(tab: BrowserTab, selector: Str) -> Text { tab.texts(css(selector)).join(" | ") }
+
+pub fn hint(tab: BrowserTab) -> Text { text_of(tab, ".hint") }
+
+// The caption of each mark on the chart that's shown. The logbook has to be closed.
+pub fn marks(tab: BrowserTab) -> List<Text> {
+  List.filled_by(tab.count(css(".mark")), i => tab.name_of(css(".mark:nth-child({i + 1})")))
+}
+
+// The marks on the chart that's saved.
+pub fn kept(tab: BrowserTab) -> List<Sighting> {
+  text = tab.stored(:unsent, "chart") else return []
+  json.decode<Chart>(text).sightings
+}
 
 // The color this many pixels right of and below a submarine that hasn't been steered sideways.
 pub fn color_beside(tab: BrowserTab, right: F64, down: F64) -> TestColor {
@@ -82,4 +108,9 @@ pub fn follow(tab: BrowserTab, species: Species) {
   for button in ["Logbook", css("dialog button[aria-label='{species.label}']"), "Follow it"] {
     tab.click(button)
   }
+}
+
+// This leaves the logbook open.
+pub fn erase_chart(tab: BrowserTab) {
+  for button in ["Logbook", "Start a new chart", "Erase it"] { tab.click(button) }
 }

@@ -1,18 +1,16 @@
 // Following an animal on the page, and taking over again.
 import test_tabs { BrowserTab, becomes_true, css, wait }
-import ./diving { depth_of, finds, follow, open_ocean, sea, text_of }
-import ./rules/chart { read_chart }
+import ./diving {
+  depth_of, erase_chart, finds, follow, hint, kept, open_at, open_ocean, sea, text_of,
+}
 
 with test_tabs
 
 const at_dusk = "Following the Arrow squid. Where will it be at dusk?"
 
-fn hint(tab: BrowserTab) -> Text { text_of(tab, ".hint") }
-
 // She has just set off from the surface at noon. The angler's mark fades while she follows.
 fn after_a_squid(lamp: Str = "Red lamp", width: Int = 1280) -> BrowserTab {
-  tab = open_ocean(width, 800, saved: finds([(:squid, 660, 720), (:angler, 1800, 0)]))
-  for button in ["Stop the clock", "Noon", lamp] { tab.click(button) }
+  tab = open_at("Noon", lamp, width: width, saved: finds([(:squid, 660, 720), (:angler, 1800, 0)]))
   follow(tab, :squid)
   tab
 }
@@ -120,7 +118,7 @@ test "erasing the chart ends it, here or in another tab" {
   set_time_limit(3m)
   tab = with_a_squid()
   (depth, eraser) = (depth_of(tab), if each(true, false) { tab } else { open_ocean() })
-  for button in ["Logbook", "Start a new chart", "Erase it"] { eraser.click(button) }
+  erase_chart(eraser)
   expect text_of(tab, "aside .days") == "0 of 21 days charted" and not hint(tab).contains("squid")
   eraser.press("escape")
   wait(2s)  // She meets that squid again.
@@ -146,8 +144,7 @@ fn stamped_depth(tab: BrowserTab, part: Str) -> Int {
 
 test "the hints lead her to the red lamp, and then through the squid's day to its star" {
   set_time_limit(5m)
-  tab = open_ocean(each(390, 1280), 800, saved: finds([(:squid, 660, 720)]))
-  for button in ["Stop the clock", "Noon"] { tab.click(button) }
+  tab = open_at("Noon", width: each(390, 1280), saved: finds([(:squid, 660, 720)]))
   follow(tab, :squid)
   always(
     () => tab.count(css(".marker")) == 0,
@@ -187,8 +184,7 @@ test "with the clock running, a day of following marks the squid in at least 22 
   tab.click("Red lamp")
   follow(tab, :squid)
   wait(4m)
-  chart = read_chart(tab.stored(:unsent, "chart") else panic("it's saved"))
-  expect Set.of(chart.sightings_of(:squid).map(it => it.minute / 60)).size >= 22
+  expect Set.of(kept(tab).filter(it => it.species == :squid).map(it => it.minute / 60)).size >= 22
   expect text_of(tab, ".lamps [aria-pressed=true]") == "Red lamp"
   expect hint(tab) == "Arrow squid: It climbs at dusk and sinks at dawn."
 }
@@ -207,12 +203,10 @@ test "on a phone, dragging the clock with a finger doesn't end it" {
 
 test "a school of lanternfish gives no mark under the white lamp, and its Day stamp under red" {
   set_time_limit(3m)
-  tab = open_ocean(saved: finds([(:lanternfish, 90, 0)]))
-  for button in ["Stop the clock", "Noon", "White lamp"] { tab.click(button) }
+  tab = open_at("Noon", "White lamp", saved: finds([(:lanternfish, 90, 0)]))
   follow(tab, :lanternfish)
   wait(5s)
-  chart = read_chart(tab.stored(:unsent, "chart") else panic("it's saved"))
-  expect chart.sightings_of(:lanternfish).size == 1
+  expect kept(tab).count(it => it.species == :lanternfish) == 1
   tab.click("Red lamp")
   wait(5s)
   tab.click("Penny lanternfish")
@@ -221,8 +215,7 @@ test "a school of lanternfish gives no mark under the white lamp, and its Day st
 
 test "while the whales are out of her reach, the hint says that she's waiting for them" {
   set_time_limit(10m)
-  tab = open_ocean(390, 800, saved: finds([(:whale, 1000, 720)]))
-  for button in ["Stop the clock", "Noon", "White lamp"] { tab.click(button) }
+  tab = open_at("Noon", "White lamp", 390, 800, saved: finds([(:whale, 1000, 720)]))
   follow(tab, :whale)
   asking = "Following the Boxhead whale. Where will it be at dusk?"
   expect hint(tab) == asking

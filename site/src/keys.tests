@@ -1,5 +1,5 @@
 import test_tabs { css, wait }
-import ./diving { color_beside, open_ocean, text_of }
+import ./diving { color_beside, open_at, open_ocean, text_of }
 
 with test_tabs
 
@@ -29,9 +29,7 @@ test "letters work the lamp, the clock and the logbook" {
 }
 
 test "the time slider keeps left and right, but down still dives" {
-  tab = open_ocean()
-  tab.click("Stop the clock")
-  tab.click("Noon")
+  tab = open_at("Noon")
   tab.press_in("Time of day", "right")
   tab.press("down")
   wait(3s)

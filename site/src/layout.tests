@@ -1,6 +1,6 @@
 // What small windows cut off or cover.
 import test_tabs { BoundingBox, BrowserTab, becomes_true, css, wait }
-import ./diving { all_finds_but, finds, open_ocean, sea, sink, text_of }
+import ./diving { all_finds_but, finds, hint, open_at, open_ocean, sea, sink, text_of }
 import ./paint/frame { Frame }
 import ./rules/column { floor_y }
 import ./rules/point { Point }
@@ -13,7 +13,7 @@ with test_tabs
 fn at_the_krill(width: Int, height: Int) -> BrowserTab {
   tab = open_ocean(width, height)
   sink(tab, 2880.0)
-  expect becomes_true(20s, () => text_of(tab, ".hint").starts_with("Spark krill: "))
+  expect becomes_true(20s, () => hint(tab).starts_with("Spark krill: "))
   tab
 }
 
@@ -36,21 +36,19 @@ test "on a phone, the gauge doesn't cover the hint's words" {
 
 test "on a laptop at 400% zoom, the wrasse's story, the depth and her ring are all clear" {
   set_time_limit(3m)
-  tab = open_ocean(320, 256)
-  tab.click("Stop the clock")
+  tab = open_at("Noon", width: 320, height: 256)
   sink(tab, 696.0)
-  expect becomes_true(20s, () => text_of(tab, ".hint").starts_with("Ember wrasse: "))
+  expect becomes_true(20s, () => hint(tab).starts_with("Ember wrasse: "))
   expect text_of(tab, ".depth") == "58 m" and tab.is_visible("New animal: Ember wrasse!")
-  (hint, depth) = (tab.bounding_box(css(".hint")), tab.bounding_box(css(".depth")))
-  expect not hint.overlaps(ring_sweep(tab)) and not hint.overlaps(depth)
+  (words, depth) = (tab.bounding_box(css(".hint")), tab.bounding_box(css(".depth")))
+  expect not words.overlaps(ring_sweep(tab)) and not words.overlaps(depth)
   others = tab.bounding_boxes(css(".toast, .corner, nav, nav button, .controls"))
-  expect not others.any(box => box.overlaps(hint) or box.overlaps(depth))
+  expect not others.any(box => box.overlaps(words) or box.overlaps(depth))
 }
 
 test "nothing is sighted in a window that has no room for the ocean" {
   set_time_limit(3m)
-  tab = open_ocean()
-  tab.click("Stop the clock")
+  tab = open_at("Noon")
   sink(tab, 5220.0)
   tab.resize(1280, 100)
   tab.press("r")
@@ -155,7 +153,7 @@ test "in any window, every control fits, and the longest hint leaves her ring an
   set_time_limit(10m)
   tab = at_the_krill(1280, 800)
   tab.click("Noon")  // No time is wider than this.
-  expect text_of(tab, ".hint").starts_with("Spark krill: ")
+  expect hint(tab).starts_with("Spark krill: ")
   expect_every_window_to_fit(tab)
 }
 
@@ -169,8 +167,7 @@ test "in any window, the title, the widest depth and a message leave the panels 
 
 // She opens the logbook just as she meets the wrasse.
 fn with_a_toast_and_the_logbook(width: Int, height: Int) -> BrowserTab {
-  tab = open_ocean(width, height)
-  for button in ["Stop the clock", "Noon"] { tab.click(button) }
+  tab = open_at("Noon", width: width, height: height)
   tab.scroll_by(sea, 0.0, 720.0)
   expect becomes_true(20s, () => tab.is_visible("New animal: Ember wrasse!"))
   tab.click("Logbook")

@@ -2,7 +2,8 @@ import json
 import random
 import test_tabs { BrowserTab, TabStorageArea, becomes_true, css, wait }
 import ./diving {
-  all_finds_but, damaged_finds, earlier_finds, finds, open_ocean, sea, sink, text_of,
+  all_finds_but, damaged_finds, earlier_finds, erase_chart, finds, hint, kept, marks, open_at,
+  open_ocean, sea, sink, text_of,
 }
 
 with test_tabs
@@ -10,23 +11,10 @@ with test_tabs
 // At noon this is 670 m, where the squid are.
 const squid_by_day = 5220.0
 
-fn at_noon_with(lamp: Str) -> BrowserTab {
-  tab = open_ocean()
-  tab.click("Stop the clock")
-  tab.click("Noon")
-  tab.click(lamp)
-  sink(tab, squid_by_day)
-  tab
-}
-
-fn kept(tab: BrowserTab) -> List<Sighting> {
-  text = tab.stored(:unsent, "chart") else return []
-  json.decode<Chart>(text).sightings
-}
-
 test "squid dodge a white lamp and hide in the dark, but a red lamp catches one" {
   set_time_limit(3m)
-  tab = at_noon_with("White lamp")
+  tab = open_at("Noon", "White lamp")
+  sink(tab, squid_by_day)
   wait(3s)
   tab.click("No lamp")
   wait(10s)
@@ -41,7 +29,8 @@ test "squid dodge a white lamp and hide in the dark, but a red lamp catches one"
 
 test "the same spot holds another animal at night" {
   set_time_limit(3m)
-  tab = at_noon_with("No lamp")
+  tab = open_at("Noon", "No lamp")
+  sink(tab, squid_by_day)
   sink(tab, -3180.0)  // This is 170 m.
   tab.click("Red lamp")
   expect becomes_true(20s, () => tab.is_visible("New animal: Kite ray!"))
@@ -52,7 +41,8 @@ test "the same spot holds another animal at night" {
 
 test "sightings outlast a reload" {
   set_time_limit(3m)
-  tab = at_noon_with("Red lamp")
+  tab = open_at("Noon", "Red lamp")
+  sink(tab, squid_by_day)
   expect becomes_true(20s, () => text_of(tab, "aside .progress") == "1 of 21")
   tab.reload()
   expect text_of(tab, "aside .progress") == "1 of 21"
@@ -65,10 +55,11 @@ fn is_safe_from_a_crash(tab: BrowserTab) -> Bool {
 
 test "whatever she does, it's saved only where a crash can't undo it" {
   set_time_limit(3m)
-  tab = at_noon_with("Red lamp")
+  tab = open_at("Noon", "Red lamp")
+  sink(tab, squid_by_day)
   expect becomes_true(20s, () => kept(tab) != [])
   expect is_safe_from_a_crash(tab)
-  for button in ["Logbook", "Start a new chart", "Erase it"] { tab.click(button) }
+  erase_chart(tab)
   expect is_safe_from_a_crash(tab)
   tab.run_random_steps(20)
   expect is_safe_from_a_crash(tab)
@@ -95,7 +86,7 @@ test "a chart from an earlier version of the page is carried on, and left for a 
 
 test "erasing such a chart erases the earlier version's copy too" {
   tab = with_an_inherited_chart()
-  for button in ["Logbook", "Start a new chart", "Erase it"] { tab.click(button) }
+  erase_chart(tab)
   tab.reload()
   expect text_of(tab, "aside .progress") == "0 of 21"
   expect tab.stored(:local, "chart") is none and tab.stored(:unsent, "chart") == `{"sightings":[]}`
@@ -103,7 +94,8 @@ test "erasing such a chart erases the earlier version's copy too" {
 
 test "nothing is seen while the tab is hidden" {
   set_time_limit(3m)
-  tab = at_noon_with("No lamp")
+  tab = open_at("Noon", "No lamp")
+  sink(tab, squid_by_day)
   tab.click("Red lamp")
   tab.hide()
   wait(1m)
@@ -115,7 +107,8 @@ test "nothing is seen while the tab is hidden" {
 
 test "a look that has begun isn't finished by the time that the tab spends hidden" {
   set_time_limit(3m)
-  tab = at_noon_with("Red lamp")
+  tab = open_at("Noon", "Red lamp")
+  sink(tab, squid_by_day)
   expect becomes_true(20s, () => kept(tab).size == 1)
   tab.type("Time of day", "780")  // At one o'clock, the squid in her ring is news again.
   wait(200ms)
@@ -129,7 +122,8 @@ test "a look that has begun isn't finished by the time that the tab spends hidde
 
 test "the chart still grows when the browser can't save it, and the next save catches up" {
   set_time_limit(3m)
-  tab = at_noon_with("No lamp")
+  tab = open_at("Noon", "No lamp")
+  sink(tab, squid_by_day)
   tab.set_storage_full(true)
   tab.click("Red lamp")
   expect becomes_true(20s, () => text_of(tab, "aside .progress") == "1 of 21")
@@ -165,7 +159,7 @@ test "a new sighting is saved after the earlier ones, which stay as they were" {
 test "a chart that's erased in one tab isn't brought back by a sighting in another" {
   set_time_limit(3m)
   (eraser, diver) = (open_ocean(), open_ocean(saved: earlier_finds))
-  for button in ["Logbook", "Start a new chart", "Erase it"] { eraser.click(button) }
+  erase_chart(eraser)
   expect kept(diver) == []
   sink(diver, 720.0)
   expect becomes_true(20s, () => kept(diver) != [])
@@ -192,10 +186,6 @@ fn report(tab: BrowserTab) -> List<Text> {
   [text_of(tab, "aside .progress")] + tab.texts(css(".toast")).map(it => it.replace("×", "").trim())
 }
 
-fn marks(tab: BrowserTab) -> List<Text> {
-  List.filled_by(tab.count(css(".mark")), i => tab.name_of(css(".mark:nth-child({i + 1})")))
-}
-
 test "one impossible mark costs her only that mark, and she's told until the chart is next saved" {
   set_time_limit(3m)
   tab = open_ocean(saved: damaged_finds)
@@ -217,7 +207,7 @@ test "a first visit, a whole chart and an erased one get no message" {
   expect report(open_ocean()) == ["0 of 21"]
   tab = open_ocean(saved: earlier_finds)
   expect report(tab) == ["2 of 21"]
-  for button in ["Logbook", "Start a new chart", "Erase it"] { tab.click(button) }
+  erase_chart(tab)
   tab.reload()
   expect report(tab) == ["0 of 21"]
 }
@@ -290,12 +280,11 @@ fn traces(tab: BrowserTab) -> List<(TabStorageArea, Text)> {
 
 // She erases a damaged chart just as the wrasse's story comes up.
 fn erased_beside_a_wrasse() -> BrowserTab {
-  tab = open_ocean(saved: damaged_finds)
-  for button in ["Stop the clock", "Noon"] { tab.click(button) }
+  tab = open_at("Noon", saved: damaged_finds)
   tab.scroll_by(sea, 0.0, 720.0)
-  expect becomes_true(20s, () => text_of(tab, ".hint").starts_with("Ember wrasse: "))
+  expect becomes_true(20s, () => hint(tab).starts_with("Ember wrasse: "))
   expect traces(tab) != []
-  for button in ["Logbook", "Start a new chart", "Erase it"] { tab.click(button) }
+  erase_chart(tab)
   tab
 }
 
@@ -316,9 +305,8 @@ test "whatever this page or an earlier one has stored, erasing leaves no sightin
       }
 
       tab.reload()
-      tab.click("Logbook")
-      if tab.is_disabled("Start a new chart") { continue }
-      for button in ["Start a new chart", "Erase it"] { tab.click(button) }
+      if current is none and inherited is none { continue }  // There's no chart to erase.
+      erase_chart(tab)
       expect traces(tab) == []
     }
   }
@@ -330,30 +318,23 @@ test "erasing leaves nothing even if the browser is full, and her last sighting 
   tab.set_storage_full(true)
   sink(tab, 720.0)
   expect becomes_true(20s, () => tab.screen().contains("couldn't be saved"))
-  for button in ["Logbook", "Start a new chart", "Erase it"] { tab.click(button) }
+  erase_chart(tab)
   expect traces(tab) == [] and tab.count(css(".mark")) == 0
 }
 
 test "erasing stops the hint from naming the wrasse at once" {
   set_time_limit(3m)
-  expect text_of(erased_beside_a_wrasse(), ".hint")
-    == "Who's that? Tap it, and keep it inside your ring."
+  expect hint(erased_beside_a_wrasse()) == "Who's that? Tap it, and keep it inside your ring."
 }
 
 test "so does erasing in another tab" {
   set_time_limit(3m)
   (eraser, diver) = (open_ocean(), open_ocean())
   diver.scroll_by(sea, 0.0, 720.0)
-  expect becomes_true(20s, () => text_of(diver, ".hint").starts_with("Ember wrasse: "))
-  for button in ["Logbook", "Start a new chart", "Erase it"] { eraser.click(button) }
+  expect becomes_true(20s, () => hint(diver).starts_with("Ember wrasse: "))
+  erase_chart(eraser)
   expect text_of(diver, "aside .progress") == "0 of 21"
-  expect not text_of(diver, ".hint").contains("wrasse")
-}
-
-fn at_noon(saved: Str? = none) -> BrowserTab {
-  tab = open_ocean(saved: saved)
-  for button in ["Stop the clock", "Noon"] { tab.click(button) }
-  tab
+  expect not hint(diver).contains("wrasse")
 }
 
 fn meet(tab: BrowserTab, species: Species, pixels_down: F64) {
@@ -361,16 +342,12 @@ fn meet(tab: BrowserTab, species: Species, pixels_down: F64) {
   expect becomes_true(20s, () => tab.is_visible("New animal: {species.label}!"))
 }
 
-fn erase_in(tab: BrowserTab) {
-  for button in ["Logbook", "Start a new chart", "Erase it"] { tab.click(button) }
-}
-
 fn warns(tab: BrowserTab) -> Bool { tab.screen().contains("couldn't be saved") }
 
 // The first tab meets the wrasse, unless it's in `saved`, and can't save the krill. There's room
 // again when `meanwhile` acts in a second tab, and then the first meets two more.
 fn after_a_failed_save(meanwhile: fn(BrowserTab), saved: Str? = none) -> BrowserTab {
-  tab = at_noon(saved)
+  tab = open_at("Noon", saved: saved)
   if saved is none { meet(tab, :wrasse, 720.0) } else { tab.scroll_by(sea, 0.0, 720.0) }
   tab.set_storage_full(true)
   meet(tab, :krill, 2160.0)
@@ -378,7 +355,7 @@ fn after_a_failed_save(meanwhile: fn(BrowserTab), saved: Str? = none) -> Browser
   tab.set_storage_full(false)
   tab.press("w")  // Or she would go on seeing the krill, and meet it again once it's erased.
 
-  other = at_noon()
+  other = open_at("Noon")
   meanwhile(other)
   other.close()
 
@@ -404,20 +381,20 @@ test "after a failed save, the next keeps this tab's marks and another's" {
 
 test "after a failed save, erasing in another tab takes the unsaved marks, and not later ones" {
   set_time_limit(3m)
-  expect_to_keep(after_a_failed_save(erase_in), [:lanternfish, :squid])
+  expect_to_keep(after_a_failed_save(erase_chart), [:lanternfish, :squid])
 }
 
 test "after a failed save, the text of a damaged chart that's erased doesn't come back" {
   set_time_limit(3m)
   damaged = `{"sightings":[{"species":"wrasse","depth":60,"minute":720},{}]}`
-  tab = after_a_failed_save(erase_in, saved: damaged)
+  tab = after_a_failed_save(erase_chart, saved: damaged)
   expect traces(tab) == [(:unsent, "chart")]
   expect kept(tab).map(it => it.species) == [:lanternfish, :squid]
 }
 
 test "a tab that was frozen while another saved or erased finds out before it saves" {
   set_time_limit(3m)
-  tab = at_noon(finds([(:angler, 1800, 0)]))
+  tab = open_at("Noon", saved: finds([(:angler, 1800, 0)]))
   tab.set_storage_full(true)
   meet(tab, :wrasse, 720.0)
   tab.set_storage_full(false)

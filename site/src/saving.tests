@@ -1,7 +1,7 @@
 // Two tabs and a browser that fills up, against a plain model of what each tab should show.
 import random
 import test_tabs { BrowserTab, TabStorageArea, becomes_true, css, wait }
-import ./diving { finds, open_ocean, sea }
+import ./diving { erase_chart, finds, marks, open_ocean, sea }
 import ./rules/chart { read_chart }
 import ./rules/clock { Minute, time_text }
 import ./rules/column { floor_y }
@@ -59,8 +59,9 @@ fn act(tab: BrowserTab, step: Step, hour: Int) {
       tab.press("n")
     }
     :fill | :make_room => tab.set_storage_full(step == :fill)
-    :erase => for button in ["Logbook", "Start a new chart", "Erase it", "Close the logbook"] {
-      tab.click(button)
+    :erase => {
+      erase_chart(tab)
+      tab.click("Close the logbook")
     }
     :reload => {
       tab.reload()
@@ -68,12 +69,6 @@ fn act(tab: BrowserTab, step: Step, hour: Int) {
     }
     :dismiss => tab.click(css("[role=alert] button", text: "Dismiss"))
   }
-}
-
-fn times_shown(tab: BrowserTab) -> List<Text> {
-  List
-    .filled_by(tab.count(css(".mark")), i => tab.name_of(css(".mark:nth-child({i + 1})")))
-    .map(caption => caption.replace("Trench piglet, 7,000 m, ", ""))
 }
 
 // The minute of each mark that's under any key.
@@ -103,7 +98,7 @@ fn walk(steps: [(Int, Step)], area: TabStorageArea = :unsent, text: Str? = none)
     tabs[who].hide()
 
     for i, tab in tabs {
-      expect times_shown(tab) == model.shown(i).map(time_text)
+      expect marks(tab) == model.shown(i).map(it => "Trench piglet, 7,000 m, {time_text(it)}")
       expect tab.is_visible(notice) == model.is_told[i]
     }
 

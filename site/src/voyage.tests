@@ -1,13 +1,12 @@
 // The other page tests take five frames a second. These take as many as a real screen does.
 import test_tabs { BrowserTab, becomes_true, css, wait }
-import ./diving { open_ocean, sink, text_of }
+import ./diving { open_at, sink, text_of }
 
 with test_tabs
 
 // She has just met a squid, and it's still in her ring.
 fn beside_a_squid(rate: Int) -> BrowserTab {
-  tab = open_ocean()
-  for button in ["Stop the clock", "Noon", "Red lamp"] { tab.click(button) }
+  tab = open_at("Noon", "Red lamp")
   sink(tab, 5220.0)
   expect becomes_true(20s, () => tab.count(css(".mark")) == 1)
   tab.set_frame_rate(rate)

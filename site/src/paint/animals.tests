@@ -1,5 +1,5 @@
 import test_tabs { BrowserTab, becomes_true }
-import ../diving { color_beside, open_ocean, sink }
+import ../diving { color_beside, open_at, open_ocean, sink }
 import ../rules/column { y_at }
 
 with test_tabs
@@ -27,8 +27,7 @@ test "an animal is on the canvas as she meets it, by its glow, by her lamp or by
     ("Sapphire jelly", "White lamp", 4800),
     ("Kite ray", "No lamp", 175),
   )
-  tab = open_ocean()
-  for button in ["Stop the clock", "Noon", lamp] { tab.click(button) }
+  tab = open_at("Noon", lamp)
   sink(tab, y_at(depth))
   expect becomes_true(30s, () => tab.is_visible("New animal: {name}!"))
   expect count_bright_points(tab) >= 8  // A comb is only a few thin lines.

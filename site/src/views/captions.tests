@@ -1,6 +1,6 @@
 import test_tabs { BrowserTab, becomes_true, wait }
-import ../diving { all_finds_but, all_stars_but, open_ocean, sea, sink, text_of }
-import ../rules/column { Depth, y_at }
+import ../diving { all_finds_but, all_stars_but, hint, open_at, open_ocean, sea, sink }
+import ../rules/column { y_at }
 
 with test_tabs
 
@@ -8,20 +8,10 @@ const tap_it = "Who's that? Tap it, and keep it inside your ring."
 const try_red = "Something here is shy of the white lamp. Try the red one."
 const try_white = "Something here stays black in red light. Try white."
 
-fn stop_at(time: Str, lamp: Str, depth: Depth) -> BrowserTab {
-  tab = open_ocean()
-  tab.click("Stop the clock")
-  tab.click(time)
-  tab.click(lamp)
-  sink(tab, y_at(depth))
-  tab
-}
-
-fn hint(tab: BrowserTab) -> Text { text_of(tab, ".hint") }
-
 test "at the krill, the hint follows the lamp at once, and she meets one with red" {
   set_time_limit(3m)
-  tab = stop_at("Noon", "White lamp", 280)
+  tab = open_at("Noon", "White lamp")
+  sink(tab, y_at(280))
   expect becomes_true(5s, () => hint(tab) == try_red)
   tab.click("Red lamp")
   expect hint(tab) == tap_it
@@ -33,7 +23,8 @@ test "at the krill, the hint follows the lamp at once, and she meets one with re
 
 test "at the jellies, the hint follows the lamp at once, and she meets one with white" {
   set_time_limit(3m)
-  tab = stop_at("Noon", "Red lamp", 4800)
+  tab = open_at("Noon", "Red lamp")
+  sink(tab, y_at(4800))
   expect becomes_true(5s, () => hint(tab) == try_white)
   tab.click("White lamp")
   expect hint(tab) == tap_it
@@ -42,7 +33,8 @@ test "at the jellies, the hint follows the lamp at once, and she meets one with 
 
 test "among the lanternfish, each hint on the page lasts two seconds" {
   set_time_limit(3m)
-  tab = stop_at("Noon", "White lamp", 580)
+  tab = open_at("Noon", "White lamp")
+  sink(tab, y_at(580))
   var last = hint(tab), changes = List<Duration>()
   for frame in 0..100 {
     wait(200ms)
@@ -68,7 +60,8 @@ test "the hint changes within 0.4 seconds of her leaving or reaching the surface
 
 test "the hint follows the clock at once when she sets it" {
   set_time_limit(3m)
-  tab = stop_at("Dusk", "No lamp", 950)  // No layer is near this depth at dusk.
+  tab = open_at("Dusk", "No lamp")
+  sink(tab, y_at(950))  // No layer is near this depth at dusk.
   expect becomes_true(5s, () => hint(tab).starts_with("It's dusk."))
   tab.click("Dawn")
   expect hint(tab).starts_with("It's dawn.")
@@ -76,7 +69,8 @@ test "the hint follows the clock at once when she sets it" {
 
 test "at the dragons, she's told to turn the lamp off, then to tap, and meets one" {
   set_time_limit(3m)
-  tab = stop_at("Night", "White lamp", 500)
+  tab = open_at("Night", "White lamp")
+  sink(tab, y_at(500))
   expect becomes_true(20s, () => hint(tab).ends_with("see red! Turn your lamp off."))
   wait(1.5s)
   tab.click("No lamp")
@@ -86,8 +80,7 @@ test "at the dragons, she's told to turn the lamp off, then to tap, and meets on
 
 test "a wrasse in bright blue water is hard to see, and isn't in the dark" {
   set_time_limit(3m)
-  tab = open_ocean(saved: all_finds_but(:wrasse))
-  tab.click("Stop the clock")
+  tab = open_at("Noon", saved: all_finds_but(:wrasse))
   tab.type("Time of day", "440")
   sink(tab, y_at(80))
   expect hint(tab) == "Something here is hard to see. Try a lamp."

@@ -1,12 +1,10 @@
 import test_tabs { wait }
-import ../diving { color_beside, open_ocean, sink, text_of }
+import ../diving { color_beside, open_at, open_ocean, sink, text_of }
 
 with test_tabs
 
 test "the clock runs until it's stopped, and goes on from there" {
-  tab = open_ocean()
-  tab.click("Stop the clock")
-  tab.click("Noon")
+  tab = open_at("Noon")
   wait(3s)
   expect text_of(tab, ".time") == "12:00 pm"
   tab.click("Start the clock")
@@ -15,8 +13,7 @@ test "the clock runs until it's stopped, and goes on from there" {
 }
 
 test "the buttons and the slider set the time" {
-  tab = open_ocean()
-  tab.click("Stop the clock")
+  tab = open_at("Noon")
   for (button, time) in [("Dawn", "5:00 am"), ("Dusk", "5:00 pm"), ("Night", "11:00 pm")] {
     tab.click(button)
     expect text_of(tab, ".time") == time
@@ -28,8 +25,7 @@ test "the buttons and the slider set the time" {
 }
 
 test "at night the colors run out at half the depth" {
-  tab = open_ocean()
-  tab.click("Stop the clock")
+  tab = open_at("Noon")
   sink(tab, 2400.0)
   expect text_of(tab, ".readout") == "200 m Twilight zone red is gone green blue"
   expect color_beside(tab, 200.0, 0.0).b > 130

@@ -1,7 +1,7 @@
 import random
 import test_tabs { BrowserTab, becomes_true, css, wait }
-import ../diving { open_ocean, sea, sink, text_of }
-import ../rules/column { Depth, y_at }
+import ../diving { hint, open_at, sea, sink, text_of }
+import ../rules/column { y_at }
 import ../rules/migration { layer_depth }
 import ../rules/point { distance }
 import ../rules/species { Species }
@@ -10,18 +10,12 @@ with test_tabs
 
 const the_marker = css(".marker")
 
-fn says(tab: BrowserTab, words: Str) -> Bool { text_of(tab, ".hint").contains(words) }
-
-fn at_noon(depth: Depth, lamp: Str, width: Int = 1280, height: Int = 800) -> BrowserTab {
-  tab = open_ocean(width, height)
-  for button in ["Stop the clock", "Noon", lamp] { tab.click(button) }
-  sink(tab, y_at(depth))
-  tab
-}
+fn says(tab: BrowserTab, words: Str) -> Bool { hint(tab).contains(words) }
 
 // She has scared the snailfish, and has just done as she was told.
 fn after_trying_red(width: Int, height: Int) -> BrowserTab {
-  tab = at_noon(6000, "White lamp", width, height)
+  tab = open_at("Noon", "White lamp", width, height)
+  sink(tab, y_at(6000))
   wait(2s)
   expect says(tab, "Try the red one") and tab.count(the_marker) == 0
   tab.click("Red lamp")
@@ -72,7 +66,8 @@ test "if she goes back to white, the hint is about the lamp again, and the marke
 test "on a random dive in any window, there's something to tap just when the hint says to tap" {
   set_time_limit(10m)
   (width, height) = each((320, 256), (320, 480), (375, 553), (844, 390), (900, 600))
-  tab = at_noon(0, "No lamp", width, height)
+  tab = open_at("Noon", "No lamp", width, height)
+  sink(tab, y_at(0))
   var dice = random.new(u64(width + height)), times_shown = 0
   for _ in 0..5 {
     tab.scroll_by(sea, 0.0, -20000.0)
@@ -149,7 +144,8 @@ test "a slow press counts though the marker has moved on, and so does a key" {
 
 test "among the krill it doesn't hop from one to the next, and it leaves when she meets one" {
   set_time_limit(3m)
-  tab = at_noon(280, "White lamp")
+  tab = open_at("Noon", "White lamp")
+  sink(tab, y_at(280))
   expect becomes_true(5s, () => says(tab, "Try the red one"))
   tab.click("Red lamp")
   var last = middle_of_marker(tab), frames_since_hop = 0
@@ -171,7 +167,8 @@ test "among the krill it doesn't hop from one to the next, and it leaves when sh
 
 test "there's no marker at the surface, even in the frame that she gets there" {
   set_time_limit(3m)
-  tab = at_noon(0, "No lamp")
+  tab = open_at("Noon", "No lamp")
+  sink(tab, y_at(0))
   tab.press("down")
   expect becomes_true(3s, () => tab.count(the_marker) == 1)
   tab.press("up")

@@ -1,5 +1,5 @@
 import test_tabs { BoundingBox, BrowserTab, becomes_true, css, role, wait }
-import ../diving { earlier_finds, finds, open_ocean, sink, text_of }
+import ../diving { earlier_finds, finds, open_at, open_ocean, sink, text_of }
 
 with test_tabs
 
@@ -49,8 +49,7 @@ test "the shading goes down to 100 m for red, 334 m for green and 1,000 m for bl
 }
 
 test "that ring goes around a mark that she has just made, and behind it" {
-  tab = open_ocean(saved: finds([(:angler, 3000, 720)]))
-  for button in ["Stop the clock", "Noon"] { tab.click(button) }
+  tab = open_at("Noon", saved: finds([(:angler, 3000, 720)]))
   sink(tab, 9600.0)
   (ring, mark) = (tab.bounding_box(css(".you")), tab.bounding_box(css(".mark:first-child")))
   expect ring.x + 2.0 < mark.x and mark.x + mark.width < ring.x + ring.width - 2.0

@@ -1,5 +1,5 @@
 import test_tabs { becomes_true, css, wait }
-import ../diving { all_stars_but, finds, open_ocean, sink, text_of }
+import ../diving { all_stars_but, finds, open_at, open_ocean, sink, text_of }
 
 with test_tabs
 
@@ -44,8 +44,9 @@ test "an octopus stays at about the same depth, even if her marks of it are 400 
 
 test "the fourth stamp brings a toast, and a later sighting doesn't" {
   set_time_limit(3m)
-  tab = open_ocean(saved: finds([(:squid, 170, 0), (:squid, 295, 300), (:squid, 545, 1020)]))
-  for button in ["Stop the clock", "Noon", "Red lamp"] { tab.click(button) }
+  tab = open_at("Noon", "Red lamp", saved: finds([
+    (:squid, 170, 0), (:squid, 295, 300), (:squid, 545, 1020),
+  ]))
   sink(tab, 5220.0)
   expect becomes_true(20s, () => tab.is_visible("You've charted the Arrow squid's day!"))
   expect text_of(tab, ".days") == "1 of 21 days charted"
