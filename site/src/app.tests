@@ -1,27 +1,32 @@
 import test_tabs { BrowserTab, becomes_true, css, wait }
-import ./diving { color_beside, earlier_finds, hint, open_at, open_ocean, sea, sink, text_of }
+import ./diving {
+  color_beside, day_depth, dive_to, earlier_finds, hint, open_at, open_ocean, scroll_to, sea,
+  text_of,
+}
+import ./rules/species { Species }
 
 with test_tabs
 
 test "scrolling sinks past the last of the red, then the green, then the blue" {
   set_time_limit(3m)
   tab = open_ocean()
-  sink(tab, 120.0)
+  dive_to(tab, 10)
   expect text_of(tab, ".readout") == "10 m Sunlit zone red green blue"
   expect color_beside(tab, 200.0, -60.0).r > 30
 
-  sink(tab, 1680.0)
+  dive_to(tab, 150)
   expect text_of(tab, ".readout") == "150 m Sunlit zone red is gone green blue"
   no_red = color_beside(tab, 200.0, 0.0)
   expect no_red.r < 5 and no_red.g > 70
 
-  sink(tab, 1500.0)
+  dive_to(tab, 350)
   expect text_of(tab, ".readout") == "350 m Twilight zone red is gone green is gone blue"
   no_green = color_beside(tab, 200.0, 0.0)
   expect no_green.g < 25 and no_green.b > 100
   expect tab.attribute(css(".color-blue .bar"), "style") == "width: 65%;"
 
-  sink(tab, 20000.0)
+  tab.scroll_by(sea, 0.0, 20000.0)  // That's far past the floor.
+  wait(3s)
   expect text_of(tab, ".readout") == "7,000 m Trench zone red is gone green is gone blue is gone"
   expect color_beside(tab, 100.0, -200.0).b < 15
 }
@@ -43,7 +48,7 @@ test "a child who does what the hints say meets a shy animal" {
   set_time_limit(3m)
   tab = open_ocean()
   expect hint(tab) == "Scroll down to dive."
-  sink(tab, 10110.0)
+  dive_to(tab, day_depth(:octopus))
   expect becomes_true(9s, () => tab.is_visible("Something here is hard to see. Try a lamp."))
   tab.click("White lamp")
   expect becomes_true(
@@ -100,12 +105,12 @@ fn count_red_points(tab: BrowserTab) -> Int {
 test "the canvas shows the prawns at 890 m by day, and empty water there at night" {
   set_time_limit(3m)
   tab = open_at("Noon", "Red lamp")
-  sink(tab, 6540.0)
+  dive_to(tab, day_depth(:prawn))
   expect becomes_true(10s, () => count_red_points(tab) > 0)
   tab.click("Night")
   wait(3s)
   expect count_red_points(tab) == 0
-  sink(tab, -3000.0)
+  dive_to(tab, 390)  // This is where they spend the night.
   expect becomes_true(10s, () => count_red_points(tab) > 0)
 }
 
@@ -117,8 +122,8 @@ test "nothing that a child presses breaks the page" {
 test "when she meets two animals in quick succession, the second's toast takes the first's place" {
   set_time_limit(3m)
   tab = open_ocean()
-  for (pixels, progress) in [(720.0, "1 of 21"), (2160.0, "2 of 21")] {
-    tab.scroll_by(sea, 0.0, pixels)
+  for (species, progress) in [(Species.wrasse, "1 of 21"), (:krill, "2 of 21")] {
+    scroll_to(tab, day_depth(species))
     expect becomes_true(20s, () => text_of(tab, "aside .progress") == progress)
   }
 

@@ -1,7 +1,8 @@
 // Steps that the page tests share.
 import json
-import test_tabs { BrowserTab, TestColor, css, open_blank_tab, wait }
+import test_tabs { BrowserTab, TestColor, becomes_true, css, open_blank_tab, wait }
 import ./rules/chart { Chart }
+import ./rules/column { Depth, floor_y, y_at }
 import ./rules/sighting { Sighting }
 import ./rules/species { Species }
 
@@ -73,9 +74,46 @@ pub fn open_at(
   tab
 }
 
-pub fn sink(tab: BrowserTab, pixels: F64) {
-  tab.scroll_by(sea, 0.0, pixels)
+// Where each species is from 8 am to 4 pm. It's written out, so that a layer that moves is noticed.
+pub table day_depth(species: Species) -> Depth {
+  :sprat       => 9
+  :turtle      => 19
+  :wrasse      => 60
+  :sailjack    => 115
+  :ray         => 175
+  :krill       => 280
+  :comb        => 430
+  :lanternfish => 580
+  :squid       => 670
+  :hatchet     => 780
+  :prawn       => 890
+  :whale       => 1000
+  :dragon      => 1000
+  :cloak       => 1300
+  :angler      => 1800
+  :eel         => 2350
+  :chain       => 2900
+  :octopus     => 3850
+  :jelly       => 4800
+  :snailfish   => 6000
+  :sea_pig     => 7000
+}
+
+// No time passes, so she doesn't really go by way of the surface.
+pub fn scroll_to(tab: BrowserTab, depth: Depth) {
+  tab.scroll_by(sea, 0.0, -floor_y)
+  tab.scroll_by(sea, 0.0, y_at(depth))
+}
+
+pub fn dive_to(tab: BrowserTab, depth: Depth) {
+  scroll_to(tab, depth)
   wait(3s)
+}
+
+// It has to be day, with a lamp that suits the species.
+pub fn meet(tab: BrowserTab, species: Species) {
+  scroll_to(tab, day_depth(species))
+  expect becomes_true(20s, () => tab.is_visible("New animal: {species.label}!"))
 }
 
 pub fn text_of(tab: BrowserTab, selector: Str) -> Text { tab.texts(css(selector)).join(" | ") }

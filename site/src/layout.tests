@@ -1,6 +1,9 @@
 // What small windows cut off or cover.
 import test_tabs { BoundingBox, BrowserTab, becomes_true, css, wait }
-import ./diving { all_finds_but, finds, hint, open_at, open_ocean, sea, sink, text_of }
+import ./diving {
+  all_finds_but, day_depth, dive_to, finds, hint, meet, open_at, open_ocean, scroll_to, sea,
+  text_of,
+}
 import ./paint/frame { Frame }
 import ./rules/column { floor_y }
 import ./rules/point { Point }
@@ -12,7 +15,7 @@ with test_tabs
 // She has just met a krill, which has the longest story.
 fn at_the_krill(width: Int, height: Int) -> BrowserTab {
   tab = open_ocean(width, height)
-  sink(tab, 2880.0)
+  dive_to(tab, day_depth(:krill))
   expect becomes_true(20s, () => hint(tab).starts_with("Spark krill: "))
   tab
 }
@@ -37,7 +40,7 @@ test "on a phone, the gauge doesn't cover the hint's words" {
 test "on a laptop at 400% zoom, the wrasse's story, the depth and her ring are all clear" {
   set_time_limit(3m)
   tab = open_at("Noon", width: 320, height: 256)
-  sink(tab, 696.0)
+  dive_to(tab, 58)
   expect becomes_true(20s, () => hint(tab).starts_with("Ember wrasse: "))
   expect text_of(tab, ".depth") == "58 m" and tab.is_visible("New animal: Ember wrasse!")
   (words, depth) = (tab.bounding_box(css(".hint")), tab.bounding_box(css(".depth")))
@@ -49,7 +52,7 @@ test "on a laptop at 400% zoom, the wrasse's story, the depth and her ring are a
 test "nothing is sighted in a window that has no room for the ocean" {
   set_time_limit(3m)
   tab = open_at("Noon")
-  sink(tab, 5220.0)
+  dive_to(tab, day_depth(:squid))
   tab.resize(1280, 100)
   tab.press("r")
   wait(20s)
@@ -134,7 +137,7 @@ fn expect_every_window_to_fit(tab: BrowserTab) {
 test "in any window, the longest toast leaves her ring and the panels clear" {
   set_time_limit(10m)
   tab = open_ocean(saved: all_finds_but(:lanternfish))
-  sink(tab, 4680.0)
+  dive_to(tab, day_depth(:lanternfish))
   expect becomes_true(20s, () => tab.is_visible("Penny lanternfish! Now you've met them all!"))
   expect_every_window_to_fit(tab)
 }
@@ -144,7 +147,7 @@ test "in any window, so does the longest toast for a star" {
   tab = open_ocean(saved: finds([
     (:lanternfish, 90, 0), (:lanternfish, 205, 300), (:lanternfish, 455, 1020),
   ]))
-  tab.scroll_by(sea, 0.0, 4680.0)
+  scroll_to(tab, day_depth(:lanternfish))
   expect becomes_true(20s, () => tab.is_visible("You've charted the Penny lanternfish's day!"))
   expect_every_window_to_fit(tab)
 }
@@ -160,7 +163,7 @@ test "in any window, every control fits, and the longest hint leaves her ring an
 test "in any window, the title, the widest depth and a message leave the panels clear" {
   set_time_limit(10m)
   tab = open_ocean(saved: all_finds_but(none).replace("]", ", 7]"))  // So nobody new is greeted.
-  sink(tab, each(0.0, 12.0, 9000.0))
+  dive_to(tab, each(0, 1, 2500))
   expect tab.is_visible("Part of your chart couldn't be read.")
   expect_every_window_to_fit(tab)
 }
@@ -168,8 +171,7 @@ test "in any window, the title, the widest depth and a message leave the panels 
 // She opens the logbook just as she meets the wrasse.
 fn with_a_toast_and_the_logbook(width: Int, height: Int) -> BrowserTab {
   tab = open_at("Noon", width: width, height: height)
-  tab.scroll_by(sea, 0.0, 720.0)
-  expect becomes_true(20s, () => tab.is_visible("New animal: Ember wrasse!"))
+  meet(tab, :wrasse)
   tab.click("Logbook")
   tab
 }

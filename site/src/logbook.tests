@@ -2,19 +2,16 @@ import json
 import random
 import test_tabs { BrowserTab, TabStorageArea, becomes_true, css, wait }
 import ./diving {
-  all_finds_but, damaged_finds, earlier_finds, erase_chart, finds, hint, kept, marks, open_at,
-  open_ocean, sea, sink, text_of,
+  all_finds_but, damaged_finds, day_depth, dive_to, earlier_finds, erase_chart, finds, hint, kept,
+  marks, meet, open_at, open_ocean, scroll_to, text_of,
 }
 
 with test_tabs
 
-// At noon this is 670 m, where the squid are.
-const squid_by_day = 5220.0
-
 test "squid dodge a white lamp and hide in the dark, but a red lamp catches one" {
   set_time_limit(3m)
   tab = open_at("Noon", "White lamp")
-  sink(tab, squid_by_day)
+  dive_to(tab, day_depth(:squid))
   wait(3s)
   tab.click("No lamp")
   wait(10s)
@@ -30,8 +27,8 @@ test "squid dodge a white lamp and hide in the dark, but a red lamp catches one"
 test "the same spot holds another animal at night" {
   set_time_limit(3m)
   tab = open_at("Noon", "No lamp")
-  sink(tab, squid_by_day)
-  sink(tab, -3180.0)  // This is 170 m.
+  dive_to(tab, day_depth(:squid))
+  dive_to(tab, 170)  // The rays are here by day, and the squid at night.
   tab.click("Red lamp")
   expect becomes_true(20s, () => tab.is_visible("New animal: Kite ray!"))
   tab.click("Night")
@@ -42,7 +39,7 @@ test "the same spot holds another animal at night" {
 test "sightings outlast a reload" {
   set_time_limit(3m)
   tab = open_at("Noon", "Red lamp")
-  sink(tab, squid_by_day)
+  dive_to(tab, day_depth(:squid))
   expect becomes_true(20s, () => text_of(tab, "aside .progress") == "1 of 21")
   tab.reload()
   expect text_of(tab, "aside .progress") == "1 of 21"
@@ -56,7 +53,7 @@ fn is_safe_from_a_crash(tab: BrowserTab) -> Bool {
 test "whatever she does, it's saved only where a crash can't undo it" {
   set_time_limit(3m)
   tab = open_at("Noon", "Red lamp")
-  sink(tab, squid_by_day)
+  dive_to(tab, day_depth(:squid))
   expect becomes_true(20s, () => kept(tab) != [])
   expect is_safe_from_a_crash(tab)
   erase_chart(tab)
@@ -76,7 +73,7 @@ fn with_an_inherited_chart() -> BrowserTab {
 test "a chart from an earlier version of the page is carried on, and left for a rollback" {
   set_time_limit(3m)
   tab = with_an_inherited_chart()
-  sink(tab, 720.0)
+  dive_to(tab, day_depth(:wrasse))
   expect becomes_true(20s, () => kept(tab) != [])
   expect kept(tab)[..4] == json.decode<Chart>(earlier_finds).sightings
   tab.reload()
@@ -95,7 +92,7 @@ test "erasing such a chart erases the earlier version's copy too" {
 test "nothing is seen while the tab is hidden" {
   set_time_limit(3m)
   tab = open_at("Noon", "No lamp")
-  sink(tab, squid_by_day)
+  dive_to(tab, day_depth(:squid))
   tab.click("Red lamp")
   tab.hide()
   wait(1m)
@@ -108,7 +105,7 @@ test "nothing is seen while the tab is hidden" {
 test "a look that has begun isn't finished by the time that the tab spends hidden" {
   set_time_limit(3m)
   tab = open_at("Noon", "Red lamp")
-  sink(tab, squid_by_day)
+  dive_to(tab, day_depth(:squid))
   expect becomes_true(20s, () => kept(tab).size == 1)
   tab.type("Time of day", "780")  // At one o'clock, the squid in her ring is news again.
   wait(200ms)
@@ -123,7 +120,7 @@ test "a look that has begun isn't finished by the time that the tab spends hidde
 test "the chart still grows when the browser can't save it, and the next save catches up" {
   set_time_limit(3m)
   tab = open_at("Noon", "No lamp")
-  sink(tab, squid_by_day)
+  dive_to(tab, day_depth(:squid))
   tab.set_storage_full(true)
   tab.click("Red lamp")
   expect becomes_true(20s, () => text_of(tab, "aside .progress") == "1 of 21")
@@ -137,8 +134,8 @@ test "the chart still grows when the browser can't save it, and the next save ca
 test "two tabs that dive at once share one chart" {
   set_time_limit(3m)
   (first, second) = (open_ocean(), open_ocean())
-  sink(first, 720.0)
-  sink(second, 3780.0)
+  dive_to(first, day_depth(:wrasse))
+  dive_to(second, day_depth(:comb))
   expect becomes_true(
     20s,
     () => [Species.wrasse, :comb].all(species => kept(first).any(it => it.species == species)),
@@ -151,7 +148,7 @@ test "a new sighting is saved after the earlier ones, which stay as they were" {
   set_time_limit(3m)
   tab = open_ocean(saved: earlier_finds)
   earlier = kept(tab)
-  sink(tab, 720.0)
+  dive_to(tab, day_depth(:wrasse))
   expect becomes_true(20s, () => kept(tab).size > 4)
   expect kept(tab)[..4] == earlier and kept(tab)[4].species == :wrasse
 }
@@ -161,7 +158,7 @@ test "a chart that's erased in one tab isn't brought back by a sighting in anoth
   (eraser, diver) = (open_ocean(), open_ocean(saved: earlier_finds))
   erase_chart(eraser)
   expect kept(diver) == []
-  sink(diver, 720.0)
+  dive_to(diver, day_depth(:wrasse))
   expect becomes_true(20s, () => kept(diver) != [])
   expect kept(diver).all(it => it.species == :wrasse)
   expect text_of(diver, "aside .progress") == "1 of 21"
@@ -170,10 +167,10 @@ test "a chart that's erased in one tab isn't brought back by a sighting in anoth
 test "the last species gets a cheer, and one that's been met gets no toast" {
   set_time_limit(3m)
   tab = open_ocean(saved: all_finds_but(:comb))
-  sink(tab, 720.0)
+  dive_to(tab, day_depth(:wrasse))
   expect becomes_true(20s, () => kept(tab).size > 20)
   expect text_of(tab, ".toast") == ""
-  sink(tab, 3060.0)
+  dive_to(tab, day_depth(:comb))
   expect becomes_true(20s, () => tab.is_visible("Ghost comb! Now you've met them all!"))
   expect text_of(tab, "aside .progress") == "21 of 21"
 }
@@ -193,7 +190,7 @@ test "one impossible mark costs her only that mark, and she's told until the cha
   expect marks(tab) == ["Arrow squid, 660 m, 12:00 pm", "Spark krill, 280 m, 12:00 pm"]
 
   tab.click("Stop the clock")
-  sink(tab, 720.0)
+  dive_to(tab, day_depth(:wrasse))
   expect becomes_true(20s, () => tab.is_visible("New animal: Ember wrasse!"))
   tab.reload()
   expect report(tab) == ["3 of 21"]
@@ -281,7 +278,7 @@ fn traces(tab: BrowserTab) -> List<(TabStorageArea, Text)> {
 // She erases a damaged chart just as the wrasse's story comes up.
 fn erased_beside_a_wrasse() -> BrowserTab {
   tab = open_at("Noon", saved: damaged_finds)
-  tab.scroll_by(sea, 0.0, 720.0)
+  scroll_to(tab, day_depth(:wrasse))
   expect becomes_true(20s, () => hint(tab).starts_with("Ember wrasse: "))
   expect traces(tab) != []
   erase_chart(tab)
@@ -316,7 +313,7 @@ test "erasing leaves nothing even if the browser is full, and her last sighting 
   set_time_limit(3m)
   tab = open_ocean(saved: each(earlier_finds, earlier_finds[3..]))
   tab.set_storage_full(true)
-  sink(tab, 720.0)
+  dive_to(tab, day_depth(:wrasse))
   expect becomes_true(20s, () => tab.screen().contains("couldn't be saved"))
   erase_chart(tab)
   expect traces(tab) == [] and tab.count(css(".mark")) == 0
@@ -330,16 +327,11 @@ test "erasing stops the hint from naming the wrasse at once" {
 test "so does erasing in another tab" {
   set_time_limit(3m)
   (eraser, diver) = (open_ocean(), open_ocean())
-  diver.scroll_by(sea, 0.0, 720.0)
+  scroll_to(diver, day_depth(:wrasse))
   expect becomes_true(20s, () => hint(diver).starts_with("Ember wrasse: "))
   erase_chart(eraser)
   expect text_of(diver, "aside .progress") == "0 of 21"
   expect not hint(diver).contains("wrasse")
-}
-
-fn meet(tab: BrowserTab, species: Species, pixels_down: F64) {
-  tab.scroll_by(sea, 0.0, pixels_down)
-  expect becomes_true(20s, () => tab.is_visible("New animal: {species.label}!"))
 }
 
 fn warns(tab: BrowserTab) -> Bool { tab.screen().contains("couldn't be saved") }
@@ -348,9 +340,9 @@ fn warns(tab: BrowserTab) -> Bool { tab.screen().contains("couldn't be saved") }
 // again when `meanwhile` acts in a second tab, and then the first meets two more.
 fn after_a_failed_save(meanwhile: fn(BrowserTab), saved: Str? = none) -> BrowserTab {
   tab = open_at("Noon", saved: saved)
-  if saved is none { meet(tab, :wrasse, 720.0) } else { tab.scroll_by(sea, 0.0, 720.0) }
+  if saved is none { meet(tab, :wrasse) } else { scroll_to(tab, day_depth(:wrasse)) }
   tab.set_storage_full(true)
-  meet(tab, :krill, 2160.0)
+  meet(tab, :krill)
   expect warns(tab)
   tab.set_storage_full(false)
   tab.press("w")  // Or she would go on seeing the krill, and meet it again once it's erased.
@@ -360,8 +352,8 @@ fn after_a_failed_save(meanwhile: fn(BrowserTab), saved: Str? = none) -> Browser
   other.close()
 
   tab.press("r")
-  meet(tab, :lanternfish, 1800.0)
-  meet(tab, :squid, 540.0)
+  meet(tab, :lanternfish)
+  meet(tab, :squid)
   tab
 }
 
@@ -375,7 +367,7 @@ fn expect_to_keep(tab: BrowserTab, species: [Species]) {
 
 test "after a failed save, the next keeps this tab's marks and another's" {
   set_time_limit(3m)
-  tab = after_a_failed_save(other => meet(other, :comb, 3780.0))
+  tab = after_a_failed_save(other => meet(other, :comb))
   expect_to_keep(tab, [:wrasse, :krill, :comb, :lanternfish, :squid])
 }
 
@@ -396,13 +388,13 @@ test "a tab that was frozen while another saved or erased finds out before it sa
   set_time_limit(3m)
   tab = open_at("Noon", saved: finds([(:angler, 1800, 0)]))
   tab.set_storage_full(true)
-  meet(tab, :wrasse, 720.0)
+  meet(tab, :wrasse)
   tab.set_storage_full(false)
 
   was_erased = each(false, true)
   others: List<Species> = if was_erased { [:eel] } else { [:angler, :eel] }
   tab.store(:unsent, "chart", finds(others.map(it => (it, 1800, 0))), is_heard: false)
-  meet(tab, :krill, 2160.0)
+  meet(tab, :krill)
   expect_to_keep(tab, if was_erased { [:krill, :eel] } else { [:wrasse, :krill, :angler, :eel] })
 }
 

@@ -1,10 +1,10 @@
 // Two tabs and a browser that fills up, against a plain model of what each tab should show.
 import random
 import test_tabs { BrowserTab, TabStorageArea, becomes_true, css, wait }
-import ./diving { erase_chart, finds, marks, open_ocean, sea }
+import ./diving { erase_chart, finds, marks, open_ocean, scroll_to }
 import ./rules/chart { read_chart }
 import ./rules/clock { Minute, time_text }
-import ./rules/column { floor_y }
+import ./rules/column { floor_depth }
 
 with test_tabs
 
@@ -45,7 +45,7 @@ const notice = "Your changes couldn't be saved on this device."
 // Nothing shows on the floor without a lamp, and a piglet is always in her ring.
 fn settle_on_the_floor(tab: BrowserTab) {
   tab.press("c")
-  tab.scroll_by(sea, 0.0, floor_y)
+  scroll_to(tab, floor_depth)
   wait(2s)
 }
 

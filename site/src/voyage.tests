@@ -1,13 +1,13 @@
 // The other page tests take five frames a second. These take as many as a real screen does.
 import test_tabs { BrowserTab, becomes_true, css, wait }
-import ./diving { open_at, sink, text_of }
+import ./diving { day_depth, dive_to, open_at, text_of }
 
 with test_tabs
 
 // She has just met a squid, and it's still in her ring.
 fn beside_a_squid(rate: Int) -> BrowserTab {
   tab = open_at("Noon", "Red lamp")
-  sink(tab, 5220.0)
+  dive_to(tab, day_depth(:squid))
   expect becomes_true(20s, () => tab.count(css(".mark")) == 1)
   tab.set_frame_rate(rate)
   wait(200ms)

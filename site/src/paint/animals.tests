@@ -1,6 +1,5 @@
 import test_tabs { BrowserTab, becomes_true }
-import ../diving { color_beside, open_at, open_ocean, sink }
-import ../rules/column { y_at }
+import ../diving { color_beside, day_depth, dive_to, open_at, open_ocean }
 
 with test_tabs
 
@@ -22,14 +21,11 @@ fn count_bright_points(tab: BrowserTab) -> Int {
 
 test "an animal is on the canvas as she meets it, by its glow, by her lamp or by daylight" {
   set_time_limit(3m)
-  (name, lamp, depth) = each(
-    ("Ghost comb", "No lamp", 430),
-    ("Sapphire jelly", "White lamp", 4800),
-    ("Kite ray", "No lamp", 175),
-  )
+  (species, lamp) =
+    each((Species.comb, "No lamp"), (Species.jelly, "White lamp"), (Species.ray, "No lamp"))
   tab = open_at("Noon", lamp)
-  sink(tab, y_at(depth))
-  expect becomes_true(30s, () => tab.is_visible("New animal: {name}!"))
+  dive_to(tab, day_depth(species))
+  expect becomes_true(30s, () => tab.is_visible("New animal: {species.label}!"))
   expect count_bright_points(tab) >= 8  // A comb is only a few thin lines.
 }
 
@@ -37,6 +33,6 @@ test "empty water has no such points, apart from a bubble or a flake of snow" {
   set_time_limit(3m)
   tab = open_ocean()
   tab.click("White lamp")
-  sink(tab, y_at(5400))
+  dive_to(tab, 5400)
   expect count_bright_points(tab) <= 2
 }

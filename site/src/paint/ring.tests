@@ -1,6 +1,5 @@
 import test_tabs { BrowserTab }
-import ../diving { color_beside, open_ocean, sea, sink }
-import ../rules/column { y_at }
+import ../diving { color_beside, dive_to, open_ocean, sea }
 
 with test_tabs
 
@@ -14,7 +13,7 @@ fn count_dashes(tab: BrowserTab, radius: F64) -> Int {
 test "the ring that's drawn is the one that animals count in" {
   set_time_limit(3m)
   tab = open_ocean()
-  sink(tab, y_at(5400))
+  dive_to(tab, 5400)
   expect count_dashes(tab, 140.0) > 20
   expect count_dashes(tab, 136.0) == 0 and count_dashes(tab, 144.0) == 0
 }

@@ -1,6 +1,6 @@
 import test_tabs { BrowserTab, TestColor, becomes_true, wait }
-import ../diving { all_stars_but, follow, open_ocean, sea, sink }
-import ../rules/column { floor_y }
+import ../diving { all_stars_but, dive_to, follow, open_ocean, sea }
+import ../rules/column { floor_depth, floor_y }
 import ../rules/scene { Scene }
 
 with test_tabs
@@ -8,7 +8,7 @@ with test_tabs
 fn on_the_floor() -> BrowserTab {
   tab = open_ocean(saved: all_stars_but(:sprat))
   tab.click("Red lamp")
-  sink(tab, floor_y)
+  dive_to(tab, floor_depth)
   tab
 }
 

@@ -1,6 +1,6 @@
 import random
 import test_tabs { BrowserTab, becomes_true, css, wait }
-import ../diving { all_finds_but, earlier_finds, finds, open_ocean, sink, text_of }
+import ../diving { all_finds_but, day_depth, dive_to, earlier_finds, finds, open_ocean, text_of }
 import ../rules/species { Species }
 
 with test_tabs
@@ -81,7 +81,7 @@ test "an animal that hasn't been met has a clue for this hour, but no name" {
 test "while the logbook hides the ocean, time stands still and nothing is seen" {
   set_time_limit(3m)
   tab = open_ocean()
-  sink(tab, 5220.0)
+  dive_to(tab, day_depth(:squid))
   tab.click("Noon")
   tab.click("Red lamp")
   tab.click("Logbook")

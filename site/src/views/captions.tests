@@ -1,6 +1,7 @@
 import test_tabs { BrowserTab, becomes_true, wait }
-import ../diving { all_finds_but, all_stars_but, hint, open_at, open_ocean, sea, sink }
-import ../rules/column { y_at }
+import ../diving {
+  all_finds_but, all_stars_but, day_depth, dive_to, hint, open_at, open_ocean, sea,
+}
 
 with test_tabs
 
@@ -11,7 +12,7 @@ const try_white = "Something here stays black in red light. Try white."
 test "at the krill, the hint follows the lamp at once, and she meets one with red" {
   set_time_limit(3m)
   tab = open_at("Noon", "White lamp")
-  sink(tab, y_at(280))
+  dive_to(tab, day_depth(:krill))
   expect becomes_true(5s, () => hint(tab) == try_red)
   tab.click("Red lamp")
   expect hint(tab) == tap_it
@@ -24,7 +25,7 @@ test "at the krill, the hint follows the lamp at once, and she meets one with re
 test "at the jellies, the hint follows the lamp at once, and she meets one with white" {
   set_time_limit(3m)
   tab = open_at("Noon", "Red lamp")
-  sink(tab, y_at(4800))
+  dive_to(tab, day_depth(:jelly))
   expect becomes_true(5s, () => hint(tab) == try_white)
   tab.click("White lamp")
   expect hint(tab) == tap_it
@@ -34,7 +35,7 @@ test "at the jellies, the hint follows the lamp at once, and she meets one with 
 test "among the lanternfish, each hint on the page lasts two seconds" {
   set_time_limit(3m)
   tab = open_at("Noon", "White lamp")
-  sink(tab, y_at(580))
+  dive_to(tab, day_depth(:lanternfish))
   var last = hint(tab), changes = List<Duration>()
   for frame in 0..100 {
     wait(200ms)
@@ -61,7 +62,7 @@ test "the hint changes within 0.4 seconds of her leaving or reaching the surface
 test "the hint follows the clock at once when she sets it" {
   set_time_limit(3m)
   tab = open_at("Dusk", "No lamp")
-  sink(tab, y_at(950))  // No layer is near this depth at dusk.
+  dive_to(tab, 950)  // No layer is near this depth at dusk.
   expect becomes_true(5s, () => hint(tab).starts_with("It's dusk."))
   tab.click("Dawn")
   expect hint(tab).starts_with("It's dawn.")
@@ -70,7 +71,7 @@ test "the hint follows the clock at once when she sets it" {
 test "at the dragons, she's told to turn the lamp off, then to tap, and meets one" {
   set_time_limit(3m)
   tab = open_at("Night", "White lamp")
-  sink(tab, y_at(500))
+  dive_to(tab, 500)
   expect becomes_true(20s, () => hint(tab).ends_with("see red! Turn your lamp off."))
   wait(1.5s)
   tab.click("No lamp")
@@ -82,7 +83,7 @@ test "a wrasse in bright blue water is hard to see, and isn't in the dark" {
   set_time_limit(3m)
   tab = open_at("Noon", saved: all_finds_but(:wrasse))
   tab.type("Time of day", "440")
-  sink(tab, y_at(80))
+  dive_to(tab, 80)
   expect hint(tab) == "Something here is hard to see. Try a lamp."
 }
 
@@ -95,7 +96,7 @@ test "on the floor, she's asked who she missed only if she missed someone, and t
     (all_stars_but(none), "You've reached the trench floor, and you've met them all!"),
   ] {
     tab = open_ocean(saved: saved)
-    sink(tab, y_at(7000))
+    dive_to(tab, 7000)
     wait(2s)
     expect hint(tab) == words
     tab.close()

@@ -1,5 +1,5 @@
 import test_tabs { wait }
-import ../diving { color_beside, open_at, open_ocean, sink, text_of }
+import ../diving { color_beside, dive_to, open_at, open_ocean, text_of }
 
 with test_tabs
 
@@ -26,7 +26,7 @@ test "the buttons and the slider set the time" {
 
 test "at night the colors run out at half the depth" {
   tab = open_at("Noon")
-  sink(tab, 2400.0)
+  dive_to(tab, 200)
   expect text_of(tab, ".readout") == "200 m Twilight zone red is gone green blue"
   expect color_beside(tab, 200.0, 0.0).b > 130
   tab.click("Night")
@@ -37,7 +37,7 @@ test "at night the colors run out at half the depth" {
 
 test "each lamp lights the dark in its own color" {
   tab = open_ocean()
-  sink(tab, 9650.0)
+  dive_to(tab, 3083)  // This is dark, empty water.
   expect text_of(tab, ".lamps [aria-pressed=true]") == "No lamp"
   expect color_beside(tab, 0.0, -60.0).b < 15
 

@@ -1,8 +1,6 @@
 import random
 import test_tabs { BrowserTab, becomes_true, css, wait }
-import ../diving { hint, open_at, sea, sink, text_of }
-import ../rules/column { y_at }
-import ../rules/migration { layer_depth }
+import ../diving { day_depth, dive_to, hint, open_at, scroll_to, sea, text_of }
 import ../rules/point { distance }
 import ../rules/species { Species }
 
@@ -15,7 +13,7 @@ fn says(tab: BrowserTab, words: Str) -> Bool { hint(tab).contains(words) }
 // She has scared the snailfish, and has just done as she was told.
 fn after_trying_red(width: Int, height: Int) -> BrowserTab {
   tab = open_at("Noon", "White lamp", width, height)
-  sink(tab, y_at(6000))
+  dive_to(tab, day_depth(:snailfish))
   wait(2s)
   expect says(tab, "Try the red one") and tab.count(the_marker) == 0
   tab.click("Red lamp")
@@ -67,11 +65,10 @@ test "on a random dive in any window, there's something to tap just when the hin
   set_time_limit(10m)
   (width, height) = each((320, 256), (320, 480), (375, 553), (844, 390), (900, 600))
   tab = open_at("Noon", "No lamp", width, height)
-  sink(tab, y_at(0))
+  wait(3s)
   var dice = random.new(u64(width + height)), times_shown = 0
   for _ in 0..5 {
-    tab.scroll_by(sea, 0.0, -20000.0)
-    tab.scroll_by(sea, 0.0, y_at(layer_depth(Species.all[dice.below(21)], 12 * 60)))
+    scroll_to(tab, day_depth(Species.all[dice.below(21)]))
     for _ in 0..8 {
       tab.press(["w", "r", "n", "left", "right", "up", "down"][dice.below(7)])
       check_marker(tab)
@@ -145,7 +142,7 @@ test "a slow press counts though the marker has moved on, and so does a key" {
 test "among the krill it doesn't hop from one to the next, and it leaves when she meets one" {
   set_time_limit(3m)
   tab = open_at("Noon", "White lamp")
-  sink(tab, y_at(280))
+  dive_to(tab, day_depth(:krill))
   expect becomes_true(5s, () => says(tab, "Try the red one"))
   tab.click("Red lamp")
   var last = middle_of_marker(tab), frames_since_hop = 0
@@ -168,7 +165,7 @@ test "among the krill it doesn't hop from one to the next, and it leaves when sh
 test "there's no marker at the surface, even in the frame that she gets there" {
   set_time_limit(3m)
   tab = open_at("Noon", "No lamp")
-  sink(tab, y_at(0))
+  wait(3s)
   tab.press("down")
   expect becomes_true(3s, () => tab.count(the_marker) == 1)
   tab.press("up")

@@ -1,5 +1,5 @@
 import test_tabs { BoundingBox, BrowserTab, becomes_true, css, role, wait }
-import ../diving { earlier_finds, finds, open_at, open_ocean, sink, text_of }
+import ../diving { dive_to, earlier_finds, finds, open_at, open_ocean, text_of }
 
 with test_tabs
 
@@ -30,7 +30,7 @@ test "each sighting has one mark, level with its depth and above its hour" {
 test "the ring on the chart follows the submarine and the clock" {
   tab = open_ocean()
   tab.click("Stop the clock")
-  sink(tab, 9600.0)
+  dive_to(tab, 3000)
   tab.click("Noon")
   wait(200ms)
   expect place_of(tab, tab.bounding_box(css(".you"))) == (50.0, 80.0)
@@ -50,7 +50,7 @@ test "the shading goes down to 100 m for red, 334 m for green and 1,000 m for bl
 
 test "that ring goes around a mark that she has just made, and behind it" {
   tab = open_at("Noon", saved: finds([(:angler, 3000, 720)]))
-  sink(tab, 9600.0)
+  dive_to(tab, 3000)
   (ring, mark) = (tab.bounding_box(css(".you")), tab.bounding_box(css(".mark:first-child")))
   expect ring.x + 2.0 < mark.x and mark.x + mark.width < ring.x + ring.width - 2.0
   expect ring.y + 2.0 < mark.y and mark.y + mark.height < ring.y + ring.height - 2.0

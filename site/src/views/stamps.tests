@@ -1,5 +1,5 @@
 import test_tabs { becomes_true, css, wait }
-import ../diving { all_stars_but, finds, open_at, open_ocean, sink, text_of }
+import ../diving { all_stars_but, day_depth, dive_to, finds, open_at, open_ocean, text_of }
 
 with test_tabs
 
@@ -47,7 +47,7 @@ test "the fourth stamp brings a toast, and a later sighting doesn't" {
   tab = open_at("Noon", "Red lamp", saved: finds([
     (:squid, 170, 0), (:squid, 295, 300), (:squid, 545, 1020),
   ]))
-  sink(tab, 5220.0)
+  dive_to(tab, day_depth(:squid))
   expect becomes_true(20s, () => tab.is_visible("You've charted the Arrow squid's day!"))
   expect text_of(tab, ".days") == "1 of 21 days charted"
 
