@@ -6,6 +6,7 @@ import os
 import shutil
 import signal
 import subprocess
+import tempfile
 import threading
 import time
 
@@ -59,7 +60,9 @@ class Tab:
         return reply.get("result", {}).get("value")
 
     def click(self, label):
-        button = f"[...document.querySelectorAll('button')].find(it => it.innerText == '{label}')"
+        """Presses the first button with these words on it, or with this name if it's a picture."""
+        has_label = f"it => [it.innerText, it.ariaLabel].includes({json.dumps(label)})"
+        button = f"[...document.querySelectorAll('button')].find({has_label})"
         assert becomes_true(lambda: self.run(f"!!{button}")), f"no {label} came"
         self.run(f"{button}.click()")
 
@@ -67,9 +70,32 @@ class Tab:
         size = dict(width=width, height=height, deviceScaleFactor=1, mobile=False)
         self.call("Emulation.setDeviceMetricsOverride", **size)
 
+    def load_chart(self, marks):
+        chart = json.dumps({"sightings": marks})
+        self.run(f"localStorage['stet-account/:unsent/chart'] = {json.dumps(chart)}")
+        self.call("Page.reload")
+        assert becomes_true(lambda: self.run("!!document.querySelector('.mark')")), "no chart came"
+
+    def erase_chart(self):
+        """Leaves the logbook open."""
+        for label in ["Logbook", "Start a new chart", "Erase it"]:
+            self.click(label)
+
 
 @contextlib.contextmanager
-def tab_that_is_killed(profile, url):
+def open_ocean():
+    """A first visit to the built site."""
+    with new_profile() as profile, run_browser(profile, serve_site()) as tab:
+        yield tab
+
+
+def new_profile():
+    return tempfile.TemporaryDirectory(ignore_cleanup_errors=True)
+
+
+@contextlib.contextmanager
+def run_browser(profile, url):
+    """Ends by killing the browser, which gets no chance to save anything."""
     # Chromium reads messages from descriptor 3, and writes them to 4.
     browser = subprocess.Popen(
         ["sh", "-c", 'exec "$@" 3<&0 4>&1 >/dev/null 2>&1', "sh", CHROMIUM, "--headless"]

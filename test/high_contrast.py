@@ -3,9 +3,7 @@
 
 The page tests' browser has no such theme, so this uses a real one.
 """
-import tempfile
-
-from chromium import becomes_true, serve_site, tab_that_is_killed
+from chromium import becomes_true, open_ocean
 
 # The red, green and blue of each pixel in each match, by rows, from a screenshot.
 PIXELS = """(async (png, selector) => {
@@ -103,37 +101,35 @@ def stop_at_30_m_with_an_empty_chart(tab):
     assert becomes_true(lambda: tab.run("document.querySelector('.depth')?.innerText") == "30 m")
     tab.run("document.querySelector('canvas').style.height = 0")  # The dive waits.
     if tab.run("!!document.querySelector('.mark')"):
-        for label in ["Logbook", "Start a new chart", "Erase it"]:
-            tab.click(label)
+        tab.erase_chart()
         close_the_logbook(tab)
     assert becomes_true(lambda: tab.run("!document.querySelector('.mark, .toast')"))
 
 
 def close_the_logbook(tab):
-    tab.run("document.querySelector('[aria-label=\"Close the logbook\"]').click()")
+    tab.click("Close the logbook")
     assert becomes_true(lambda: tab.run("!document.querySelector('dialog')"))
 
 
 def main():
-    with tempfile.TemporaryDirectory(ignore_cleanup_errors=True) as profile:
-        with tab_that_is_killed(profile, serve_site()) as tab:
-            tab.resize(1280, 800)
-            tab.run("document.querySelector('[aria-label=\"Stop the clock\"]').click()")
-            tab.click("Noon")
-            stop_at_30_m_with_an_empty_chart(tab)
+    with open_ocean() as tab:
+        tab.resize(1280, 800)
+        tab.click("Stop the clock")
+        tab.click("Noon")
+        stop_at_30_m_with_an_empty_chart(tab)
 
-            found = []
-            for theme in ["light", "dark"]:
-                set_theme(tab, theme)
-                faults = faults_in_shadows(tab, "aside") + faults_in_track(tab) + faults_in_bars(tab)
-                tab.click("Logbook")
-                tab.run(SETTLE)
-                faults += faults_in_shadows(tab, "dialog")
-                tab.run("document.querySelector('dialog .collection button').click()")
-                faults += faults_in_paint(tab, theme)
-                close_the_logbook(tab)
-                found += [(theme, fault) for fault in faults]
-            assert found == [], found
+        found = []
+        for theme in ["light", "dark"]:
+            set_theme(tab, theme)
+            faults = faults_in_shadows(tab, "aside") + faults_in_track(tab) + faults_in_bars(tab)
+            tab.click("Logbook")
+            tab.run(SETTLE)
+            faults += faults_in_shadows(tab, "dialog")
+            tab.run("document.querySelector('dialog .collection button').click()")
+            faults += faults_in_paint(tab, theme)
+            close_the_logbook(tab)
+            found += [(theme, fault) for fault in faults]
+        assert found == [], found
 
 
 main()

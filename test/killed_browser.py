@@ -3,10 +3,9 @@
 
 A page test can't kill its browser, or see the copy that Stet keeps in IndexedDB, so this does.
 """
-import tempfile
 import time
 
-from chromium import becomes_true, serve_site, tab_that_is_killed
+from chromium import becomes_true, new_profile, run_browser, serve_site
 
 # Stet does this when it saves over a damaged chart.
 SET_A_COPY_ASIDE = """for (const key of Object.keys(localStorage)) {
@@ -43,7 +42,7 @@ def meet(tab, name, y):
 
 
 def meet_three_species(tab):
-    tab.run("document.querySelector('[aria-label=\"Stop the clock\"]').click()")
+    tab.click("Stop the clock")
     meet(tab, "Ember wrasse", 720)
     time.sleep(6)  # Chromium puts a page's first save on disk by now, and holds later ones back.
     meet(tab, "Spark krill", 2880)
@@ -52,23 +51,22 @@ def meet_three_species(tab):
 
 def main():
     url = serve_site()
-    with tempfile.TemporaryDirectory(ignore_cleanup_errors=True) as profile:
-        with tab_that_is_killed(profile, url) as tab:
+    with new_profile() as profile:
+        with run_browser(profile, url) as tab:
             meet_three_species(tab)
-            tab.run("document.querySelector('.corner button').click()")  # The dive waits.
+            tab.click("Logbook")  # The dive waits.
             time.sleep(3)
             made = marks(tab)
 
-        with tab_that_is_killed(profile, url) as tab:
+        with run_browser(profile, url) as tab:
             assert becomes_true(lambda: marks(tab) == made), f"{made} became {marks(tab)}"
             assert stored_sightings(tab) >= 2 * len(made), "the copy in IndexedDB wasn't found"
             tab.run(SET_A_COPY_ASIDE)
-            for label in ["Logbook", "Start a new chart", "Erase it"]:
-                tab.click(label)
+            tab.erase_chart()
             assert becomes_true(lambda: stored_sightings(tab) == 0), tab.run(ALL_THAT_IS_STORED)
             time.sleep(3)
 
-        with tab_that_is_killed(profile, url) as tab:
+        with run_browser(profile, url) as tab:
             assert becomes_true(lambda: stored_sightings(tab) == 0), tab.run(ALL_THAT_IS_STORED)
             assert marks(tab) == []
 

@@ -4,11 +4,9 @@
 The page tests' browser has no scrollbar, and its clock stands still during a step, so this uses a
 real one.
 """
-import json
-import tempfile
 import time
 
-from chromium import becomes_true, serve_site, tab_that_is_killed
+from chromium import becomes_true, open_ocean
 
 MARKS = [{"species": it, "depth": 660, "minute": 720} for it in ["squid", "angler"]]
 
@@ -48,33 +46,29 @@ def scroll_as_a_screen_reader_would(tab):
 
 def follow_a_squid_up_at_dusk(tab):
     tab.click("Dusk")
-    tab.run("document.querySelector('aside [aria-label=\"Arrow squid\"]').click()")
+    tab.click("Arrow squid")
     tab.click("Follow it")
     time.sleep(3)
     assert is_following(tab), "it ended by itself"
 
 
 def main():
-    chart = json.dumps({"sightings": MARKS})
-    with tempfile.TemporaryDirectory(ignore_cleanup_errors=True) as profile:
-        with tab_that_is_killed(profile, serve_site()) as tab:
-            tab.resize(1000, 600)
-            tab.run(f"localStorage['stet-account/:unsent/chart'] = {json.dumps(chart)}")
-            tab.call("Page.reload")
-            assert becomes_true(lambda: tab.run("document.querySelectorAll('.mark').length"))
-            for scroll in [
-                turn_the_wheel,
-                press_page_down,
-                click_the_scrollbar,
-                swipe,
-                scroll_as_a_screen_reader_would,
-            ]:
-                follow_a_squid_up_at_dusk(tab)
-                start = tab.run("scrollY")
-                scroll(tab)
-                assert becomes_true(lambda: not is_following(tab)), scroll.__name__
-                time.sleep(1)  # Long enough for anything to pull her back.
-                assert becomes_true(lambda: tab.run("scrollY") > start + 100), scroll.__name__
+    with open_ocean() as tab:
+        tab.resize(1000, 600)
+        tab.load_chart(MARKS)
+        for scroll in [
+            turn_the_wheel,
+            press_page_down,
+            click_the_scrollbar,
+            swipe,
+            scroll_as_a_screen_reader_would,
+        ]:
+            follow_a_squid_up_at_dusk(tab)
+            start = tab.run("scrollY")
+            scroll(tab)
+            assert becomes_true(lambda: not is_following(tab)), scroll.__name__
+            time.sleep(1)  # Long enough for anything to pull her back.
+            assert becomes_true(lambda: tab.run("scrollY") > start + 100), scroll.__name__
 
 
 main()

@@ -1,17 +1,16 @@
 #!/usr/bin/env python3
-"""The panels keep apart beside a desktop's scrollbar, and in the browser's larger fonts.
+"""The panels keep apart in the browser's larger fonts, and beside a desktop's scrollbar.
 
-The page tests' browser hides its scrollbar, and has only the usual font.
+The page tests' browser has only the usual font, and hides its scrollbar.
 """
 import itertools
-import json
 import math
-import tempfile
 
-from chromium import becomes_true, serve_site, tab_that_is_killed
+from chromium import becomes_true, open_ocean
 
-OTHERS = """sprat turtle wrasse sailjack ray krill comb squid hatchet prawn whale dragon cloak angler
-    eel chain octopus jelly snailfish sea_pig""".split()
+ALL_BUT_THE_LANTERNFISH = """sprat turtle wrasse sailjack ray krill comb squid hatchet prawn whale
+    dragon cloak angler eel chain octopus jelly snailfish sea_pig""".split()
+MARKS = [{"species": it, "depth": 5, "minute": 0} for it in ALL_BUT_THE_LANTERNFISH]
 WIDTHS = [320, 360, 480, 530, 559, 560, 580, 599, 600, 899, 900, 1000, 1280]
 HEIGHTS = [256, 389, 390, 499, 500, 549, 550, 599, 600, 667, 700]
 
@@ -59,23 +58,19 @@ def windows():
 
 
 def main():
-    chart = json.dumps({"sightings": [{"species": it, "depth": 5, "minute": 0} for it in OTHERS]})
-    with tempfile.TemporaryDirectory(ignore_cleanup_errors=True) as profile:
-        with tab_that_is_killed(profile, serve_site()) as tab:
-            assert tab.run("innerWidth > document.documentElement.clientWidth"), "no scrollbar"
-            tab.run(f"localStorage['stet-account/:unsent/chart'] = {json.dumps(chart)}")
-            tab.call("Page.reload")
-            assert becomes_true(lambda: tab.run("document.querySelectorAll('.mark').length"))
-            tab.click("Noon")
-            tab.run("scrollTo(0, 4680)")
-            assert becomes_true(lambda: tab.run(FREEZE_AT_THE_LONGEST_TOAST)), "no lanternfish came"
-            found = []
-            for font, width, height in windows():
-                tab.call("Page.setFontSizes", fontSizes={"standard": font})
-                tab.resize(width, height)
-                assert tab.run("getComputedStyle(document.documentElement).fontSize") == f"{font}px"
-                found += [(font, width, height, fault) for fault in tab.run(FAULTS)]
-            assert found == [], found
+    with open_ocean() as tab:
+        assert tab.run("innerWidth > document.documentElement.clientWidth"), "no scrollbar"
+        tab.load_chart(MARKS)
+        tab.click("Noon")
+        tab.run("scrollTo(0, 4680)")  # This is 580 m, where the lanternfish are.
+        assert becomes_true(lambda: tab.run(FREEZE_AT_THE_LONGEST_TOAST)), "no lanternfish came"
+        found = []
+        for font, width, height in windows():
+            tab.call("Page.setFontSizes", fontSizes={"standard": font})
+            tab.resize(width, height)
+            assert tab.run("getComputedStyle(document.documentElement).fontSize") == f"{font}px"
+            found += [(font, width, height, fault) for fault in tab.run(FAULTS)]
+        assert found == [], found
 
 
 main()
