@@ -1,8 +1,5 @@
 import test_tabs { BrowserTab, becomes_true, css, wait }
-import ./diving {
-  color_beside, day_depth, dive_to, earlier_finds, hint, open_at, open_ocean, scroll_to, sea,
-  text_of,
-}
+import ./diving { color_beside, day_depth, dive_to, earlier_finds, hint, open_at, open_ocean, scroll_to, sea, text_of }
 import ./rules/species { Species }
 
 with test_tabs

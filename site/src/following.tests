@@ -1,8 +1,6 @@
 // Following an animal on the page, and taking over again.
 import test_tabs { BrowserTab, becomes_true, css, wait }
-import ./diving {
-  depth_of, erase_chart, finds, follow, hint, kept, open_at, open_ocean, sea, text_of,
-}
+import ./diving { depth_of, erase_chart, finds, follow, hint, kept, open_at, open_ocean, sea, text_of }
 
 with test_tabs
 

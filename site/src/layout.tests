@@ -1,9 +1,6 @@
 // What small windows cut off or cover.
 import test_tabs { BoundingBox, BrowserTab, becomes_true, css, wait }
-import ./diving {
-  all_finds_but, day_depth, dive_to, finds, hint, meet, open_at, open_ocean, scroll_to, sea,
-  text_of,
-}
+import ./diving { all_finds_but, day_depth, dive_to, finds, hint, meet, open_at, open_ocean, scroll_to, sea, text_of }
 import ./paint/frame { Frame }
 import ./rules/column { floor_y }
 import ./rules/point { Point }
