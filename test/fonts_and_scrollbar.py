@@ -48,6 +48,11 @@ FAULTS = """(() => {
   return faults;
 })()"""
 
+HAS_A_SIDEBAR = "document.querySelector('aside').checkVisibility()"
+
+HINT_IS_OVER_THE_OCEAN = """document.querySelector(".hint").getBoundingClientRect().top
+  < document.querySelector("canvas").getBoundingClientRect().bottom"""
+
 
 def windows():
     """Each is a font's size, a width and a height. The smallest window grows with the font."""
@@ -55,6 +60,23 @@ def windows():
         yield font, math.ceil(width * font / 16), math.ceil(height * font / 16)
     yield from itertools.product([18, 20, 24], [w for w in WIDTHS if w >= 480], HEIGHTS[1:])
     yield from itertools.product([20, 24], [683, 950, 1024], [650])
+
+
+def set_window(tab, font, width, height):
+    tab.call("Page.setFontSizes", fontSizes={"standard": font})
+    tab.resize(width, height)
+    assert tab.run("getComputedStyle(document.documentElement).fontSize") == f"{font}px"
+
+
+def check_that_the_layouts_grow_with_the_font(tab):
+    for font, least_width, test in [
+        (20, 1125, HAS_A_SIDEBAR),
+        (24, 1350, HAS_A_SIDEBAR),
+        (20, 750, HINT_IS_OVER_THE_OCEAN),
+    ]:
+        for width in [least_width - 1, least_width]:
+            set_window(tab, font, width, 800)
+            assert tab.run(test) == (width == least_width), (font, width, test)
 
 
 def main():
@@ -66,11 +88,10 @@ def main():
         assert becomes_true(lambda: tab.run(FREEZE_AT_THE_LONGEST_TOAST)), "no lanternfish came"
         found = []
         for font, width, height in windows():
-            tab.call("Page.setFontSizes", fontSizes={"standard": font})
-            tab.resize(width, height)
-            assert tab.run("getComputedStyle(document.documentElement).fontSize") == f"{font}px"
+            set_window(tab, font, width, height)
             found += [(font, width, height, fault) for fault in tab.run(FAULTS)]
         assert found == [], found
+        check_that_the_layouts_grow_with_the_font(tab)
 
 
 main()

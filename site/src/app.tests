@@ -1,8 +1,30 @@
 import test_tabs { BrowserTab, becomes_true, css, wait }
-import ./diving { color_beside, day_depth, dive_to, earlier_finds, hint, open_at, open_ocean, scroll_to, sea, text_of }
+import ./diving {
+  color_beside, day_depth, dive_to, earlier_finds, hint, kept, open_at, open_ocean, scroll_to, sea,
+  text_of,
+}
 import ./rules/species { Species }
 
 with test_tabs
+
+test "the first dive in README.md goes as shown, however long she takes to read each step" {
+  set_time_limit(3m)
+  (tab, reading) = (open_at("Noon"), each(3s, 20s))
+  wait(reading)
+  tab.click("Twilight")
+  wait(reading)
+  expect text_of(tab, ".readout") == "200 m Twilight zone red is gone green blue"
+  for _ in 0..8 { tab.press("down") }
+  expect becomes_true(20s, () => tab.is_visible("New animal: Spark krill!"))
+  wait(2s)
+  expect text_of(tab, ".depth, aside .progress") == "280 m | 1 of 21"
+  expect kept(tab).all(it => it.species == :krill and it.minute == 12 * 60)
+
+  tab.click("Logbook")
+  tab.click(css("dialog button[aria-label='Spark krill']"))
+  expect text_of(tab, ".stamp:not(.blank) dt") == "Day"
+  expect text_of(tab, ".species li").ends_with(" m, 12:00 pm")
+}
 
 test "scrolling sinks past the last of the red, then the green, then the blue" {
   set_time_limit(3m)

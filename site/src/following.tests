@@ -1,10 +1,13 @@
 // Following an animal on the page, and taking over again.
 import test_tabs { BrowserTab, becomes_true, css, wait }
-import ./diving { depth_of, erase_chart, finds, follow, hint, kept, open_at, open_ocean, sea, text_of }
+import ./diving {
+  depth_of, erase_chart, finds, follow, hint, kept, open_at, open_ocean, sea, text_of,
+}
 
 with test_tabs
 
 const at_dusk = "Following the Arrow squid. Where will it be at dusk?"
+const waiting = "Waiting for the Boxhead whale to swim back."
 
 // She has just set off from the surface at noon. The angler's mark fades while she follows.
 fn after_a_squid(lamp: Str = "Red lamp", width: Int = 1280) -> BrowserTab {
@@ -96,6 +99,27 @@ test "a swipe ends it, and so does a key that scrolls" {
   }
 
   expect not is_following(tab)
+}
+
+test "turning the wheel straight sideways doesn't end it" {
+  set_time_limit(3m)
+  tab = with_a_squid()
+  tab.scroll_by(sea, 200.0, 0.0)
+  wait(1s)
+  expect is_following(tab)
+}
+
+test "on a phone, a pinch on the ocean ends it" {
+  set_time_limit(3m)
+  tab = after_a_squid(width: 390)
+  wait(3s)
+  expect hint(tab) == at_dusk
+  tab.finger_down(sea, 150.0, 300.0)
+  tab.finger_down(sea, 200.0, 300.0, finger: 2)
+  tab.finger_move(sea, 100.0, 300.0)
+  tab.finger_move(sea, 250.0, 300.0, finger: 2)
+  for finger in [1, 2] { tab.finger_up(finger) }
+  expect not hint(tab).contains("Following")
 }
 
 test "with only a keyboard, she can follow another" {
@@ -217,6 +241,17 @@ test "while the whales are out of her reach, the hint says that she's waiting fo
   follow(tab, :whale)
   asking = "Following the Boxhead whale. Where will it be at dusk?"
   expect hint(tab) == asking
-  expect becomes_true(2m, () => hint(tab) == "Waiting for the Boxhead whale to swim back.")
+  expect becomes_true(2m, () => hint(tab) == waiting)
   expect becomes_true(30s, () => hint(tab) == asking)
+}
+
+test "while she waits for a whale, the hint follows the lamp at once" {
+  set_time_limit(10m)
+  tab = open_at("Noon", "White lamp", saved: finds([(:whale, 1000, 720)]))
+  follow(tab, :whale)
+  expect becomes_true(2m, () => hint(tab) == waiting)
+  tab.click("No lamp")
+  expect hint(tab) == "Something here is hard to see. Try a lamp."
+  tab.click("Red lamp")
+  expect hint(tab) == waiting
 }

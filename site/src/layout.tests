@@ -1,6 +1,9 @@
 // What small windows cut off or cover.
 import test_tabs { BoundingBox, BrowserTab, becomes_true, css, wait }
-import ./diving { all_finds_but, day_depth, dive_to, finds, hint, meet, open_at, open_ocean, scroll_to, sea, text_of }
+import ./diving {
+  all_finds_but, day_depth, dive_to, finds, hint, meet, open_at, open_ocean, scroll_to, sea,
+  text_of,
+}
 import ./paint/frame { Frame }
 import ./rules/column { floor_y }
 import ./rules/point { Point }
@@ -66,6 +69,42 @@ test "she can still dive in a window that's under 256 pixels high" {
   ] {
     tab.resize(width, height)
     expect tab.bounding_box(sea).height >= 80.0
+  }
+}
+
+// The parts that come and go with the window's size.
+fn layout_at(tab: BrowserTab, width: Int, height: Int) -> List<Text> {
+  tab.resize(width, height)
+  water = tab.bounding_box(sea)
+  parts: List<(Text, Bool)> = [
+    ("sidebar", tab.is_visible(css("aside"))),
+    ("strip", tab.bounding_box(css(".hint")).y >= water.y + water.height),
+    ("bar", water.y > 0.0),
+    ("light bars", tab.is_visible(css(".colors"))),
+  ]
+  parts.filter(part => part.1).map(part => part.0)
+}
+
+test "the sidebar, the strip and the bar each begin at an exact size" {
+  set_time_limit(3m)
+  tab = open_at("Noon")
+  dive_to(tab, 30)
+  expect layout_at(tab, 900, 800) == ["sidebar", "light bars"]
+  expect layout_at(tab, 899, 800) == ["light bars"]
+  expect layout_at(tab, 1280, 500) == ["sidebar", "strip", "light bars"]
+  expect layout_at(tab, 1280, 499) == ["strip", "light bars"]
+
+  expect layout_at(tab, 600, 800) == ["light bars"]
+  expect layout_at(tab, 599, 800) == ["strip", "light bars"]
+  expect layout_at(tab, 1280, 600) == ["sidebar", "light bars"]
+  expect layout_at(tab, 1280, 599) == ["sidebar", "strip", "light bars"]
+
+  for (width, height) in [(1280, 389), (559, 549)] {
+    expect layout_at(tab, width, height) == ["strip", "bar"]
+  }
+
+  for (width, height) in [(1280, 390), (560, 549), (559, 550)] {
+    expect layout_at(tab, width, height) == ["strip", "light bars"]
   }
 }
 
@@ -198,6 +237,17 @@ test "on a phone, she can read and close a logbook that she opens just after mee
   wait(600ms)  // It's where the Logbook button was, so a quicker tap counts as a double one.
   tab.tap("Close the logbook")
   expect tab.count(css("dialog")) == 0
+}
+
+test "a toast that the logbook hid shows again as it closes, and then goes" {
+  set_time_limit(3m)
+  tab = with_a_toast_and_the_logbook(390, 800)
+  expect not tab.is_visible(css(".toast"))
+  wait(1s)
+  tab.tap("Close the logbook")  // A mouse would be left on the toast, which keeps it up.
+  expect tab.is_visible("New animal: Ember wrasse!")
+  wait(4s)
+  expect not tab.is_visible(css(".toast"))
 }
 
 test "in any window, a toast keeps off the open logbook's title, counts and close button" {

@@ -290,6 +290,23 @@ test "the chart still grows when the browser can't save it, and the next save ca
   expect becomes_true(20s, () => kept(tab).map(it => it.minute) == [720, 780])
 }
 
+test "another tab's mark takes the place of an unsaved one that's like it, and the warning goes" {
+  set_time_limit(3m)
+  tab = open_at("Noon", "Red lamp")
+  tab.set_storage_full(true)
+  meet(tab, :sea_pig)
+  tab.click("No lamp")
+  expect marks(tab) == ["Trench piglet, 7,000 m, 12:00 pm"] and warns(tab)
+
+  tab.set_storage_full(false)
+  other = open_at("Noon", "Red lamp")
+  other.type("Time of day", "750")
+  meet(other, :sea_pig)
+  expect marks(tab) == ["Trench piglet, 7,000 m, 12:30 pm"] and not warns(tab)
+  tab.reload()
+  expect marks(tab) == ["Trench piglet, 7,000 m, 12:30 pm"] and not warns(tab)
+}
+
 // The first tab meets the wrasse, unless it's in `saved`, and can't save the krill. There's room
 // again when `meanwhile` acts in a second tab, and then the first meets two more.
 fn after_a_failed_save(meanwhile: fn(BrowserTab), saved: Str? = none) -> BrowserTab {

@@ -1,5 +1,7 @@
 import test_tabs { BrowserTab, becomes_true, wait }
-import ../diving { all_finds_but, all_stars_but, day_depth, dive_to, hint, open_at, open_ocean, sea }
+import ../diving {
+  all_finds_but, all_stars_but, day_depth, dive_to, hint, open_at, open_ocean, sea,
+}
 
 with test_tabs
 
