@@ -3,8 +3,7 @@ import ../rules/clock { Minute }
 import ../rules/column { Depth }
 import ../rules/light { Lamp, lamplight, skylight }
 import ../rules/senses { is_visible }
-
-const noon = 12 * 60
+import ../rules/samples { noon }
 
 // How far the animal's plainest part is from a mere shadow in the same water, out of 255.
 fn contrast(species: Species, look: Look) -> F64 {

@@ -3,8 +3,9 @@ import ./light { Lamp }
 import ./point { Point }
 import ./sighting { sight }
 import ./species { Species }
-import ./chart { animal_at, chart_of, seen }
+import ./chart { chart_of, seen }
 import ./dive { dive_at }
+import ./samples { animal_at, noon }
 
 // The advice with a white lamp, a red one and none.
 fn advice_near(species: Species, is_fleeing: Bool = false, chart: Chart = Chart()) -> List<Advice> {
@@ -35,7 +36,7 @@ test "a shy animal gets the same advice whether or not it's bolting" {
 }
 
 test "there's no advice about a glass animal while daylight drowns its glow" {
-  scene = Scene { minute: 12 * 60, lamp: each(Lamp.all), submarine: Point { y: y_at(130) } }
+  scene = Scene { minute: noon, lamp: each(Lamp.all), submarine: Point { y: y_at(130) } }
   expect advise([animal_at(:comb, 130)], scene, Chart()).advice == :explore
 }
 

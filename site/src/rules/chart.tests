@@ -1,23 +1,8 @@
-import ./animal { Animal }
 import ./clock { Minute }
-import ./column { y_at }
 import ./guide { best_lamp }
-import ./point { Point }
 import ./scene { Scene }
 import ./sighting { sight }
-
-pub fn animal_at(species: Species, depth: Depth) -> Animal {
-  y = y_at(depth)
-  Animal {
-    species,
-    position: Point { y },
-    velocity: Point {},
-    cruise: 1.0,
-    layer_y: y,
-    lane: 0.0,
-    quirk: 0.0,
-  }
-}
+import ./samples { animal_at }
 
 pub fn seen(species: Species, depth: Depth, minute: Minute) -> Sighting {
   animal = animal_at(species, depth)

@@ -3,11 +3,7 @@ import ./migration { layer_depth }
 import ./ocean { ocean_with }
 import ./sighting { is_in_plain_sight }
 import ./species { Species }
-
-const noon = 12 * 60
-
-// In frames a second. At less than the first, the page slows the dive down.
-pub const frame_rates = [5, 60, 144]
+import ./samples { frame_rates, noon }
 
 // Goes down with the lamp off, so that nothing is scared on the way.
 pub fn dive_at(depth: Depth, minute: Minute) -> Dive {

@@ -5,8 +5,8 @@ import ./light { Lamp }
 import ./migration { layer_depth }
 import ./point { Point }
 import ./species { Species }
-import ./chart { animal_at }
 import ./ocean { Ocean }
+import ./samples { Across, animal_at }
 
 const in_the_dark = Scene { minute: 0, lamp: :white, submarine: Point { y: y_at(2000) } }
 
@@ -36,7 +36,7 @@ test "a fright stops where the lamp's light runs out" {
   expect who_bolts(school, in_the_dark) == [false, false, true, true, true, true]
 }
 
-// The rule in the ticket's words: go over every pair, until nobody else is set off.
+// README.md's rule for a school, done plainly: go over every pair, until nobody else is set off.
 fn slow_model(animals: [Animal], scene: Scene) -> List<Bool> {
   var bolts = animals.map(it => is_startled(it.species, scene.lighting_at(it.position)))
   loop {
@@ -71,8 +71,6 @@ test "in a mixed crowd, the same ones bolt as in a slow model, whoever was bolti
   scene = Scene { ..in_the_dark, lamp }
   expect who_bolts(crowd, scene) == slow_model(crowd, scene)
 }
-
-type Across = Int where -440 <= it <= 440
 
 test "among the real schools, the same ones bolt as in a slow model" (minute: Minute, x: Across) {
   animals = Ocean(minute).animals

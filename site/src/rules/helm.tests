@@ -1,8 +1,9 @@
-import ./chart { Chart, animal_at }
+import ./chart { Chart }
 import ./clock { Minute }
-import ./dive { Dive, frame_rates }
+import ./dive { Dive }
 import ./guide { best_lamp }
 import ./stamps { has_star }
+import ./samples { animal_at, frame_rates, noon }
 
 // A dive from a freshly opened page, on which she follows a species.
 pub data Follower { dive: Dive, helm: Helm, chart: Chart }
@@ -110,7 +111,7 @@ fn squid_at(x: F64) -> Animal {
 }
 
 test "it keeps to one while it's in reach, then takes the nearest other, and then waits" {
-  scene = Scene { minute: 12 * 60, lamp: :red, submarine: Point { x: 400.0, y: y_at(650) } }
+  scene = Scene { minute: noon, lamp: :red, submarine: Point { x: 400.0, y: y_at(650) } }
   var helm = Helm()
   helm.follow(:squid, [squid_at(0.0), squid_at(380.0), squid_at(-300.0)], scene)
   _ = helm.course(0.0, [squid_at(400.0), squid_at(570.0), squid_at(-300.0)], scene)
@@ -133,12 +134,12 @@ test "when she steers, it's from where the submarine is" {
 test "lanternfish aren't charted under her white lamp, and calm down and are with red" {
   rate = each(frame_rates)
   var she = follower(:lanternfish, :white)
-  she.dive.set_time(12 * 60)
+  she.dive.set_time(noon)
   she.play(5 * rate, rate, is_clock_running: false)
   expect not she.chart.has_met(:lanternfish)
   she.dive.set_lamp(:red)
   she.play(rate, rate, is_clock_running: false)
   expect not she.dive.ocean.animals.any(it => it.species == :lanternfish and it.is_fleeing)
   she.play(4 * rate, rate, is_clock_running: false)
-  expect she.chart.sightings_of(:lanternfish).any(it => it.minute == 12 * 60)
+  expect she.chart.sightings_of(:lanternfish).any(it => it.minute == noon)
 }

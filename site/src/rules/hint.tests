@@ -5,9 +5,10 @@ import ./migration { layer_depth }
 import ./point { Point, distance }
 import ./scene { steering_limit }
 import ./species { Species }
-import ./chart { animal_at, chart_of, seen }
+import ./chart { chart_of, seen }
 import ./dive { Dive, dive_at }
 import ./helm { follower }
+import ./samples { Across, animal_at, noon }
 
 const deep = Scene { minute: 0, lamp: :red, submarine: Point { y: y_at(2000) } }
 
@@ -47,7 +48,7 @@ test "traveling and a running clock don't cut a hint short" {
 
 test "among the lanternfish at 60 frames a second, each hint lasts two seconds" {
   start = Clock.monotonic()
-  var dive = dive_at(580, 12 * 60), hint = Hint(start), changes = List<Int>()
+  var dive = dive_at(580, noon), hint = Hint(start), changes = List<Int>()
   dive.set_lamp(:white)
   for frame in 0..20 * 60 {
     before = hint.tip.advice
@@ -204,8 +205,6 @@ fn pupil_at(depth: Depth, minute: Minute, lamp: Lamp, met: [Species]) -> Pupil {
   Pupil { dive, chart, hint: Hint(Clock.monotonic()), target: Point { y: y_at(depth) } }
 }
 
-type Across = Int where -440 <= it <= 440
-
 test "with any chart and a running clock, the hints keep to an animal and never go in circles" (
   species: Species,
   minute: Minute,
@@ -294,7 +293,7 @@ test "a snailfish that bolted stays marked for a slow child, and white brings ba
     target: Point { y: y_at(6000) },
   }
 
-  pupil.dive.set_time(12 * 60)
+  pupil.dive.set_time(noon)
   pupil.dive.set_lamp(:white)
   for _ in 0..10 { pupil.dive.advance(Point {}, 0.2) }
   for tick in 0..=pause * 5 + 12 {

@@ -1,4 +1,4 @@
-const noon = 12 * 60
+import ./samples { noon }
 
 test "at noon red is gone by 100 m, green by 334 m and blue by 1,000 m" {
   expect Color.all.map(color => sky_reach(color, noon)) == [100, 334, 1000]

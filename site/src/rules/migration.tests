@@ -1,4 +1,5 @@
 import ./clock { minutes_a_day }
+import ./samples { noon }
 
 fn depths_through_the_day(species: Species) -> List<Depth> {
   [0, 6, 12, 18].map(hour => layer_depth(species, hour * 60))
@@ -38,6 +39,6 @@ test "at every minute, each layer is in its habitat and clear of its predators" 
 
 test "every species that the sky can reach is shallower at midnight than at noon" {
   for species in Species.all.filter(species => habitat(species).top < 1000) {
-    expect layer_depth(species, 0) < layer_depth(species, 12 * 60)
+    expect layer_depth(species, 0) < layer_depth(species, noon)
   }
 }

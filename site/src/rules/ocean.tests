@@ -1,10 +1,7 @@
 import ./column { Depth, depth_at, floor_y }
 import ./light { Lamp }
 import ./point { distance }
-import ./chart { animal_at }
-import ./dive { frame_rates }
-
-const noon = 12 * 60
+import ./samples { animal_at, frame_rates, noon }
 
 fn run(edit ocean: Ocean, scene: Scene, seconds: Int, rate: Int) {
   for _ in 0..seconds * rate { ocean.advance(scene, 1.0 / F64(rate)) }

@@ -1,6 +1,5 @@
 import ./light { skylight }
-
-const noon = 12 * 60
+import ./samples { noon }
 
 fn in_the_dark(lamp: Lamp, distance: Size = 100) -> Lighting {
   Lighting { sky: skylight(2000, noon), lamp: lamplight(lamp, distance) }
