@@ -24,7 +24,7 @@ pub type Advice =
   | dive
   | try_red
   | red_is_seen
-  | get_closer
+  | tap_it
   | needs_light
   | needs_white
   | needs_dark
@@ -44,7 +44,7 @@ pub fn Advice.words(self) -> Text {
     :dive => "Scroll down to dive."
     :try_red => "Something here is shy of the white lamp. Try the red one."
     :red_is_seen => "That one is shy, and it can even see red! Turn your lamp off."
-    :get_closer => "Who's that? Tap it, and keep it inside your ring."
+    :tap_it => "Who's that? Tap it, and keep it inside your ring."
     :needs_light => "Something here is hard to see. Try a lamp."
     :needs_white => "Something here stays black in red light. Try white."
     :needs_dark => "Something here is as clear as glass. Turn your lamp off."
@@ -78,6 +78,11 @@ pub table asks_for(advice: Advice, lamp: Lamp) -> Bool {
   _                           | _              => false
 }
 
+// "Try a lamp" leaves the choice to her, so it isn't one of these.
+pub fn Advice.names_a_lamp(self) -> Bool {
+  self is :try_red | :red_is_seen | :needs_white | :needs_dark
+}
+
 // With this lamp, the animal counts as seen wherever in her ring she has it. It may still be
 // bolting from her last lamp, but this one doesn't keep it so.
 spec fn can_chart(animal: Animal, minute: Minute, lamp: Lamp) -> Bool {
@@ -107,27 +112,25 @@ spec fn is_true_of(advice: Advice, species: Species) -> Bool {
     :red_is_seen => species.is_shy and species.eyes == :all_colors
     :needs_white => species.skin == :blue
     :needs_dark => species.skin == :glass
-    :needs_light | :get_closer => true
+    :needs_light | :tap_it => true
     :dive | :dawn | :dusk | :floor | :follow_one | :met_them_all | :explore => false
     :admire(_) | :following(_, _) | :tell_secret(_) | :waiting(_) => false
   }
 }
 
-// If the advice is about a stranger, `subject` is that animal's place in the ocean's list.
-// `follows_lamp_advice` says that an earlier tip about that animal was to switch the lamp.
-// If it's about the species that she follows, that's `followed`.
+// Advice, and whom it's about. A stranger is an animal whose species she hasn't met.
 pub data Tip {
   advice: Advice = :dive,
-  subject: Size? = none,
-  follows_lamp_advice: Bool = false,
-  followed: Species? = none,
-}
+  subject: Size? = none,          // The stranger's place in the ocean's list.
+  had_lamp_advice: Bool = false,  // An earlier tip about that stranger was to switch the lamp.
+  followed: Species? = none,      // The species that she's following.
+} where subject is none or advice is :tap_it | :needs_light or advice.names_a_lamp()
 
 // The subject, if she's told to tap it.
 pub fn Tip.marked(self) -> Size? {
   claim result is none or result == @subject
 
-  if @advice == :get_closer { @subject } else { none }
+  if @advice == :tap_it { @subject } else { none }
 }
 
 // An animal that she hasn't met comes first, so no name is given away before it's on the chart.
@@ -149,12 +152,12 @@ pub fn advise(animals: [Animal], scene: Scene, chart: Chart, last: Tip = Tip {})
 
   // Advice about a stranger is to tap it or to switch the lamp, and no other advice says either.
   claim (result.subject is not none)
-    == (result.advice == :get_closer or Lamp.all.any(lamp => asks_for(result.advice, lamp)))
+    == (result.advice == :tap_it or Lamp.all.any(lamp => asks_for(result.advice, lamp)))
   claim not asks_for(result.advice, scene.lamp)
 
   // She's sent only after what she can get to, and told to tap only what she can chart.
   claim if result.subject is some(index) { can_steer_to(animals[index]) }
-  claim if result.subject is some(index) and result.advice == :get_closer {
+  claim if result.subject is some(index) and result.advice == :tap_it {
     can_chart(animals[index], scene.minute, scene.lamp)
   }
 
@@ -168,8 +171,7 @@ pub fn advise(animals: [Animal], scene: Scene, chart: Chart, last: Tip = Tip {})
   // "Try a lamp" comes only with the lamp off, and never once a lamp has been named for that
   // animal.
   claim if result.advice == :needs_light {
-    scene.lamp == :off
-      and (result.subject != last.subject or last.advice is :needs_light | :get_closer)
+    scene.lamp == :off and (result.subject != last.subject or last.advice is :needs_light | :tap_it)
   }
 
   // It's about an animal that she hasn't met. The first advice is true of its animal, and so is any
@@ -198,29 +200,28 @@ pub fn advise(animals: [Animal], scene: Scene, chart: Chart, last: Tip = Tip {})
   // Nor is she left with nothing while the one that she switched her lamp for is only a bolt away.
   claim if result.subject is not none
       and result.subject == last.subject
-      and (last.follows_lamp_advice or last.advice != :get_closer) {
-    result.follows_lamp_advice
+      and (last.had_lamp_advice or last.advice != :tap_it) {
+    result.had_lamp_advice
   }
 
   claim if scene.is_underwater()
       and result.subject is none
-      and last.follows_lamp_advice
+      and last.had_lamp_advice
       and last.marked() is some(index) {
     index >= animals.size or not is_stranger_within(500, animals[index], scene, chart)
   }
 
   if not scene.is_underwater() { return Tip { advice: :dive } }
   if last.unfinished_subject(animals, scene, chart) is some(subject) {
-    was_lamp_named = last.advice != :needs_light
-    advice = about_a_stranger(animals[subject], scene, was_lamp_named)
-    return Tip { advice, subject, follows_lamp_advice: true }
+    advice = how_to_chart(animals[subject], scene, was_lamp_named: last.advice.names_a_lamp())
+    return Tip { advice, subject, had_lamp_advice: true }
   }
 
   nearest = nearest_stranger(animals, scene, chart)
     else last.marked_stranger(animals, scene, chart)
     else return Tip { advice: about_the_place(animals, scene, chart) }
-  follows_lamp_advice = last.follows_lamp_advice and last.subject == nearest
-  Tip { advice: about_a_stranger(animals[nearest], scene), subject: nearest, follows_lamp_advice }
+  had_lamp_advice = last.had_lamp_advice and last.subject == nearest
+  Tip { advice: how_to_chart(animals[nearest], scene), subject: nearest, had_lamp_advice }
 }
 
 // While she follows an animal, the advice is about its species alone, however far off it is.
@@ -233,7 +234,7 @@ pub fn advise_follower(
 ) -> Tip {
   spec species = animal.species
   spec is_about_the_lamp = Lamp.all.any(lamp => asks_for(result.advice, lamp))
-  claim result.followed == species and result.subject is none and result.advice != :get_closer
+  claim result.followed == species and result.subject is none and result.advice != :tap_it
 
   // It asks for another lamp, or else hers will do, or else none would.
   claim not asks_for(result.advice, scene.lamp)
@@ -284,9 +285,8 @@ pub fn advise_follower(
   followed = animal.species
   will_lamp_do = lamp_suits(animal, scene.minute, scene.lamp)
   if can_be_met(animal, scene.minute) and not will_lamp_do {
-    was_lamp_named = last.followed == followed
-      and last.advice is :try_red | :red_is_seen | :needs_white | :needs_dark
-    return Tip { advice: about_a_stranger(animal, scene, was_lamp_named), followed }
+    was_lamp_named = last.followed == followed and last.advice.names_a_lamp()
+    return Tip { advice: how_to_chart(animal, scene, was_lamp_named), followed }
   }
 
   has_company =
@@ -308,7 +308,7 @@ fn is_at_hand(animal: Animal, scene: Scene) -> Bool {
 // Advice about the lamp keeps to one animal until the lamp is right, or two neighbors that need
 // different lamps could send her back and forth.
 fn Tip.unfinished_subject(self, animals: [Animal], scene: Scene, chart: Chart) -> Size? {
-  if @advice == :get_closer { return none }
+  if @advice == :tap_it { return none }
   animal = try animals.get(try @subject)
   is_scared = @advice is :try_red | :red_is_seen
   has_obeyed = asks_for(@advice, scene.lamp)
@@ -318,7 +318,7 @@ fn Tip.unfinished_subject(self, animals: [Animal], scene: Scene, chart: Chart) -
 
 // An animal that she switched her lamp for may have bolted too far to be noticed afresh.
 fn Tip.marked_stranger(self, animals: [Animal], scene: Scene, chart: Chart) -> Size? {
-  if not @follows_lamp_advice { return none }
+  if not @had_lamp_advice { return none }
   animal = try animals.get(try @marked())
   if is_stranger_within(bolting_distance, animal, scene, chart) { @subject } else { none }
 }
@@ -409,10 +409,11 @@ fn can_be_met(animal: Animal, minute: Minute) -> Bool {
   lamp_suits(animal, minute, best_lamp(animal.species))
 }
 
-fn about_a_stranger(animal: Animal, scene: Scene, was_lamp_named: Bool = false) -> Advice {
+// Which lamp to switch to, or that hers will do.
+fn how_to_chart(animal: Animal, scene: Scene, was_lamp_named: Bool = false) -> Advice {
   proved require can_be_met(animal, scene.minute)
 
-  if lamp_suits(animal, scene.minute, scene.lamp) { return :get_closer }
+  if lamp_suits(animal, scene.minute, scene.lamp) { return :tap_it }
   if scene.lamp == :off and not was_lamp_named { return :needs_light }
   match best_lamp(animal.species) {
     :white => :needs_white
@@ -446,7 +447,7 @@ pub proof fn the_advice_never_circles(
 
   claim second.subject == subject
   claim if asks_for(second.advice, after_two.lamp) {
-    third.advice == :get_closer and third.subject == subject
+    third.advice == :tap_it and third.subject == subject
   }
 }
 

@@ -23,16 +23,16 @@ fn advice_alone(depth: Depth, hour: Int) -> Advice {
 }
 
 test "the advice leads to a lamp that shows the stranger" {
-  expect advice_near(:jelly) == [:get_closer, :needs_white, :needs_light]
-  expect advice_near(:chain) == [:needs_dark, :needs_dark, :get_closer]
-  expect advice_near(:prawn) == [:get_closer, :get_closer, :needs_light]
+  expect advice_near(:jelly) == [:tap_it, :needs_white, :needs_light]
+  expect advice_near(:chain) == [:needs_dark, :needs_dark, :tap_it]
+  expect advice_near(:prawn) == [:tap_it, :tap_it, :needs_light]
 }
 
 test "a shy animal gets the same advice whether or not it's bolting" {
   is_fleeing = each(false, true)
-  expect advice_near(:dragon, is_fleeing) == [:red_is_seen, :red_is_seen, :get_closer]
-  expect advice_near(:krill, is_fleeing) == [:try_red, :get_closer, :get_closer]
-  expect advice_near(:squid, is_fleeing) == [:try_red, :get_closer, :needs_light]
+  expect advice_near(:dragon, is_fleeing) == [:red_is_seen, :red_is_seen, :tap_it]
+  expect advice_near(:krill, is_fleeing) == [:try_red, :tap_it, :tap_it]
+  expect advice_near(:squid, is_fleeing) == [:try_red, :tap_it, :needs_light]
 }
 
 test "there's no advice about a glass animal while daylight drowns its glow" {
@@ -50,15 +50,15 @@ fn advice_at_the_side(x: F64, cruise: F64 = 0.0) -> Advice {
 
 test "she isn't told to tap an animal that she can't steer her ring to" {
   side = each(-1.0, 1.0)
-  expect advice_at_the_side(side * 580.0) == :get_closer
+  expect advice_at_the_side(side * 580.0) == :tap_it
   expect advice_at_the_side(side * 581.0) == :explore
 }
 
 test "nor one that will have swum out of her reach before the hint may change" {
   side = each(-1.0, 1.0)
-  expect advice_at_the_side(side * 555.0, cruise: side * 10.0) == :get_closer
+  expect advice_at_the_side(side * 555.0, cruise: side * 10.0) == :tap_it
   expect advice_at_the_side(side * 557.0, cruise: side * 10.0) == :explore
-  expect advice_at_the_side(side * 580.0, cruise: side * -10.0) == :get_closer
+  expect advice_at_the_side(side * 580.0, cruise: side * -10.0) == :tap_it
 }
 
 test "an animal that has been met gets no more hints, and has its story told when it's in the ring" {
@@ -93,20 +93,20 @@ test advice_after {
   :try_red, :white, 500.0   => :try_red
   :try_red, :white, 501.0   => :needs_dark
   :needs_light, :off, 310.0 => :needs_light
-  :needs_light, :off, 311.0 => :get_closer
-  :needs_light, :red, 500.0 => :get_closer
-  :get_closer, :red, 200.0  => :needs_dark
+  :needs_light, :off, 311.0 => :tap_it
+  :needs_light, :red, 500.0 => :tap_it
+  :tap_it, :red, 200.0      => :needs_dark
 }
 
 // She was told to tap a squid that's now `gap` away, and nobody else is near.
-fn advice_after_tap_it(follows_lamp_advice: Bool, lamp: Lamp, gap: F64) -> Advice {
+fn advice_after_tap_it(had_lamp_advice: Bool, lamp: Lamp, gap: F64) -> Advice {
   scene = Scene { minute: 0, lamp, submarine: Point { x: gap, y: y_at(2000) } }
-  last = Tip { advice: :get_closer, subject: 0, follows_lamp_advice }
+  last = Tip { advice: :tap_it, subject: 0, had_lamp_advice }
   advise([animal_at(:squid, 2000)], scene, Chart(), last).advice
 }
 
 test advice_after_tap_it {
-  true, :red, 500.0   => :get_closer
+  true, :red, 500.0   => :tap_it
   true, :white, 500.0 => :try_red
   true, :red, 501.0   => :explore
   false, :red, 311.0  => :explore

@@ -21,7 +21,7 @@ pub type Hint {
   // It never asks for the lamp that she has on.
   claim not asks_for(@tip.advice, @lamp)
   // There's an animal to mark while it says to tap, and only then.
-  claim (@tip.marked() is not none) == (@tip.advice == :get_closer)
+  claim (@tip.marked() is not none) == (@tip.advice == :tap_it)
   claim @tip.followed is none or @tip.marked() is none
 
 pub fn Hint.new(now: MonotonicTime) -> Hint { Hint { shown_at: now } }

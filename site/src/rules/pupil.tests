@@ -140,11 +140,11 @@ fn try_lamps(
 }
 
 test "she's told to tap the dragon that she turned her lamp off for, though it has bolted" {
-  expect try_lamps(23 * 60, 500, :white, each(5, 15, 30)) == ([:white, :off], :get_closer)
+  expect try_lamps(23 * 60, 500, :white, each(5, 15, 30)) == ([:white, :off], :tap_it)
 }
 
 test "the hints see a squid through, though its bolting leaves a comb nearer" {
-  expect try_lamps(23 * 60, 155, :off, each(5, 15, 25)) == ([:off, :white, :red], :get_closer)
+  expect try_lamps(23 * 60, 155, :off, each(5, 15, 25)) == ([:off, :white, :red], :tap_it)
 }
 
 type MetersOff = Int where -60 <= it <= 60
@@ -165,7 +165,7 @@ test "in any layer, the hints lead to a tap in two switches, and never back to a
   depth = Depth.of(layer_depth(species, minute) + offset) else return
   for (lamp, guess) in starts {
     (lamps, last) = try_lamps(minute, depth, lamp, pause, guess)
-    expect lamps.size == 1 or last == :get_closer
+    expect lamps.size == 1 or last == :tap_it
     expect lamps.all(tried => lamps.count(it => it == tried) == 1)
   }
 }
@@ -246,7 +246,7 @@ test "for as long as she's told to tap an animal, she can steer her ring to it" 
 ) {
   set_time_limit(2m)
   for (tip, animals) in watch(species, minute, lamp, across) {
-    if tip.advice == :get_closer and tip.subject is some(subject) {
+    if tip.advice == :tap_it and tip.subject is some(subject) {
       expect animals[subject].position.x.abs() < 580.5
     }
   }
@@ -267,7 +267,7 @@ test "a snailfish that bolted stays marked for a slow child, and white brings ba
 
   pupil.switch_to(:red)
   pupil.play(13)
-  expect pupil.hint.tip.advice == :get_closer
+  expect pupil.hint.tip.advice == :tap_it
   pupil.switch_to(:white)
   expect pupil.hint.tip.advice == :try_red
 }

@@ -7,7 +7,7 @@ import ./stamps { DayPart }
 // If any but `following` is left out of these two lists, the claims below are false. With that
 // one's 84 forms, or as one list, they would be too long for the prover to read.
 const all_advice: List<Advice> = [
-  :dive, :try_red, :red_is_seen, :get_closer, :needs_light, :needs_white, :needs_dark, :dawn, :dusk,
+  :dive, :try_red, :red_is_seen, :tap_it, :needs_light, :needs_white, :needs_dark, :dawn, :dusk,
   :floor, :follow_one, :met_them_all, :explore,
 ]
   + Species.all.map(species => Advice.admire(species))
