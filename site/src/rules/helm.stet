@@ -1,10 +1,10 @@
 // Where the submarine is headed: where she has steered it, or after the animal that she follows.
-import ./advice { is_reachable }
 import ./animal { Animal }
 import ./column { y_at }
 import ./light { Lamp, Light, lamplight }
 import ./migration { layer_depth }
 import ./point { Point, distance }
+import ./reach { is_reachable }
 import ./scene { Scene, steering_limit }
 import ./senses { Lighting, is_startled }
 import ./species { Species }

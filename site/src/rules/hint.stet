@@ -1,7 +1,9 @@
 // The advice that's on the screen, and when it may change.
-import ./advice { Tip, advise, advise_follower, asks_for }
+import ./advice { Tip, asks_for }
 import ./animal { Animal }
 import ./chart { Chart }
+import ./explorer_advice { advise_explorer }
+import ./follower_advice { advise_follower }
 import ./light { Lamp }
 import ./scene { Scene }
 import ./species { Species }
@@ -53,7 +55,7 @@ pub fn Hint.update(
     } else if is_following and followed is some(animal) {
       advise_follower(animal, animals, scene, chart, old @tip)
     } else {
-      advise(animals, scene, chart, old @tip)
+      advise_explorer(animals, scene, chart, old @tip)
     }
 
   // The two seconds start over with new words, or with another animal to tap.
@@ -86,7 +88,7 @@ pub fn Hint.update(
   if is_outdated or now - @shown_at >= reading_time {
     latest = match known {
       some(animal) => advise_follower(animal, animals, scene, chart, @tip)
-      none => advise(animals, scene, chart, @tip)
+      none => advise_explorer(animals, scene, chart, @tip)
     }
 
     if latest.advice != @tip.advice or latest.marked() != @tip.marked() { @shown_at = now }

@@ -1,8 +1,6 @@
+import ./clock { Minute }
 import ./column { Depth, y_at }
-import ./light { Lamp }
 import ./point { Point }
-import ./sighting { sight }
-import ./species { Species }
 import ./chart { chart_of, seen }
 import ./dive { dive_at }
 import ./samples { animal_at, noon }
@@ -11,11 +9,13 @@ import ./samples { animal_at, noon }
 fn advice_near(species: Species, is_fleeing: Bool = false, chart: Chart = Chart()) -> List<Advice> {
   animal = Animal { ..animal_at(species, 2000), is_fleeing }
   submarine = Point { x: 280.0, y: y_at(2000) }
-  Lamp.all.map(lamp => advise([animal], Scene { minute: 0, lamp, submarine }, chart).advice)
+  Lamp.all.map(
+    lamp => advise_explorer([animal], Scene { minute: 0, lamp, submarine }, chart).advice
+  )
 }
 
 fn advice_alone(depth: Depth, hour: Int) -> Advice {
-  advise(
+  advise_explorer(
     [],
     Scene { minute: hour * 60, lamp: :off, submarine: Point { y: y_at(depth) } },
     Chart(),
@@ -37,7 +37,7 @@ test "a shy animal gets the same advice whether or not it's bolting" {
 
 test "there's no advice about a glass animal while daylight drowns its glow" {
   scene = Scene { minute: noon, lamp: each(Lamp.all), submarine: Point { y: y_at(130) } }
-  expect advise([animal_at(:comb, 130)], scene, Chart()).advice == :explore
+  expect advise_explorer([animal_at(:comb, 130)], scene, Chart()).advice == :explore
 }
 
 // She has steered as far as she can, toward a jelly that's this far from the middle.
@@ -45,7 +45,7 @@ fn advice_at_the_side(x: F64, cruise: F64 = 0.0) -> Advice {
   (position, velocity) = (Point { x, y: y_at(2000) }, Point { x: cruise })
   jelly = Animal { ..animal_at(:jelly, 2000), position, velocity, cruise }
   submarine = Point { x: x.clamp(-440.0, 440.0), y: y_at(2000) }
-  advise([jelly], Scene { minute: 0, lamp: :white, submarine }, Chart()).advice
+  advise_explorer([jelly], Scene { minute: 0, lamp: :white, submarine }, Chart()).advice
 }
 
 test "she isn't told to tap an animal that she can't steer her ring to" {
@@ -69,8 +69,11 @@ test "an animal that has been met gets no more hints, and has its story told whe
       else panic("it should show")
   )
   expect advice_near(:jelly, chart: chart) == [:explore, :explore, :explore]
-  expect advise([jelly], Scene { minute: 0, lamp: :white, submarine: jelly.position }, chart).advice
-    == :admire(:jelly)
+  expect advise_explorer(
+    [jelly],
+    Scene { minute: 0, lamp: :white, submarine: jelly.position },
+    chart,
+  ).advice == :admire(:jelly)
 }
 
 test "in empty water, the advice is about the place and the hour" {
@@ -86,7 +89,7 @@ fn advice_after(last: Advice, lamp: Lamp, gap: F64) -> Advice {
   submarine = Point { x: gap, y: y_at(2000) }
   animals = [animal_at(:squid, 2000), Animal { ..animal_at(:chain, 2000), position: submarine }]
   scene = Scene { minute: 0, lamp, submarine }
-  advise(animals, scene, Chart(), Tip { advice: last, subject: 0 }).advice
+  advise_explorer(animals, scene, Chart(), Tip { advice: last, subject: 0 }).advice
 }
 
 test advice_after {
@@ -102,7 +105,7 @@ test advice_after {
 fn advice_after_tap_it(had_lamp_advice: Bool, lamp: Lamp, gap: F64) -> Advice {
   scene = Scene { minute: 0, lamp, submarine: Point { x: gap, y: y_at(2000) } }
   last = Tip { advice: :tap_it, subject: 0, had_lamp_advice }
-  advise([animal_at(:squid, 2000)], scene, Chart(), last).advice
+  advise_explorer([animal_at(:squid, 2000)], scene, Chart(), last).advice
 }
 
 test advice_after_tap_it {
@@ -118,7 +121,7 @@ fn advice_while_still(hour: Int, lamp: Lamp, depth: Depth) -> List<Advice> {
   dive.set_lamp(lamp)
   for _ in 0..20 * 60 {
     dive.advance(Point { y: y_at(depth) }, 1.0 / 60.0)
-    advice = advise(dive.ocean.animals, dive.scene, Chart()).advice
+    advice = advise_explorer(dive.ocean.animals, dive.scene, Chart()).advice
     if advice != :explore and not heard.has(advice) { heard.push(advice) }
   }
 
@@ -145,7 +148,7 @@ test "what a hint says of the water, the animal and her chart is so" (minute: Mi
   scene = Scene { minute, lamp, submarine: animal.position }
   for unmet in [Species.all.size, 1, 0] {
     chart = chart_of(Species.all[unmet..].map(it => seen(it, 2000, 0)))
-    advice = advise([animal], scene, chart).advice
+    advice = advise_explorer([animal], scene, chart).advice
     if advice is :admire(_) { continue }
     words = advice.words()
     expect not words.contains("dark") or scene.lighting_at(animal.position).sky.brightness() < 300
