@@ -2,18 +2,19 @@
 import ./advice { Advice, asks_for }
 import ./light { Lamp }
 import ./species { Species }
-import ./stamps { DayPart }
 
-// If any but `following` is left out of these two lists, the claims below are false. With that
-// one's 84 forms, or as one list, they would be too long for the prover to read.
-const all_advice: List<Advice> = [
+// Every hint is in one of these two lists, or the claims below are false.
+const nameless_advice: List<Advice> = [
   :dive, :try_red, :red_is_seen, :tap_it, :needs_light, :needs_white, :needs_dark, :dawn, :dusk,
   :floor, :follow_one, :met_them_all, :explore,
 ]
-  + Species.all.map(species => Advice.admire(species))
-  + Species.all.map(species => Advice.tell_secret(species))
 
-const all_waiting = Species.all.map(species => Advice.waiting(species))
+fn advice_naming(species: Species) -> List<Advice> {
+  [
+    :admire(species), :tell_secret(species), :waiting(species), :following(species, :dawn),
+    :following(species, :day), :following(species, :dusk), :following(species, :night),
+  ]
+}
 
 fn says_to_use(words: Str, lamp: Lamp) -> Bool {
   match lamp {
@@ -47,30 +48,28 @@ fn is_plainly_worded(advice: Advice) -> Bool {
 
 fn is_discreet(advice: Advice) -> Bool { not Species.all.any(it => gives_away(advice, it)) }
 
-fn questions_about(species: Species) -> List<Advice> {
-  DayPart.all.map(part => Advice.following(species, part))
+// The hints that pass a check. Those that name a species pass or fail together, since one list of
+// them all would be too long for the prover to read.
+data Passes { nameless: List<Advice>, named: List<Species> }
+
+fn passes_of(check: fn(Advice) -> Bool) -> Passes {
+  Passes {
+    nameless: nameless_advice.filter(check),
+    named: Species.all.filter(species => advice_naming(species).all(check)),
+  }
 }
 
-// The build reads every hint's words to make these lists.
-const plainly_worded = all_advice.filter(is_plainly_worded)
-const plainly_awaited = all_waiting.filter(is_plainly_worded)
-const plainly_followed = Species.all.filter(it => questions_about(it).all(is_plainly_worded))
-const discreet = all_advice.filter(is_discreet)
-const discreetly_awaited = all_waiting.filter(is_discreet)
-const discreetly_followed = Species.all.filter(it => questions_about(it).all(is_discreet))
+spec fn has_passed(advice: Advice, passes: Passes) -> Bool {
+  species = advice.named() else return passes.nameless.has(advice)
+  passes.named.has(species) and advice_naming(species).has(advice)
+}
+
+// The build reads every hint's words to make these.
+const plainly_worded = passes_of(is_plainly_worded)
+const discreet = passes_of(is_discreet)
 
 pub proof fn the_words_ask_for_just_those_lamps(advice: Advice) {
-  claim match advice {
-    :following(it, _) => plainly_followed.has(it)
-    :waiting(_) => plainly_awaited.has(advice)
-    else => plainly_worded.has(advice)
-  }
+  claim has_passed(advice, plainly_worded)
 }
 
-pub proof fn the_words_name_no_other_animal(advice: Advice) {
-  claim match advice {
-    :following(it, _) => discreetly_followed.has(it)
-    :waiting(_) => discreetly_awaited.has(advice)
-    else => discreet.has(advice)
-  }
-}
+pub proof fn the_words_name_no_other_animal(advice: Advice) { claim has_passed(advice, discreet) }
