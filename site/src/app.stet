@@ -9,6 +9,7 @@ import ./rules/column { floor_y }
 import ./rules/dive { Dive }
 import ./rules/helm { Helm }
 import ./rules/ocean { Ocean }
+import ./saving
 import ./views/book { Book }
 import ./views/captions { Hint, Title }
 import ./views/controls { Controls }
@@ -22,9 +23,9 @@ import ./voyage
 
 // Whatever a handler does, the chart and its saved copy change only by a dive's sighting, or by her
 // agreeing to erase it.
-claim never uses Storage.set except [logbook.save_sighting, logbook.save_empty_chart]
+claim never uses Storage.set except [saving.save_sighting, saving.erase_everywhere]
 
-claim before logbook.save_sighting(sighting) {
+claim before saving.save_sighting(sighting) {
   any Dive.play_frame returned seen { seen == sighting }
 }
 
@@ -32,10 +33,10 @@ claim before Chart.add(_, sighting) {
   any Dive.play_frame returned seen { seen == sighting }
 }
 
-claim before logbook.save_empty_chart() { dialog.confirm returned true }
+claim before saving.erase_everywhere() { dialog.confirm returned true }
 
 // So no other question's yes will do, and nor will a look from a dive that isn't on the screen.
-claim never uses logbook.save_empty_chart except [logbook.erase]
+claim never uses saving.erase_everywhere except [logbook.erase]
 claim never uses Dive.play_frame except [voyage.advance]
 
 // The animals swim only in a frame, where a study would notice one leaving her ring.
@@ -69,7 +70,7 @@ view Page() {
       <Controls/>
       <Sidebar/>
     </main>
-    if logbook.warns_of_unsaved { <Warning/> }
+    if saving.warns_of_unsaved { <Warning/> }
     if logbook.is_open { <Book/> }
     <dialog.ConfirmDialog/>
     <tooltips.Tooltips/>

@@ -1,12 +1,10 @@
 // The chart in the browser's storage. saving_model.tests tries these steps in random orders.
-import json
 import random
 import test_tabs { BrowserTab, TabStorageArea, becomes_true, css }
 import ./diving {
   damaged_finds, day_depth, dive_to, earlier_finds, erase_chart, finds, hint, kept, marks, meet,
   open_at, open_ocean, scroll_to, text_of,
 }
-import ./rules/chart { Chart }
 import ./rules/species { Species }
 
 with test_tabs

@@ -9,6 +9,7 @@ import ./rules/hint { Hint }
 import ./rules/light { Lamp }
 import ./rules/point { Point }
 import ./rules/species { Species }
+import ./saving
 
 // Zooming the window rounds its scroll, by up to this many pixels.
 const scroll_rounding = 4.0
@@ -37,7 +38,7 @@ pub fn advance(seconds: F64) {
 
   if (window.scroll_y - @own_scroll_y).abs() > scroll_rounding { take_over() }
   target = @helm.course(window.scroll_y.clamp(0.0, floor_y), @current.ocean.animals, @current.scene)
-  seen = @current.play_frame(target, logbook.entries, seconds, @is_clock_running)
+  seen = @current.play_frame(target, saving.chart, seconds, @is_clock_running)
   if seen is some(sighting) { logbook.record(sighting) }
   if @followed is not none { scroll_to_submarine() }
 }
@@ -84,7 +85,7 @@ fn scrolls_the_page(event: KeyboardEvent) -> Bool {
 
 // She may erase the chart here or in another tab.
 task forget_erased_species {
-  run while @followed is some(species) and not logbook.entries.has_met(species)
+  run while @followed is some(species) and not saving.chart.has_met(species)
 
   take_over()
 }
@@ -94,7 +95,7 @@ pub fn update_hint(was_clock_set: Bool = false) {
   @shown_hint.update(
     animals,
     @current.scene,
-    logbook.entries,
+    saving.chart,
     Clock.monotonic(),
     was_clock_set,
     @helm.followed.map(index => animals[index]),

@@ -4,6 +4,7 @@ import widgets/dialog
 import widgets/shortcuts
 import ../keys
 import ../logbook
+import ../saving
 import ./card { Card }
 import ./collection { Collection }
 import ./plot { Plot }
@@ -22,7 +23,7 @@ pub view Book() {
     </header>
     <div class="pages">
       <div class="finds">
-        <Plot sightings={logbook.entries.sightings} chosen={logbook.chosen}/>
+        <Plot sightings={saving.chart.sightings} chosen={logbook.chosen}/>
       </div>
       <div class="guide">
         <Collection/>
@@ -41,7 +42,7 @@ pub view Book() {
           }
           <button
             class="ghost small erase"
-            disabled={logbook.entries.sightings.is_empty()}
+            disabled={saving.chart.sightings.is_empty()}
             on.click={logbook.erase()}
           >
             "Start a new chart"

@@ -1,6 +1,6 @@
 // The words that lie over the ocean.
-import ../logbook
 import ../rules/stamps { stamp_count }
+import ../saving
 import ../voyage
 
 pub view Title() {
@@ -11,8 +11,8 @@ pub view Title() {
 }
 
 pub view Hint() {
-  live met_count = logbook.entries.met_count()
-  live stamps = voyage.followed.map(species => stamp_count(logbook.entries, species))
+  live met_count = saving.chart.met_count()
+  live stamps = voyage.followed.map(species => stamp_count(saving.chart, species))
 
   task look_around {
     restart on @met_count, voyage.followed, @stamps

@@ -5,28 +5,29 @@ import ../rules/guide { lamp_clue, story }
 import ../rules/migration { food_web, layer_depth }
 import ../rules/species { Species, bolts_together }
 import ../rules/stamps as rules { secret }
+import ../saving
 import ../voyage
 import ./portrait { Portrait, Star }
 import ./stamps { Stamps }
 
 pub view Card(species: Species) {
-  live sightings = logbook.entries.sightings_of(species).sorted_by(it => (it.minute, it.depth))
+  live sightings = saving.chart.sightings_of(species).sorted_by(it => (it.minute, it.depth))
   live has_star = logbook.starred.has(species)
   live predators =
     food_web.filter(hunt => hunt.prey == species).map(hunt => logbook.known_name(hunt.predator))
 
   <article class="species">
     <div class="picture">
-      <Portrait species={species} is_secret={not logbook.entries.has_met(species)}/>
+      <Portrait species={species} is_secret={not saving.chart.has_met(species)}/>
       if @has_star { <Star/> }
     </div>
     <div class="heading">
       <h3>{logbook.known_name(species)}</h3>
-      if logbook.entries.has_met(species) {
+      if saving.chart.has_met(species) {
         <button class="follow" on.click={voyage.follow(species)}>"Follow it"</button>
       }
     </div>
-    if logbook.entries.depth_range(species) is some((top, bottom)) {
+    if saving.chart.depth_range(species) is some((top, bottom)) {
       <Stamps species={species}/>
       if @has_star { <p class="habit">{secret(species)}</p> }
       <p>{story(species)}</p>

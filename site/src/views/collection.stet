@@ -1,12 +1,13 @@
 // A button for each species, which opens its page in the logbook.
 import ../logbook
 import ../rules/species { Species }
+import ../saving
 import ./portrait { Portrait, Star }
 
 pub view Collection() {
   <div class="collection" role="group" aria-label="Animals">
     for species in Species.all {
-      is_met = logbook.entries.has_met(species)
+      is_met = saving.chart.has_met(species)
       is_chosen = logbook.chosen == species
       has_star = logbook.starred.has(species)
       <button

@@ -1,5 +1,6 @@
 // What has been found so far, beside the ocean.
 import ../logbook
+import ../saving
 import ../voyage
 import ./collection { Collection }
 import ./plot { Plot }
@@ -7,7 +8,7 @@ import ./plot { Plot }
 pub view Sidebar() {
   <aside aria-label="Your finds">
     <h2>"Who lives where, hour by hour"</h2>
-    <Plot sightings={logbook.entries.sightings} chosen={voyage.followed}/>
+    <Plot sightings={saving.chart.sightings} chosen={voyage.followed}/>
     <header>
       <h2>"Animals met"</h2>
       <div class="score">

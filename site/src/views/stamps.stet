@@ -1,14 +1,14 @@
 // Where she last saw a species in each part of the day.
 import icons { Icon }
-import ../logbook
 import ../rules/column { depth_text }
 import ../rules/species { Species }
 import ../rules/stamps { DayPart, stamp }
+import ../saving
 
 pub view Stamps(species: Species) {
   <dl class="stamps" aria-label="Stamps">
     for part in DayPart.all {
-      depth = stamp(logbook.entries, species, part)
+      depth = stamp(saving.chart, species, part)
       <div class="stamp stamp-{part.name}" class.blank={depth is none}>
         <dt>
           <Icon
