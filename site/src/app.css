@@ -22,8 +22,3 @@ main {
 .corner { position: absolute; top: 0.75rem; right: 0.75rem; display: flex; gap: 0.4rem }
 .corner button { border: 1px solid var(--seam); background: #050c18b8; color: var(--brass) }
 .corner button:hover { background: var(--seam) }
-
-@media (height < 24.375rem), (width < 35rem) and (height < 34.375rem) {
-  .corner { top: 0.125rem; right: 0.25rem }
-  .corner button { gap: 0.2rem; height: 1.75rem; min-height: 0; padding: 0 0.3rem; font-size: 0.75rem }
-}

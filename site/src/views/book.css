@@ -11,11 +11,3 @@ p { margin: 0 }
 /* Its size doesn't depend on what it holds, so that picking an animal moves nothing around it. */
 .leaf { flex: 1 0 16rem; display: flex; flex-direction: column; gap: 0.75rem; padding: 0.2rem; margin: -0.2rem; contain: size; overflow-y: auto }
 .erase { flex: none; margin: auto 0 0 auto; color: var(--faint) }
-
-@media (width < 47.5rem) {
-  header { flex-wrap: nowrap; gap: 0.4rem }
-  .score { flex-direction: column; font-size: min(0.85rem, 3.4vw); line-height: 1.25; text-align: right }
-  .pages { grid-template-columns: minmax(0, 1fr); gap: 0.5rem }
-  .finds { height: clamp(16rem, 100dvh - 34rem, 26rem) }
-  .leaf { flex-basis: 18rem }
-}

@@ -11,15 +11,6 @@ hgroup.gone { opacity: 0; translate: 0 -4rem }
 h1 { margin: 0; color: white; font-size: max(1rem, 8cqmin); line-height: 1.1 }
 hgroup p { margin: 0.3rem auto 0; max-width: none; color: white; font-size: clamp(0.9rem, 2.6cqmin, 1.5rem); text-wrap: balance }
 
-@container (height < 26.25rem) {
-  hgroup { top: var(--headroom) }
-}
-
-/* The gauge reaches up beside the title. */
-@container (17rem <= height < 30rem) {
-  hgroup { inset-inline: clamp(0.5rem, 100cqw - 26rem, 6rem) 6rem }
-}
-
 .hint {
   position: absolute;
   /* It keeps clear of the gauge's buttons, and is centered where there's room. */
@@ -36,28 +27,6 @@ hgroup p { margin: 0.3rem auto 0; max-width: none; color: white; font-size: clam
 }
 
 .beckoning { inset-inline: 0.5rem; background: var(--brass); color: var(--well); font-weight: 700 }
-
-/* There's no room under her ring, so it goes below the ocean. The strip has room for two lines, so
-   that the ocean's size doesn't change with the words. */
-@media (width < 37.5rem), (height < 37.5rem) {
-  .hint {
-    grid-area: strip;
-    position: static;
-    display: grid;
-    align-content: center;
-    min-height: 2.4rem;
-    padding: 0 0.4rem;
-    font-size: clamp(0.75rem, 3.6cqw, 0.85rem);
-    line-height: 1.25;
-  }
-
-  .beckoning { min-height: 2rem; margin-block: 0.2rem; padding-inline: 1rem }
-}
-
-/* A strip would leave too little ocean to dive in. */
-@media (height < 13.5rem) {
-  .hint { grid-area: ocean; position: relative; inset: 0; align-self: end }
-}
 
 @media (prefers-reduced-motion: no-preference) {
   .beckoning { animation: beckon 0.9s ease-in-out infinite alternate }

@@ -11,14 +11,5 @@ ul { columns: 8rem; margin: 0.3rem 0 0; padding: 0; list-style: none; font-size:
 li { margin: 0 }
 .clue, .predators { color: var(--faint) }
 
-@media (width < 47.5rem) {
-  .species { display: flow-root; font-size: 0.9rem }
-  .picture { float: right; margin: 0 0 0.4rem 0.6rem }
-  .heading { flex-direction: column; align-items: start; margin-bottom: 0.4rem }
-  h3 { font-size: min(1.4rem, 5.5vw) }
-  .picture :global(svg:not(.star)) { height: 4.25rem; margin: 0.3rem }
-  p { margin-top: 0.3rem }
-}
-
 /* A high-contrast theme would take away its dark backdrop. */
 .picture { forced-color-adjust: none }

@@ -41,23 +41,3 @@ input::-webkit-slider-runnable-track { height: 1.4rem; background: none }
 input::-moz-range-track { background: none }
 input::-webkit-slider-thumb { appearance: none; width: 1.4rem; height: 1.4rem; margin: 0; border: 3px solid var(--hull); border-radius: 50%; background: var(--brass); box-shadow: none }
 input::-moz-range-thumb { width: 1rem; height: 1rem; border: 3px solid var(--hull); border-radius: 50%; background: var(--brass); box-shadow: none }
-
-@media (height < 31.25rem) {
-  .controls { gap: 0.25rem 0.5rem; padding: 0.25rem 0.5rem }
-  .lamps { flex-basis: 15rem }
-  .lamps button { height: 3rem }
-  .time-of-day { flex-basis: 18.5rem }
-  .time { font-size: 1rem }
-}
-
-/* A scrollbar would otherwise make them wrap, and take the ocean's room. */
-@media (width >= 35rem) and (height < 24.375rem) {
-  .controls { flex-wrap: nowrap }
-}
-
-@media (width < 35rem) and (height < 24.375rem) {
-  .lamps button, .clock button { height: 1.75rem; min-height: 0 }
-  .lamps button { flex-direction: row; font-size: 0.75rem }
-  .lamps :global(svg) { width: 1rem; height: 1rem }
-  .time-of-day { gap: 0 }
-}

@@ -24,24 +24,6 @@ button {
 button:hover { background: var(--brass); color: var(--well) }
 .needle { position: absolute; left: 50%; width: 0.85rem; height: 0.85rem; border: 2px solid var(--well); border-radius: 50%; translate: -50% -50%; background: var(--brass) }
 
-@container (height < 33rem) {
-  button { padding-block: 0 }
-}
-
-@container (height < 30rem) {
-  nav { top: calc(var(--headroom) + 0.75rem); bottom: 0.75rem }
-
-  /* A toast goes under the logbook's button. */
-  @media (width < 35rem) and (height >= 34.375rem) {
-    nav { top: 6.5rem }
-  }
-}
-
-/* The names would pile up. */
-@container (height < 17rem) {
-  nav { display: none }
-}
-
 /* A high-contrast theme recolors only the names. */
 nav { forced-color-adjust: none }
 button { forced-color-adjust: auto }

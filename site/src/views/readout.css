@@ -20,17 +20,6 @@ li { display: grid; grid-template-columns: 3.1em 1fr; align-items: center; margi
 .bar { height: 0.5em; border-radius: 1em; background: currentColor }
 .gone { color: var(--faint) }
 
-@media (width < 37.5rem), (height < 31.25rem) {
-  .readout { font-size: 0.8rem }
-}
-
-@media (height < 24.375rem), (width < 35rem) and (height < 34.375rem) {
-  .readout { top: 0.125rem; left: 0.25rem; width: 4.5rem; padding: 0; border-radius: 0.25rem; background: #0a1626b8; font-size: 0.7rem; line-height: 1.1 }
-  .depth { font-size: 0.9rem }
-  .zone { white-space: nowrap }
-  .colors { display: none }
-}
-
 /* The bars keep their colors in a high-contrast theme, so they need a dark backdrop of their own. */
 @media (forced-colors: active) {
   .colors { forced-color-adjust: none; border-radius: 0.2em; background: var(--well); box-shadow: 0 0 0 0.25em var(--well) }

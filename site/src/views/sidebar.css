@@ -13,7 +13,3 @@ header { display: flex; flex-wrap: wrap; align-items: baseline; justify-content:
 h2 { margin: 0; font-size: 1.25rem }
 p { margin: 0; color: var(--brass) }
 .score { display: flex; gap: 1rem }
-
-@media (width < 56.25rem), (height < 31.25rem) {
-  aside { display: none }
-}
