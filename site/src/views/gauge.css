@@ -5,6 +5,7 @@ nav {
   border-radius: 1rem;
   background: linear-gradient(#9ff3ea, #1478d0 20%, #0d1a55 60%, #05070f);
   outline: 1px solid #ffffff55;
+  forced-color-adjust: none; /* A high-contrast theme recolors only the names. */
 }
 
 button {
@@ -17,13 +18,10 @@ button {
   translate: 0 -50%;
   background: #050c1899;
   color: white;
+  forced-color-adjust: auto;
   font-size: 0.75rem;
   cursor: pointer;
 }
 
 button:hover { background: var(--brass); color: var(--well) }
 .needle { position: absolute; left: 50%; width: 0.85rem; height: 0.85rem; border: 2px solid var(--well); border-radius: 50%; translate: -50% -50%; background: var(--brass) }
-
-/* A high-contrast theme recolors only the names. */
-nav { forced-color-adjust: none }
-button { forced-color-adjust: auto }

@@ -6,6 +6,7 @@
   background: var(--well);
   outline: 1px solid var(--seam);
   color: var(--faint);
+  forced-color-adjust: none; /* A high-contrast theme recolors only the words. */
   font-size: 0.75rem;
 }
 
@@ -15,7 +16,8 @@
 .reach-red { fill: #14495e }
 .reach-label { left: 0.3rem; translate: 0 -100%; font-size: 0.68rem; font-style: italic }
 
-.depth-tick, .hour-tick, span { position: absolute; white-space: nowrap }
+span { position: absolute; white-space: nowrap; forced-color-adjust: auto }
+.depth-tick, .hour-tick { position: absolute; white-space: nowrap }
 .depth-tick { inset-inline: 0; border-top: 1px solid #ffffff12 }
 .depth-tick span { right: calc(100% + 0.5rem); translate: 0 -50% }
 .hour-tick { inset-block: 0; border-left: 1px solid #ffffff12 }
@@ -32,8 +34,4 @@
    marks aren't painted again. */
 .you { width: calc(max(1.5rem, 5%) + 0.6rem); aspect-ratio: 1; border: 2px solid var(--brass); border-radius: 50%; will-change: transform }
 
-p { position: absolute; inset: 68% 12% auto; margin: 0; text-align: center; font-size: 0.9rem }
-
-/* A high-contrast theme recolors only the words. */
-.plot { forced-color-adjust: none }
-span, p { forced-color-adjust: auto }
+p { position: absolute; inset: 68% 12% auto; margin: 0; text-align: center; font-size: 0.9rem; forced-color-adjust: auto }
