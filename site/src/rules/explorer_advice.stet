@@ -116,8 +116,8 @@ fn unfinished_subject(last: Tip, animals: [Animal], scene: Scene, chart: Chart) 
   animal = try animals.get(try last.subject)
   is_scared = last.advice is :try_red | :red_is_seen
   has_obeyed = asks_for(last.advice, scene.lamp)
-  reach = if is_scared or has_obeyed { bolting_distance } else { noticing_distance }
-  if is_stranger_within(reach, animal, scene, chart) { last.subject } else { none }
+  range = if is_scared or has_obeyed { bolting_distance } else { noticing_distance }
+  if is_stranger_within(range, animal, scene, chart) { last.subject } else { none }
 }
 
 // An animal that she switched her lamp for may have bolted too far to be noticed afresh.
@@ -157,9 +157,9 @@ fn nearest_stranger(animals: [Animal], scene: Scene, chart: Chart) -> Size? {
   strangers.min_by(it => distance(scene.submarine, animals[it].position))
 }
 
-fn is_stranger_within(reach: Size, animal: Animal, scene: Scene, chart: Chart) -> Bool {
+fn is_stranger_within(range: Size, animal: Animal, scene: Scene, chart: Chart) -> Bool {
   // The claims above share this with the code, so it mustn't pass over anyone whom she could meet.
-  spec is_near = distance(scene.submarine, animal.position) <= reach
+  spec is_near = distance(scene.submarine, animal.position) <= range
   claim if result { is_near and not chart.has_met(animal.species) }
   claim if is_near and not chart.has_met(animal.species) and is_reachable(animal) {
     result or every other: Scene {
@@ -167,7 +167,7 @@ fn is_stranger_within(reach: Size, animal: Animal, scene: Scene, chart: Chart) -
     }
   }
 
-  distance(scene.submarine, animal.position) <= reach
+  distance(scene.submarine, animal.position) <= range
     and not chart.has_met(animal.species)
     and is_reachable(animal)
     and can_be_met(animal, scene.minute)
